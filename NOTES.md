@@ -1,0 +1,21 @@
+# Notes
+
+## Open questions
+- **Does one blank cell prevent a solid link?** Here it doesn't. If a precinct's segments say
+  "Ward 2", "Ward 2" and nothing, it lies in one ward, since counting the blank against it would
+  treat the blank as a second ward. A precinct whose ward is blank on *every* segment lies in no
+  ward, so it does prevent the link. If a blank means "outside the city" and not "unknown", the
+  table should say so with a name.
+- **How near is a near miss?** The spec gives no number. Here, reassigning at most 5% of the
+  segments would make the nesting hold, and the user can change the percentage.
+
+## Rules that must always hold
+1. A solid link means that every smaller district lies within exactly one larger district. A single
+   exception prevents it.
+2. Kinds share a box only if each nests in the other.
+3. No nesting is lost or invented when implied links are removed. One kind nests in another exactly
+   when they share a box, or solid links lead from the first to the second and no dashed link does.
+4. Every blank assignment is reported, and a blank is never a district.
+5. The insets of a dashed link show every district that is responsible, and no others.
+6. The trunk is straight and central, no boxes overlap, and no link passes through a box.
+7. The table is never overwritten.
