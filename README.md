@@ -1,0 +1,3 @@
+# Which Districts Nest
+
+Discovers from a table of address ranges which kinds of district fit inside which.

@@ -1,0 +1,52 @@
+// Decides what each of the table's columns is for.
+import unicode
+
+pub type Role = kind | address | ignored
+
+const range_end_words: List<Text> = ["to", "high", "hi", "end", "last", "max"]
+
+const other_address_words: List<Text> = [
+  "street", "st", "road", "name", "prefix", "suffix", "type", "direction", "dir", "pre", "post",
+  "segment", "seg", "id", "address", "addr", "range", "house", "number", "num", "no", "unit", "apt",
+  "from", "low", "lo", "start", "first", "min", "side", "parity", "odd", "even", "left", "right",
+]
+
+// Splits a heading such as "FromAddr" or "from_addr" into its words, in lower case.
+fn words_of(heading: Str) -> List<Text> {
+  var spaced = "", follows_lower_case = false
+  for char in heading.chars {
+    if follows_lower_case and unicode.is_upper(char) { spaced.push(' ') }
+    spaced.push_char(if unicode.is_letter(char) { char } else { ' ' })
+    follows_lower_case = unicode.is_lower(char)
+  }
+
+  unicode.words(spaced).map(word => unicode.lower(word))
+}
+
+// A column is part of the address if its heading is made only of words that describe addresses.
+pub fn guess_role(heading: Str) -> Role {
+  if heading.is_empty() { return :ignored }
+
+  words = words_of(heading)
+  is_address = not words.is_empty()
+    and words.all(word => range_end_words.has(word) or other_address_words.has(word))
+
+  // "House number" is part of an address, but "House" alone is the state house.
+  if is_address and words != ["house"] { :address } else { :kind }
+}
+
+// Whether an address column holds the high end of a range, as "To" does.
+pub fn ends_range(heading: Str) -> Bool { words_of(heading).any(word => range_end_words.has(word)) }
+
+test "the usual address headings are recognized" {
+  heading = each("street", "Street Name", "FromAddr", "HIGH_NUM", "Odd/Even", "House number", "ID")
+  expect guess_role(heading) == :address
+}
+
+test "any other heading is a kind of district" {
+  heading = each("Ward", "High school", "House", "Precinct ID", "ZIP", "2024", "選挙区")
+  expect guess_role(heading) == :kind
+}
+
+expect guess_role("") == :ignored
+expect ends_range("ToAddr") and not ends_range("From")

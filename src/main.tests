@@ -1,0 +1,72 @@
+// These tests run the real main on a simulated machine.
+import server/scenarios { CommandResult, run_command, start_command }
+
+const town = """
+  Street,From,To,Precinct,Ward,Council,School,Fire
+  Oak St,1,99,P1,W1,A,North,
+  Oak St,101,199,P1,W1,A,North,
+  Elm St,1,99,P2,W1,A,South,
+  Elm St,101,199,P2,,A,South,
+  Ash St,1,99,P3,W2,B,South,
+  Ash St,101,199,P3,W2,B,South,
+  Ash St,201,299,P3,W2,B,North,
+  Fir St,1,99,P4,W2,B,North,
+  Fir St,101,199,P4,W2,B,North,
+  """
+
+fn with_tool(scene: fn()) {
+  scenarios.run(main, autostart: false, files: [("town.csv", town)], scene)
+}
+
+test "the report lists everything that was found" with scenarios {
+  expected = """
+    Address columns
+      Street
+      From
+      To
+
+    Kinds of district
+      Precinct: 4 districts
+      Ward: 2 districts
+      Council: 2 districts
+      School: 2 districts
+
+    Blank assignments
+      Fire is blank on every segment, and is left out
+      Ward is blank on 1 segment
+        Elm St 101–199 (row 5)
+
+    """
+  with_tool(() => {
+    expect run_command("town.csv") == CommandResult { stdout: expected }
+    expect run_command("-", input: town) == CommandResult { stdout: expected }
+  })
+}
+
+test "a name can't send escape codes to the terminal" with scenarios {
+  with_tool(() => {
+    expect run_command("-", input: "Ward\u{1b}[2J\n1\n").stdout.contains("Ward\u{fffd}[2J")
+  })
+}
+
+test "a bad table exits with 1, and a bad command line with 2" with scenarios {
+  with_tool(() => {
+    expect run_command("-", input: "Ward,Zone\n1,N\n2\n") == CommandResult {
+      exit_code: 1,
+      stderr: "nest: row 3 has 1 cell, but the row of headings has 2\n",
+    }
+
+    expect run_command("x")
+      == CommandResult { exit_code: 2, stderr: "nest: \"x\": no such file or folder\n" }
+    expect run_command("").exit_code == 2
+    expect run_command("--help").stdout.contains("usage")
+  })
+}
+
+test "a reader that goes away ends the tool with 141" with scenarios {
+  with_tool(() => {
+    process = start_command("town.csv")
+    process.close_output()
+    expect process.wait_for_exit(1m) == 141
+  })
+}

@@ -1,0 +1,167 @@
+// Reads the table that assigns each street segment to one district of every kind.
+import csv
+import unicode
+import ./columns
+
+// One column of assignments. Segments and districts are known by their positions.
+pub data Kind {
+  name: Text,
+  districts: List<Text>,     // in the order that they first appear
+  district_of: List<Size?>,  // for each segment, or none where the cell is blank
+}
+
+// `row` is the number that a spreadsheet shows.
+pub data Segment { row: Size, address: Text }
+
+pub data Table {
+  segments: List<Segment>,
+  kinds: List<Kind>,        // each has at least one district
+  empty_kinds: List<Text>,  // the names of those that are blank on every segment
+  address_columns: List<Text>,
+}
+
+pub type Problem =
+  | not_utf8
+  | no_segments
+  | no_kinds
+  | not_csv(Text)
+  | repeated_heading(Text)
+  | wrong_cell_count(row: Size, found: Size, expected: Size)
+
+pub fn Problem.message(self) -> Text {
+  match self {
+    :not_utf8 => "the table isn't UTF-8 text, so save it as \"CSV UTF-8\""
+    :no_segments => "the table needs a row of headings and at least one street segment"
+    :no_kinds => "no column assigns a segment to a district"
+    :not_csv(reason) => reason
+    :repeated_heading(heading) => "two columns have the heading \"{heading}\""
+    :wrong_cell_count(row, found, expected) => {
+      "row {row} has {found.with_noun("cell", "cells")}, but the row of headings has {expected}"
+    }
+  }
+}
+
+// The segments that have no district of this kind.
+pub fn Kind.blanks(self) -> List<Size> {
+  claim every segment, district in @district_of { result.has(segment) == (district is none) }
+
+  var blanks = List<Size>()
+  for segment, district in @district_of {
+    if district is none { blanks.push(segment) }
+  }
+
+  blanks
+}
+
+pub fn Segment.label(self) -> Text {
+  if @address.is_empty() { "row {@row}" } else { "{@address} (row {@row})" }
+}
+
+// Names that look the same have to be the same, however their accents were typed.
+fn tidy(cell: Str) -> Text {
+  trimmed = unicode.trim(cell)
+  if trimmed.is_ascii() { trimmed } else { unicode.nfc(trimmed) }
+}
+
+type KindColumn { at: Size, numbers: Map<Text, Size> = Map(), district_of: List<Size?> = [] }
+type AddressColumn { at: Size, ends_range: Bool }
+
+fn KindColumn.add(edit self, cell: Str) {
+  name = tidy(cell)
+  if name.is_empty() {
+    @district_of.push(none)
+    return
+  }
+
+  next_number = @numbers.size
+  number = @numbers.get_or_insert(name, next_number)
+  @district_of.push(number)
+}
+
+// Joins a row's address cells, as in "Oak St 100–198 even".
+fn address_of(cells: [Text], address_columns: [AddressColumn]) -> Text {
+  var address = "", follows_number = false
+  for column in address_columns {
+    cell = unicode.trim(cells[column.at])
+    if not cell.is_empty() {
+      if not address.is_empty() {
+        address.add(if column.ends_range and follows_number { "–" } else { " " })
+      }
+
+      address.add(cell)
+    }
+
+    follows_number = cell.to_int() is not none
+  }
+
+  address
+}
+
+// Moves to the next row that has anything in it, since spreadsheets save empty rows as ",,,".
+fn next_row(edit reader: csv.Reader) -> Bool {
+  loop {
+    has_row = reader.next() catch e { fail Problem.not_csv("{e}") }
+    if not has_row { return false }
+    if reader.row.any(cell => not unicode.trim(cell).is_empty()) { return true }
+  }
+}
+
+fn read_headings(edit reader: csv.Reader) -> List<Text> {
+  if not next_row(edit reader) { fail Problem.no_segments }
+
+  headings = reader.row.map(cell => tidy(cell))
+  var seen = Set<Text>()
+  for heading in headings {
+    if not heading.is_empty() and not seen.add(unicode.name_key(heading)) {
+      fail Problem.repeated_heading(heading)
+    }
+  }
+
+  headings
+}
+
+pub fn parse(bytes: [u8]) -> Table {
+  text = bytes.utf8() else fail Problem.not_utf8
+  var reader = csv.reader(text, csv.guess_separator(text))
+  headings = read_headings(edit reader)
+
+  var kind_columns = List<KindColumn>(), address_columns = List<AddressColumn>()
+  for at, heading in headings {
+    match columns.guess_role(heading) {
+      :kind => kind_columns.push(KindColumn { at })
+      :address =>
+        address_columns.push(AddressColumn { at, ends_range: columns.ends_range(heading) })
+      :ignored => {}
+    }
+  }
+
+  var segments = List<Segment>()
+  while next_row(edit reader) {
+    if reader.row.size != headings.size {
+      fail Problem.wrong_cell_count(reader.row_number, reader.row.size, headings.size)
+    }
+
+    address = address_of(reader.row, address_columns)
+    segments.push(Segment { row: reader.row_number, address })
+    for edit column in kind_columns { column.add(reader.row[column.at]) }
+  }
+
+  var kinds = List<Kind>(), empty_kinds = List<Text>()
+  for column in take kind_columns {
+    name = headings[column.at]
+    if column.numbers.is_empty() {
+      empty_kinds.push(name)
+    } else {
+      kinds.push(Kind { name, districts: column.numbers.keys(), district_of: column.district_of })
+    }
+  }
+
+  if segments.is_empty() { fail Problem.no_segments }
+  if kinds.is_empty() { fail Problem.no_kinds }
+  Table {
+    segments,
+    kinds,
+    empty_kinds,
+    address_columns: address_columns.map(column => headings[column.at]),
+  }
+}
