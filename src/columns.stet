@@ -3,6 +3,9 @@ import unicode
 
 pub type Role = kind | address | ignored
 
+// The user's own choice for a column, which replaces the guess.
+pub data Choice { heading: Text, role: Role }
+
 const range_end_words: List<Text> = ["to", "high", "hi", "end", "last", "max"]
 
 const other_address_words: List<Text> = [
@@ -24,7 +27,7 @@ fn words_of(heading: Str) -> List<Text> {
 }
 
 // A column is part of the address if its heading is made only of words that describe addresses.
-pub fn guess_role(heading: Str) -> Role {
+fn guess_role(heading: Str) -> Role {
   if heading.is_empty() { return :ignored }
 
   words = words_of(heading)
@@ -33,6 +36,14 @@ pub fn guess_role(heading: Str) -> Role {
 
   // "House number" is part of an address, but "House" alone is the state house.
   if is_address and words != ["house"] { :address } else { :kind }
+}
+
+pub fn Choice.names(self, heading: Str) -> Bool {
+  unicode.name_key(@heading) == unicode.name_key(heading)
+}
+
+pub fn role_of(heading: Str, choices: [Choice]) -> Role {
+  choices.first_where(choice => choice.names(heading))?.role else guess_role(heading)
 }
 
 // Whether an address column holds the high end of a range, as "To" does.

@@ -2,15 +2,30 @@
 import cli
 import io
 import system
+import ./columns { Choice }
 import ./report
 import ./segments
 
 // Finds which kinds of district nest inside which.
 data Options {
   file: cli.FileOrDash,  // a CSV file with a row for each street segment, or - for standard input
+  kind: List<Text>,      // treat this column as a kind of district
+  address: List<Text>,   // treat this column as part of the address
+  ignore: List<Text>,    // leave this column out
 }
 
-Options is cli.Cli { file as "TABLE" }
+Options is cli.Cli {
+  file as "TABLE",
+  kind as "--kind COLUMN",
+  address as "--address COLUMN",
+  ignore as "--ignore COLUMN"
+}
+
+fn Options.column_choices(self) -> List<Choice> {
+  @kind.map(heading => Choice { heading, role: :kind })
+    + @address.map(heading => Choice { heading, role: :address })
+    + @ignore.map(heading => Choice { heading, role: :ignored })
+}
 
 fn report_error(exit_code: u8, message: Str) -> u8 {
   io.report(exit_code, "nest: {system.unquoted_line(message)}")
@@ -22,7 +37,10 @@ fn main() -> u8 {
     return report_error(2, "{e}")
   }
 
-  input = segments.parse(bytes) catch problem { return report_error(1, problem.message()) }
+  input = segments.parse(bytes, options.column_choices()) catch problem {
+    return report_error(1, problem.message())
+  }
+
   io.with_stdout(add => add(report.write(input))) catch e {
     return report_error(3, "couldn't write the output: {e}")
   }

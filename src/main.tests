@@ -43,6 +43,19 @@ test "the report lists everything that was found" with scenarios {
   })
 }
 
+test "options overrule the guess at what a column is for" with scenarios {
+  with_tool(() => {
+    input = "Calle,High,Notes\nRoble,North,new\n"
+    report = run_command("- --address calle --kind High --ignore NOTES", input: input).stdout
+    expect report.starts_with(
+      "Address columns\n  Calle\n\nKinds of district\n  High: 1 district\n\n"
+    )
+    expect run_command("town.csv --ignore Wards")
+      == CommandResult { exit_code: 1, stderr: "nest: no column has the heading \"Wards\"\n" }
+    expect run_command("town.csv --kind Ward --ignore ward").stderr.contains("more than one of")
+  })
+}
+
 test "a name can't send escape codes to the terminal" with scenarios {
   with_tool(() => {
     expect run_command("-", input: "Ward\u{1b}[2J\n1\n").stdout.contains("Ward\u{fffd}[2J")

@@ -26,6 +26,8 @@ pub type Problem =
   | no_kinds
   | not_csv(Text)
   | repeated_heading(Text)
+  | no_such_column(Text)
+  | two_roles(Text)
   | wrong_cell_count(row: Size, found: Size, expected: Size)
 
 pub fn Problem.message(self) -> Text {
@@ -35,6 +37,9 @@ pub fn Problem.message(self) -> Text {
     :no_kinds => "no column assigns a segment to a district"
     :not_csv(reason) => reason
     :repeated_heading(heading) => "two columns have the heading \"{heading}\""
+    :no_such_column(heading) => "no column has the heading \"{heading}\""
+    :two_roles(heading) =>
+      "\"{heading}\" was given to more than one of --kind, --address and --ignore"
     :wrong_cell_count(row, found, expected) => {
       "row {row} has {found.with_noun("cell", "cells")}, but the row of headings has {expected}"
     }
@@ -120,14 +125,27 @@ fn read_headings(edit reader: csv.Reader) -> List<Text> {
   headings
 }
 
-pub fn parse(bytes: [u8]) -> Table {
+fn check_choices(choices: [columns.Choice], headings: [Text]) {
+  for choice in choices {
+    if not headings.any(heading => choice.names(heading)) {
+      fail Problem.no_such_column(choice.heading)
+    }
+
+    if choices.any(other => other.names(choice.heading) and other.role != choice.role) {
+      fail Problem.two_roles(choice.heading)
+    }
+  }
+}
+
+pub fn parse(bytes: [u8], choices: [columns.Choice] = []) -> Table {
   text = bytes.utf8() else fail Problem.not_utf8
   var reader = csv.reader(text, csv.guess_separator(text))
   headings = read_headings(edit reader)
+  check_choices(choices, headings)
 
   var kind_columns = List<KindColumn>(), address_columns = List<AddressColumn>()
   for at, heading in headings {
-    match columns.guess_role(heading) {
+    match columns.role_of(heading, choices) {
       :kind => kind_columns.push(KindColumn { at })
       :address =>
         address_columns.push(AddressColumn { at, ends_range: columns.ends_range(heading) })
