@@ -1,0 +1,63 @@
+// Decides whether one kind of district nests inside another.
+import ./segments { Kind }
+
+// No two segments share a smaller district but lie in different larger ones.
+pub spec fn none_is_split(smaller: [Size?], larger: [Size?]) -> Bool {
+  every i in 0..smaller.size {
+    every j in 0..smaller.size {
+      if smaller[i] is not none and smaller[i] == smaller[j] {
+        larger[i] is none or larger[j] is none or larger[i] == larger[j]
+      }
+    }
+  }
+}
+
+// Each smaller district has a segment that lies in some larger one.
+pub spec fn all_are_placed(smaller: [Size?], larger: [Size?]) -> Bool {
+  every i in 0..smaller.size {
+    smaller[i] is none
+      or any j in 0..smaller.size { smaller[j] == smaller[i] and larger[j] is not none }
+  }
+}
+
+// Every smaller district lies within exactly one larger district: at most one, and at least one.
+pub spec fn lies_within(smaller: Kind, larger: Kind) -> Bool {
+  smaller.district_of.size == larger.district_of.size
+    and none_is_split(smaller.district_of, larger.district_of)
+    and all_are_placed(smaller.district_of, larger.district_of)
+}
+
+pub fn nests(smaller: Kind, larger: Kind) -> Bool {
+  require smaller.district_of.size == larger.district_of.size
+  claim result == lies_within(smaller, larger)
+
+  // For each smaller district, a segment that shows which larger district it's in.
+  var example_of = List<Size?>.filled(smaller.districts.size, none)
+  for segment, assigned in smaller.district_of {
+    invariant example_of.size == smaller.districts.size
+    invariant every district, example in example_of {
+      if example is some(at) {
+        at < segment and smaller.district_of[at] == district and larger.district_of[at] is not none
+      }
+    }
+
+    invariant every done in 0..segment {
+      if smaller.district_of[done] is some(district) and larger.district_of[done] is not none {
+        district < example_of.size
+          and example_of[district] is some(at)
+          and larger.district_of[at] == larger.district_of[done]
+      }
+    }
+
+    district = assigned else continue
+    container = larger.district_of[segment] else continue
+    match example_of[district] {
+      none => example_of[district] = segment
+      some(example) => if larger.district_of[example] != container { return false }
+    }
+  }
+
+  smaller.district_of.all(
+    assigned => assigned is not some(district) or example_of[district] is not none
+  )
+}

@@ -1,0 +1,33 @@
+import ./samples
+
+fn columns_nest(smaller: Text, larger: Text) -> Bool {
+  kinds = samples.table_of([smaller, larger]).kinds
+  nests(kinds[0], kinds[1])
+}
+
+test "precincts nest in wards, and wards don't nest in precincts" {
+  expect columns_nest("112233", "AAAABB")
+  expect not columns_nest("AAAABB", "112233")
+}
+
+test "a single exception prevents nesting, wherever it is" {
+  before = each(0, 5000, 9999)
+  expect not columns_nest("1".repeat(10_000), "A".repeat(before) + "B" + "A".repeat(9999 - before))
+}
+
+test "a blank doesn't split a district" { expect columns_nest("1122", ".AB.") }
+
+test "blanks aren't a smaller district that could be split" { expect columns_nest("1..2", "AABB") }
+
+test "blanks aren't a larger district to lie in" { expect not columns_nest("1122", "AA..") }
+
+test "nesting agrees with the model" {
+  for seed in 0..300 {
+    columns = samples.random_columns(seed)
+    for smaller in columns {
+      for larger in columns {
+        expect columns_nest(smaller, larger) == samples.model_nests(smaller, larger)
+      }
+    }
+  }
+}

@@ -1,0 +1,56 @@
+// Tables for tests, and a slow model of nesting that works on their text.
+import random
+import ./segments { Table }
+
+// A column is a Text with a character for each segment, where "." is a blank. The kinds are named
+// K0, K1 and so on.
+pub fn table_of(columns: [Text]) -> Table {
+  var text = "Street"
+  for at in 0..columns.size { text.add(",K{at}") }
+  for segment in 0..columns[0].size {
+    text.add("\nS{segment}")
+    for column in columns { text.add(",{column[segment..segment + 1].replace(".", "")}") }
+  }
+
+  segments.parse(text) catch e { panic("a sample is a valid table: {e.message()}") }
+}
+
+// Independent columns seldom nest, so most of these coarsen an earlier one. A few cells are then
+// changed or blanked, but never the first, so that no kind is left out.
+pub fn random_columns(seed: Int) -> List<Text> {
+  var rng = random.new(seed), columns = List<List<u8>>()
+  segment_count = rng.between(2, 30)
+  for _ in 0..rng.between(1, 9) {
+    district_count = rng.between(1, 12)
+    merged = List.filled_by(26, _ => u8('a' + rng.below(district_count)))
+    parent = if rng.chance(0.8) { rng.choice(columns) } else { none }
+    var column = List.filled_by(segment_count, segment => {
+      if parent is some(cells) and cells[segment] != '.' {
+        merged[cells[segment] - 'a']
+      } else {
+        merged[rng.below(26)]
+      }
+    })
+
+    while rng.chance(0.3) { column[rng.below(segment_count)] = u8('a' + rng.below(12)) }
+    while rng.chance(0.4) { column[1 + rng.below(segment_count - 1)] = '.' }
+    columns.push(column)
+  }
+
+  columns.map(column => column.utf8_lossy())
+}
+
+// The larger districts that one smaller district touches.
+pub fn touched(district: u8, smaller: Str, larger: Str) -> Set<u8> {
+  var found = Set<u8>()
+  for segment in 0..smaller.size {
+    if smaller[segment] == district and larger[segment] != '.' { found.add(larger[segment]) }
+  }
+
+  found
+}
+
+// "Every smaller district lies within exactly one larger district."
+pub fn model_nests(smaller: Str, larger: Str) -> Bool {
+  smaller.bytes.all(district => district == '.' or touched(district, smaller, larger).size == 1)
+}
