@@ -28,3 +28,5 @@
 - Empty rows, and columns with no heading, are skipped. A row with too few or too many cells is
   refused, as are two headings that differ only in case.
 - Rows are numbered as a spreadsheet numbers them.
+- Blanks can make two kinds nest in each other yet differ about a third. They then keep their own
+  boxes, with a solid link each way.

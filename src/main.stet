@@ -3,6 +3,7 @@ import cli
 import io
 import system
 import ./columns { Choice }
+import ./hierarchy
 import ./report
 import ./segments
 
@@ -41,7 +42,8 @@ fn main() -> u8 {
     return report_error(1, problem.message())
   }
 
-  io.with_stdout(add => add(report.write(input))) catch e {
+  found = hierarchy.discover(input.kinds)
+  io.with_stdout(add => add(report.write(input, found))) catch e {
     return report_error(3, "couldn't write the output: {e}")
   }
 

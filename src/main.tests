@@ -31,6 +31,12 @@ test "the report lists everything that was found" with scenarios {
       Council: 2 districts
       School: 2 districts
 
+    Equivalent kinds
+      Ward = Council
+
+    Solid links
+      Precinct nests in Ward = Council
+
     Blank assignments
       Fire is blank on every segment, and is left out
       Ward is blank on 1 segment

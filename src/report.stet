@@ -1,9 +1,23 @@
 // Writes the findings as plain text.
 import printf
+import ./hierarchy { Group, Hierarchy }
 import ./segments { Table }
 
 fn kind_lines(input: Table) -> List<Text> {
   input.kinds.map(kind => "{kind.name}: {kind.districts.size.with_noun("district", "districts")}")
+}
+
+fn group_name(input: Table, group: Group) -> Text {
+  group.map(kind => input.kinds[kind].name).join(" = ")
+}
+
+fn equivalent_lines(input: Table, found: Hierarchy) -> List<Text> {
+  found.groups.filter(group => group.size > 1).map(group => group_name(input, group))
+}
+
+fn link_lines(input: Table, found: Hierarchy) -> List<Text> {
+  names = found.groups.map(group => group_name(input, group))
+  found.links.map(link => "{names[link.smaller]} nests in {names[link.larger]}")
 }
 
 fn blank_lines(input: Table) -> List<Text> {
@@ -26,10 +40,12 @@ fn section(heading: Str, lines: [Text]) -> Text {
   text
 }
 
-pub fn write(input: Table) -> Text {
+pub fn write(input: Table, found: Hierarchy) -> Text {
   sections = [
     section("Address columns", input.address_columns),
     section("Kinds of district", kind_lines(input)),
+    section("Equivalent kinds", equivalent_lines(input, found)),
+    section("Solid links", link_lines(input, found)),
     section("Blank assignments", blank_lines(input)),
   ]
 

@@ -1,0 +1,120 @@
+// Merges equivalent kinds into groups, and links the groups that nest.
+//
+// Blanks mean that nesting isn't transitive. A precinct can be split between two council districts
+// just where its ward is blank, though precincts nest in wards and wards in council districts. So
+// nothing here infers nesting, and links may even form a cycle.
+import graph
+import ./nesting { lies_within }
+import ./segments { Kind }
+
+// Positions in the table's kinds.
+pub type Group = List<Size> where it.size > 0
+
+// Positions in the hierarchy's groups.
+pub data Link { smaller: Size, larger: Size }
+
+pub fn Link.reversed(self) -> Link { Link { smaller: @larger, larger: @smaller } }
+
+pub data Hierarchy {
+  groups: List<Group>,
+  links: List<Link>,
+  nests: List<List<Bool>>,  // whether one group nests in another, linked or not
+}
+
+fn nesting_matrix(kinds: [Kind]) -> List<List<Bool>> {
+  claim result.size == kinds.size and every row in result { row.size == kinds.size }
+  claim every a in 0..kinds.size {
+    every b in 0..kinds.size { result[a][b] == lies_within(kinds[a], kinds[b]) }
+  }
+
+  kinds.map(smaller => kinds.map(larger => nesting.nests(smaller, larger)))
+}
+
+spec fn agree(nests: [List<Bool>], a: Int, b: Int) -> Bool {
+  every other in 0..nests.size {
+    nests[a][other] == nests[b][other] and nests[other][a] == nests[other][b]
+  }
+}
+
+// Two kinds that nest in each other can still differ about a third, where one of them is blank.
+// Merging those would give one of them a link that only the other has earned.
+fn are_equivalent(nests: [List<Bool>], a: Size, b: Size) -> Bool {
+  nests[a] == nests[b] and nests.all(row => row[a] == row[b])
+}
+
+fn merge_equivalent(nests: [List<Bool>]) -> List<Group> {
+  require nests.all(row => row.size == nests.size)
+  claim every group in result {
+    every kind in group { kind < nests.size and agree(nests, group[0], kind) }
+  }
+
+  var groups = List<Group>()
+  for kind in 0..nests.size {
+    match groups.find_where(group => are_equivalent(nests, group[0], kind)) {
+      some(at) => groups[at].push(kind)
+      none => groups.push([kind])
+    }
+  }
+
+  groups
+}
+
+fn every_link(nests: [List<Bool>]) -> List<Link> {
+  claim every link in result {
+    link.smaller < nests.size
+      and link.larger < nests[link.smaller].size
+      and nests[link.smaller][link.larger]
+  }
+
+  var links = List<Link>()
+  for smaller, row in nests {
+    for larger, does_nest in row {
+      if does_nest and smaller != larger { links.push(Link { smaller, larger }) }
+    }
+  }
+
+  links
+}
+
+// A flag for each group, which is set if it's `start` or if links lead up to it from there.
+pub fn reached(group_count: Size, links: [Link], start: Size) -> List<Bool> {
+  upward = graph.Graph.from_edges(group_count, links.map(link => (link.smaller, link.larger)))
+    else panic("links join groups")
+  upward.reached([start])
+}
+
+// Links go one at a time, since in a cycle two of them may each imply the other. A pair that goes
+// both ways stays, to show that its groups would have been merged but for their blanks.
+fn without_implied(group_count: Size, links: [Link]) -> List<Link> {
+  claim every link in result { links.has(link) }
+
+  var kept = copy links
+  for link in links {
+    if links.has(link.reversed()) { continue }
+    others = kept.filter(other => other != link)
+    if reached(group_count, others, link.smaller)[link.larger] { kept = others }
+  }
+
+  kept
+}
+
+pub fn discover(kinds: [Kind]) -> Hierarchy {
+  // Kinds share a box only if each nests in the other.
+  claim every group in result.groups {
+    every a in group {
+      every b in group { lies_within(kinds[a], kinds[b]) }
+    }
+  }
+
+  // A solid link holds for every kind in the boxes at its two ends.
+  claim every link in result.links {
+    every smaller in result.groups[link.smaller] {
+      every larger in result.groups[link.larger] { lies_within(kinds[smaller], kinds[larger]) }
+    }
+  }
+
+  kinds_nest = nesting_matrix(kinds)
+  groups = merge_equivalent(kinds_nest)
+  nests = groups.map(smaller => groups.map(larger => kinds_nest[smaller[0]][larger[0]]))
+  Hierarchy { groups, links: without_implied(groups.size, every_link(nests)), nests }
+}
