@@ -54,3 +54,23 @@ pub fn touched(district: u8, smaller: Str, larger: Str) -> Set<u8> {
 pub fn model_nests(smaller: Str, larger: Str) -> Bool {
   smaller.bytes.all(district => district == '.' or touched(district, smaller, larger).size == 1)
 }
+
+// How many segments are outside the larger district that holds most of their smaller one.
+pub fn model_strays(smaller: Str, larger: Str) -> Int {
+  var strays = 0
+  for district in Set.of(smaller.bytes) {
+    if district == '.' { continue }
+    var cells = List<u8>()
+    for segment in 0..smaller.size {
+      if smaller[segment] == district { cells.push(larger[segment]) }
+    }
+
+    filled = cells.filter(cell => cell != '.')
+    strays += match filled.map(cell => filled.count(other => other == cell)).max() {
+      some(most) => filled.size - most
+      none => cells.size
+    }
+  }
+
+  strays
+}

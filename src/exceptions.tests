@@ -1,0 +1,40 @@
+import ./samples
+
+fn find_in(smaller: Text, larger: Text, max_strays: Int = 99) -> List<Exception>? {
+  kinds = samples.table_of([smaller, larger]).kinds
+  find(members_of(kinds[0]), kinds[1], max_strays)
+}
+
+test "a split district lists its parts, biggest first and without its blanks" {
+  parts: List<Part> = [Part { district: 1, segments: [2, 4] }, Part { district: 0, segments: [1] }]
+  expect find_in("12222", "AAB.B") == [Exception { district: 1, fault: :split(parts) }]
+}
+
+test "a district that is blank throughout is unplaced" {
+  expect find_in("122", "A..") == [Exception { district: 1, fault: :unplaced([1, 2]) }]
+}
+
+test "the worst exception comes first" {
+  expect find_in("112222", "ABAABB")?.map(exception => exception.district) == [1, 0]
+}
+
+test "the search gives up just past the limit" {
+  expect find_in("112222", "ABAABB", max_strays: 3) is not none
+  expect find_in("112222", "ABAABB", max_strays: 2) is none
+}
+
+test "the exceptions are the districts that aren't in exactly one larger district" {
+  for seed in 0..300 {
+    columns = samples.random_columns(seed)
+    kinds = samples.table_of(columns).kinds
+    for a, smaller in columns {
+      for b, larger in columns {
+        found = find(members_of(kinds[a]), kinds[b], smaller.size) else panic("there's no limit")
+        expected =
+          kinds[a].districts.filter(name => { samples.touched(name[0], smaller, larger).size != 1 })
+        expect found.map(each => kinds[a].districts[each.district]).sorted() == expected.sorted()
+        expect found.sum(each => each.stray_count()) == samples.model_strays(smaller, larger)
+      }
+    }
+  }
+}
