@@ -30,3 +30,11 @@
 - Rows are numbered as a spreadsheet numbers them.
 - Blanks can make two kinds nest in each other yet differ about a third. They then keep their own
   boxes, with a solid link each way.
+- Every segment counts as one, however many addresses it has. The tolerance is a share of the
+  segments on which both kinds are filled in.
+- Unless the tolerance is 0, one stray segment is always a near miss, however small the table. The
+  reverse of a nesting that holds gets no such grace.
+- Where blanks let a chain of solid links suggest a nesting that doesn't hold, it gets a dashed link
+  whatever the tolerance.
+- A merged box's near misses are those of its kind with the fewest blanks.
+- If a district is split evenly, the part that comes first in the table counts as its main part.

@@ -4,19 +4,22 @@ import io
 import system
 import ./columns { Choice }
 import ./hierarchy
+import ./near_misses
 import ./report
 import ./segments
 
 // Finds which kinds of district nest inside which.
 data Options {
   file: cli.FileOrDash,  // a CSV file with a row for each street segment, or - for standard input
-  kind: List<Text>,      // treat this column as a kind of district
-  address: List<Text>,   // treat this column as part of the address
-  ignore: List<Text>,    // leave this column out
+  tolerance: near_misses.Percent = 5,  // how many of the segments may stray in a near miss
+  kind: List<Text>,  // treat this column as a kind of district
+  address: List<Text>,  // treat this column as part of the address
+  ignore: List<Text>,  // leave this column out
 }
 
 Options is cli.Cli {
   file as "TABLE",
+  tolerance as "--tolerance PERCENT",
   kind as "--kind COLUMN",
   address as "--address COLUMN",
   ignore as "--ignore COLUMN"
@@ -43,7 +46,8 @@ fn main() -> u8 {
   }
 
   found = hierarchy.discover(input.kinds)
-  io.with_stdout(add => add(report.write(input, found))) catch e {
+  misses = near_misses.find(input.kinds, found, options.tolerance)
+  io.with_stdout(add => add(report.write(input, found, misses))) catch e {
     return report_error(3, "couldn't write the output: {e}")
   }
 

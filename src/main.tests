@@ -37,6 +37,13 @@ test "the report lists everything that was found" with scenarios {
     Solid links
       Precinct nests in Ward = Council
 
+    Near misses
+      1. Precinct almost nests in School. 1 of 4 districts doesn't fit, by 1 segment.
+        Precinct P3 is split
+          2 segments in School South
+          1 segment in School North
+            Ash St 201–299 (row 8)
+
     Blank assignments
       Fire is blank on every segment, and is left out
       Ward is blank on 1 segment
@@ -46,6 +53,14 @@ test "the report lists everything that was found" with scenarios {
   with_tool(() => {
     expect run_command("town.csv") == CommandResult { stdout: expected }
     expect run_command("-", input: town) == CommandResult { stdout: expected }
+  })
+}
+
+test "the tolerance is a percentage" with scenarios {
+  with_tool(() => {
+    expect run_command("town.csv --tolerance 0").stdout.contains("Near misses\n  none\n")
+    expect run_command("town.csv --tolerance 44.5").stdout.contains("Implied: Precinct almost")
+    expect run_command("town.csv --tolerance 101").exit_code == 2
   })
 }
 

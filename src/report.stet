@@ -1,6 +1,8 @@
 // Writes the findings as plain text.
 import printf
+import ./exceptions { Exception }
 import ./hierarchy { Group, Hierarchy }
+import ./near_misses { NearMiss }
 import ./segments { Table }
 
 fn kind_lines(input: Table) -> List<Text> {
@@ -18,6 +20,40 @@ fn equivalent_lines(input: Table, found: Hierarchy) -> List<Text> {
 fn link_lines(input: Table, found: Hierarchy) -> List<Text> {
   names = found.groups.map(group => group_name(input, group))
   found.links.map(link => "{names[link.smaller]} nests in {names[link.larger]}")
+}
+
+fn exception_lines(input: Table, miss: NearMiss, exception: Exception) -> List<Text> {
+  larger = input.kinds[miss.larger_kind]
+  name = input.kinds[miss.smaller_kind].label(exception.district)
+  var lines = List<Text>()
+  match exception.fault {
+    :unplaced(segments) => {
+      lines.push("  {name} has no {larger.name}")
+      for segment in segments { lines.push("    {input.segments[segment].label()}") }
+    }
+    :split(parts) => {
+      lines.push("  {name} is split")
+      for at, part in parts {
+        count = part.segments.size.with_noun("segment", "segments")
+        lines.push("    {count} in {larger.label(part.district)}")
+        if at == 0 { continue }  // Only the strays need looking up.
+        for segment in part.segments { lines.push("      {input.segments[segment].label()}") }
+      }
+    }
+  }
+
+  lines
+}
+
+fn near_miss_lines(input: Table, misses: [NearMiss]) -> List<Text> {
+  var lines = List<Text>()
+  for at, miss in misses {
+    mark = if miss.is_drawn() { "{at + 1}." } else { "Implied:" }
+    lines.push("{mark} {miss.title(input.kinds)}. {miss.summary(input.kinds)}")
+    for exception in miss.exceptions { lines.append(exception_lines(input, miss, exception)) }
+  }
+
+  lines
 }
 
 fn blank_lines(input: Table) -> List<Text> {
@@ -40,12 +76,13 @@ fn section(heading: Str, lines: [Text]) -> Text {
   text
 }
 
-pub fn write(input: Table, found: Hierarchy) -> Text {
+pub fn write(input: Table, found: Hierarchy, misses: [NearMiss]) -> Text {
   sections = [
     section("Address columns", input.address_columns),
     section("Kinds of district", kind_lines(input)),
     section("Equivalent kinds", equivalent_lines(input, found)),
     section("Solid links", link_lines(input, found)),
+    section("Near misses", near_miss_lines(input, misses)),
     section("Blank assignments", blank_lines(input)),
   ]
 

@@ -58,6 +58,12 @@ pub fn Kind.blanks(self) -> List<Size> {
   blanks
 }
 
+// Names a district with its kind, as in "Ward 3", unless the table already has.
+pub fn Kind.label(self, district: Size) -> Text {
+  name = @districts[district]
+  if name.starts_with("{@name} ") { name } else { "{@name} {name}" }
+}
+
 pub fn Segment.label(self) -> Text {
   if @address.is_empty() { "row {@row}" } else { "{@address} (row {@row})" }
 }

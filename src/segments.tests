@@ -15,6 +15,11 @@ test "a blank is never a district" {
   expect ward.blanks() == [0, 2]
 }
 
+test "a district's label names its kind once" {
+  ward = parse("Ward\n3\nWard 4\n").kinds[0]
+  expect (ward.label(0), ward.label(1)) == ("Ward 3", "Ward 4")
+}
+
 test "a kind that is blank throughout is set aside" {
   found = parse("Ward,Fire\n1,\n2, \n")
   expect found.kinds.map(kind => kind.name) == ["Ward"]

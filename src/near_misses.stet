@@ -1,0 +1,107 @@
+// Finds the nesting that almost holds, and decides which of it earns a dashed link.
+import ./exceptions { Exception }
+import ./hierarchy { Group, Hierarchy, Link }
+import ./segments { Kind }
+
+pub type Hundredths = Decimal(2)
+pub type Percent = Hundredths where 0 <= it <= 100, "has to be from 0 to 100"
+
+pub type Standing =
+  | drawn
+  | implied      // it follows from a drawn one and the solid links
+  | contradicts  // solid links suggest that it holds, so it's drawn however far off it is
+
+pub data NearMiss {
+  link: Link,
+  smaller_kind: Size,
+  larger_kind: Size,
+  exceptions: List<Exception>,
+  standing: Standing,
+}
+
+pub fn NearMiss.is_drawn(self) -> Bool { @standing != :implied }
+
+pub fn NearMiss.title(self, kinds: [Kind]) -> Text {
+  verb = if @standing == :contradicts { "doesn't nest" } else { "almost nests" }
+  "{kinds[@smaller_kind].name} {verb} in {kinds[@larger_kind].name}"
+}
+
+pub fn NearMiss.summary(self, kinds: [Kind]) -> Text {
+  districts = kinds[@smaller_kind].districts.size.with_noun("district", "districts")
+  verb = if @exceptions.size == 1 { "doesn't" } else { "don't" }
+  strays = @exceptions.sum(exception => exception.stray_count()).with_noun("segment", "segments")
+  summary = "{@exceptions.size.with_commas()} of {districts} {verb} fit, by {strays}."
+  if @standing == :contradicts {
+    summary + " Blanks hide this from the solid links."
+  } else {
+    summary
+  }
+}
+
+// The kind that stands for its group, which is the one whose blanks can hide the least.
+fn most_complete(kinds: [Kind], group: Group) -> Size {
+  group.min_by(kind => kinds[kind].blanks().size) else panic("a group isn't empty")
+}
+
+// The most stray segments that a near miss may have. One is forgiven even in a small table, unless
+// the nesting holds the other way, or every small ward would almost nest in its biggest precinct.
+fn allowance(smaller: Kind, larger: Kind, tolerance: Percent, nests_in_reverse: Bool) -> Int {
+  var compared = 0
+  for segment, district in smaller.district_of {
+    if district is not none and larger.district_of[segment] is not none { compared += 1 }
+  }
+
+  share = compared * tolerance.units / 10_000
+  if tolerance == 0 or compared == 0 or nests_in_reverse { share } else { max(share, 1) }
+}
+
+// If wards almost nest in school zones, it's no news that the precincts inside them do too. They're
+// marked one at a time, since in a cycle two of them may each imply the other.
+fn mark_implied(edit misses: List<NearMiss>, leads: [List<Bool>]) {
+  for at in 0..misses.size {
+    link = misses[at].link
+    is_implied = misses[at].standing == :drawn and misses.any(other => {
+      other.link != link
+        and other.is_drawn()
+        and leads[link.smaller][other.link.smaller]
+        and leads[other.link.larger][link.larger]
+    })
+
+    if is_implied { misses[at].standing = :implied }
+  }
+}
+
+// Returns those that are drawn, and then those that are implied.
+pub fn find(kinds: [Kind], found: Hierarchy, tolerance: Percent) -> List<NearMiss> {
+  group_count = found.groups.size
+  leads = List.filled_by(group_count, group => hierarchy.reached(group_count, found.links, group))
+  kind_of = found.groups.map(group => most_complete(kinds, group))
+
+  var misses = List<NearMiss>()
+  for smaller, smaller_kind in kind_of {
+    members = exceptions.members_of(kinds[smaller_kind])
+    for larger, larger_kind in kind_of {
+      if found.nests[smaller][larger] { continue }
+
+      is_suggested = leads[smaller][larger]
+      max_strays = if is_suggested {
+        Int.max_value()
+      } else {
+        allowance(kinds[smaller_kind], kinds[larger_kind], tolerance, found.nests[larger][smaller])
+      }
+
+      listed = exceptions.find(members, kinds[larger_kind], max_strays) else continue
+      misses.push(NearMiss {
+        link: Link { smaller, larger },
+        smaller_kind,
+        larger_kind,
+        exceptions: listed,
+        standing: if is_suggested { :contradicts } else { :drawn },
+      })
+    }
+  }
+
+  mark_implied(edit misses, leads)
+  misses.sort_by(miss => not miss.is_drawn())
+  misses
+}
