@@ -1,5 +1,7 @@
-// Tables for tests, and a slow model of nesting that works on their text.
+// Tables and graphs for tests, and a slow model of nesting that works on their text.
 import random
+import ./hierarchy { Link }
+import ./ranks { Edge }
 import ./segments { Table }
 
 // A column is a Text with a character for each segment, where "." is a blank. The kinds are named
@@ -73,4 +75,25 @@ pub fn model_strays(smaller: Str, larger: Str) -> Int {
   }
 
   strays
+}
+
+pub fn solid(smaller: Size, larger: Size) -> Edge {
+  Edge { link: Link { smaller, larger }, is_solid: true }
+}
+
+pub fn dashed(smaller: Size, larger: Size) -> Edge {
+  Edge { link: Link { smaller, larger }, is_solid: false }
+}
+
+// A number of boxes, and at least one edge at each of them. The edges may form cycles.
+pub fn random_edges(seed: Int) -> (Size, List<Edge>) {
+  var rng = random.new(seed), edges = List<Edge>()
+  box_count = rng.between(2, 9)
+  for box in 0..box_count + rng.below(5) {
+    smaller = box % box_count
+    larger = (smaller + 1 + rng.below(box_count - 1)) % box_count
+    edges.push(if rng.chance(0.7) { solid(smaller, larger) } else { dashed(smaller, larger) })
+  }
+
+  (box_count, edges)
 }
