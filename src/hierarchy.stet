@@ -10,6 +10,10 @@ import ./segments { Kind }
 // Positions in the table's kinds.
 pub type Group = List<Size> where it.size > 0
 
+pub fn name_of(kinds: [Kind], group: Group) -> Text {
+  group.map(kind => kinds[kind].name).join(" = ")
+}
+
 // Positions in the hierarchy's groups.
 pub data Link { smaller: Size, larger: Size }
 

@@ -5,12 +5,15 @@ import system
 import ./columns { Choice }
 import ./hierarchy
 import ./near_misses
+import ./picture
 import ./report
 import ./segments
 
-// Finds which kinds of district nest inside which.
+// Finds which kinds of district nest inside which, and draws them as SVG.
 data Options {
   file: cli.FileOrDash,  // a CSV file with a row for each street segment, or - for standard input
+  out: cli.File?,  // save to this file instead of printing
+  text: Bool,  // write a full report in plain text instead of the picture
   tolerance: near_misses.Percent = 5,  // how many of the segments may stray in a near miss
   kind: List<Text>,  // treat this column as a kind of district
   address: List<Text>,  // treat this column as part of the address
@@ -19,6 +22,7 @@ data Options {
 
 Options is cli.Cli {
   file as "TABLE",
+  out as "-o --out FILE",
   tolerance as "--tolerance PERCENT",
   kind as "--kind COLUMN",
   address as "--address COLUMN",
@@ -35,10 +39,30 @@ fn report_error(exit_code: u8, message: Str) -> u8 {
   io.report(exit_code, "nest: {system.unquoted_line(message)}")
 }
 
+type WouldOverwrite {}
+
+// Refuses a table that the output would replace, even one that was redirected to standard input.
+fn read_table(source: Path?, out: Path?) -> List<u8> {
+  if source is some(path) {
+    if out is some(target) and io.is_same_file(path, target) { fail WouldOverwrite {} }
+    return io.reader(path).read_all()
+  }
+
+  redirected = io.open_stdin() else return io.read_stdin()
+  if out is some(target) and io.stat(target) is some(existing) {
+    if existing.is_same_file(redirected.stat()) { fail WouldOverwrite {} }
+  }
+
+  redirected.read_all()
+}
+
 fn main() -> u8 {
   options = cli.read<Options>("nest") catch e { return cli.report(e) }
-  bytes = io.reader_or_stdin(options.file.path()).read_all() catch e {
-    return report_error(2, "{e}")
+  bytes = read_table(options.file.path(), options.out?.path()) catch e {
+    return match e {
+      WouldOverwrite(_) => report_error(2, "--out is the table itself")
+      io.Error(reason) => report_error(2, "{reason}")
+    }
   }
 
   input = segments.parse(bytes, options.column_choices()) catch problem {
@@ -47,7 +71,13 @@ fn main() -> u8 {
 
   found = hierarchy.discover(input.kinds)
   misses = near_misses.find(input.kinds, found, options.tolerance)
-  io.with_stdout(add => add(report.write(input, found, misses))) catch e {
+  output = if options.text {
+    report.write(input, found, misses)
+  } else {
+    picture.draw(input, found)
+  }
+
+  io.save_or_print(options.out?.path(), add => add(output)) catch e {
     return report_error(3, "couldn't write the output: {e}")
   }
 

@@ -1,5 +1,7 @@
 // These tests run the real main on a simulated machine.
-import server/scenarios { CommandResult, run_command, start_command }
+import server/scenarios {
+  CommandResult, check_all_or_nothing, read_file, run_command, start_command,
+}
 
 const town = """
   Street,From,To,Precinct,Ward,Council,School,Fire
@@ -51,23 +53,46 @@ test "the report lists everything that was found" with scenarios {
 
     """
   with_tool(() => {
-    expect run_command("town.csv") == CommandResult { stdout: expected }
-    expect run_command("-", input: town) == CommandResult { stdout: expected }
+    expect run_command("town.csv --text") == CommandResult { stdout: expected }
+    expect run_command("- --text", input: town) == CommandResult { stdout: expected }
   })
+}
+
+test "the picture is printed, or saved" with scenarios {
+  with_tool(() => {
+    printed = run_command("town.csv")
+    expect printed.exit_code == 0 and printed.stdout.starts_with("<svg ")
+    expect run_command("town.csv -o town.svg") == CommandResult {}
+    expect read_file("town.svg") == printed.stdout
+    expect run_command("town.csv -o missing/town.svg").exit_code == 3
+  })
+}
+
+test "the table is never overwritten" with scenarios {
+  with_tool(() => {
+    expect run_command("town.csv -o ./town.csv")
+      == CommandResult { exit_code: 2, stderr: "nest: --out is the table itself\n" }
+    expect read_file("town.csv") == town
+  })
+}
+
+test "whatever fails, the output is saved whole or not at all" with scenarios {
+  with_tool(() => check_all_or_nothing("town.csv --text -o town.txt"))
 }
 
 test "the tolerance is a percentage" with scenarios {
   with_tool(() => {
-    expect run_command("town.csv --tolerance 0").stdout.contains("Near misses\n  none\n")
-    expect run_command("town.csv --tolerance 44.5").stdout.contains("Implied: Precinct almost")
-    expect run_command("town.csv --tolerance 101").exit_code == 2
+    expect run_command("town.csv --text --tolerance 0").stdout.contains("Near misses\n  none\n")
+    expect run_command("town.csv --text --tolerance 44.5").stdout
+      .contains("Implied: Precinct almost")
+    expect run_command("town.csv --text --tolerance 101").exit_code == 2
   })
 }
 
 test "options overrule the guess at what a column is for" with scenarios {
   with_tool(() => {
     input = "Calle,High,Notes\nRoble,North,new\n"
-    report = run_command("- --address calle --kind High --ignore NOTES", input: input).stdout
+    report = run_command("- --text --address calle --kind High --ignore NOTES", input: input).stdout
     expect report.starts_with(
       "Address columns\n  Calle\n\nKinds of district\n  High: 1 district\n\n"
     )
@@ -79,7 +104,7 @@ test "options overrule the guess at what a column is for" with scenarios {
 
 test "a name can't send escape codes to the terminal" with scenarios {
   with_tool(() => {
-    expect run_command("-", input: "Ward\u{1b}[2J\n1\n").stdout.contains("Ward\u{fffd}[2J")
+    expect run_command("- --text", input: "Ward\u{1b}[2J\n1\n").stdout.contains("Ward\u{fffd}[2J")
   })
 }
 

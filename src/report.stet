@@ -1,7 +1,7 @@
 // Writes the findings as plain text.
 import printf
 import ./exceptions { Exception }
-import ./hierarchy { Group, Hierarchy }
+import ./hierarchy { Hierarchy }
 import ./near_misses { NearMiss }
 import ./segments { Table }
 
@@ -9,16 +9,12 @@ fn kind_lines(input: Table) -> List<Text> {
   input.kinds.map(kind => "{kind.name}: {kind.districts.size.with_noun("district", "districts")}")
 }
 
-fn group_name(input: Table, group: Group) -> Text {
-  group.map(kind => input.kinds[kind].name).join(" = ")
-}
-
 fn equivalent_lines(input: Table, found: Hierarchy) -> List<Text> {
-  found.groups.filter(group => group.size > 1).map(group => group_name(input, group))
+  found.groups.filter(group => group.size > 1).map(group => hierarchy.name_of(input.kinds, group))
 }
 
 fn link_lines(input: Table, found: Hierarchy) -> List<Text> {
-  names = found.groups.map(group => group_name(input, group))
+  names = found.groups.map(group => hierarchy.name_of(input.kinds, group))
   found.links.map(link => "{names[link.smaller]} nests in {names[link.larger]}")
 }
 

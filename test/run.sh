@@ -19,8 +19,20 @@ expect_text() {
 }
 
 printf 'Street,Precinct,Ward\nOak St,1,A\nElm St,2,A\n' > town.csv
-expect_exit 0 "$PROGRAM" town.csv
+expect_exit 0 "$PROGRAM" town.csv --text
 expect_text out 'Precinct: 2 districts'
+
+expect_exit 0 "$PROGRAM" town.csv -o town.svg
+expect_text town.svg 'Precinct nests in Ward'
+
+ln -s town.csv alias.csv
+expect_exit 2 "$PROGRAM" town.csv -o alias.csv
+expect_exit 2 "$PROGRAM" - -o town.csv < town.csv
+expect_text town.csv 'Oak St'
+
+expect_exit 0 "$PROGRAM" - -o redirected.svg < town.csv
+cmp town.svg redirected.svg
+cat town.csv | "$PROGRAM" - | cmp town.svg -
 
 expect_exit 2 "$PROGRAM" missing
 expect_text err 'no such file or folder'

@@ -1,0 +1,135 @@
+// Draws the hierarchy's boxes and links.
+import markup
+import ./drawing { Block, navy, slate }
+import ./hierarchy { Group, Link }
+import ./lanes { box_width }
+import ./layout { Node, Point, Route }
+import ./ranks { Edge }
+import ./segments { Kind }
+
+const padding = 10
+const shelf_gap = 20
+
+fn label(kinds: [Kind], group: Group) -> Block {
+  var block = Block { width: box_width - 2 * padding }
+  for at, kind in group {
+    block.write_centered(if at == 0 { kinds[kind].name } else { "= {kinds[kind].name}" }, :name)
+  }
+
+  block.write_centered(kinds[group[0]].districts.size.with_noun("district", "districts"), :aside)
+  for kind in group {
+    count = kinds[kind].blanks().size
+    if count == 0 { continue }
+    blanks = count.with_noun("blank", "blanks")
+    block.write_centered(
+      if group.size == 1 { blanks } else { "{kinds[kind].name}: {blanks}" },
+      :blank,
+    )
+  }
+
+  block
+}
+
+fn box(text: Block, height: Int, is_on_trunk: Bool) -> Block {
+  (fill, stroke, weight) = if is_on_trunk { ("#e2edf8", navy, 2) } else { ("#fff", slate, 1) }
+  var block = Block { width: box_width, height }
+  block.marks.push("""
+    <rect width="{box_width}" height="{height}" rx="8" fill="{fill}" stroke="{stroke}" stroke-width="{weight}"/>
+
+    """)
+  block.place(text, padding, (height - text.height) / 2)
+  block
+}
+
+fn path_through(points: [Point]) -> Text {
+  var path = "M{points[0].x} {points[0].y}"
+  for step in 1..points.size {
+    (from, to) = (points[step - 1], points[step])
+    middle = (from.y + to.y) / 2
+    path.add(
+      if from.x == to.x { "V{to.y}" } else { "C{from.x} {middle} {to.x} {middle} {to.x} {to.y}" }
+    )
+  }
+
+  path
+}
+
+// A line with an arrowhead at the larger kind. The title shows when a pointer rests on it.
+pub fn arrow(route: Route, title: Str) -> Html {
+  var points = if route.larger_is_above { route.points.reversed() } else { copy route.points }
+  tip = points[points.size - 1]
+  base_y = tip.y + if route.larger_is_above { 10 } else { -10 }
+  points[points.size - 1].y = base_y
+
+  (color, weight) = if route.is_on_trunk { (navy, 4) } else { (slate, 2) }
+  head = "M{tip.x} {tip.y}L{tip.x - 3 - weight} {base_y}H{tip.x + 3 + weight}Z"
+  """
+    <g class="solid"><title>{title}</title><path d="{path_through(points)}" fill="none" stroke="{color}" stroke-width="{weight}"/><path d="{head}" fill="{color}"/></g>
+
+    """
+}
+
+// The groups that have links, with the trunk down the middle.
+pub fn linked(kinds: [Kind], groups: [Group], edges: [Edge]) -> Block {
+  shown = List<Size>.filled_by(groups.size, at => at).filter(group => is_linked(group, edges))
+  labels = shown.map(group => label(kinds, groups[group]))
+  nodes = List.filled_by(shown.size, at => Node {
+    district_count: kinds[groups[shown[at]][0]].districts.size,
+    height: labels[at].height + 2 * padding,
+  })
+
+  laid = layout.arrange(nodes, edges.map(edge => renumbered(edge, shown)))
+
+  var centered = Block { width: 0 }
+  for at, route in laid.routes {
+    link = edges[at].link
+    (smaller, larger) = (groups[link.smaller], groups[link.larger])
+    title = "{hierarchy.name_of(kinds, smaller)} nests in {hierarchy.name_of(kinds, larger)}"
+    centered.marks.push(arrow(route, title))
+  }
+
+  for at, frame in laid.frames {
+    centered.place(
+      box(labels[at], frame.height, frame.is_on_trunk),
+      frame.x - box_width / 2,
+      frame.top,
+    )
+  }
+
+  var block = Block { width: 2 * laid.half_width }
+  block.place(centered, laid.half_width, 0)
+  block
+}
+
+fn is_linked(group: Size, edges: [Edge]) -> Bool {
+  edges.any(edge => edge.link.smaller == group or edge.link.larger == group)
+}
+
+fn renumbered(edge: Edge, shown: [Size]) -> Edge {
+  smaller = shown.find(edge.link.smaller) else panic("a linked group is shown")
+  larger = shown.find(edge.link.larger) else panic("a linked group is shown")
+  Edge { ..edge, link: Link { smaller, larger } }
+}
+
+// The groups that have no links go on shelves, where their height can't suggest a rank.
+pub fn unlinked(kinds: [Kind], groups: [Group], edges: [Edge], width: Int) -> Block? {
+  var labels = List<Block>()
+  for at, group in groups {
+    if not is_linked(at, edges) { labels.push(label(kinds, group)) }
+  }
+
+  tallest = try labels.map(text => text.height).max()
+  var block = Block { width }
+  block.write_centered("Not linked to any other box", :subheading)
+  pitch = box_width + shelf_gap
+  for row in labels.chunks((width + shelf_gap) / pitch) {
+    var shelf = Block { width: row.size * pitch - shelf_gap }
+    for at, text in row {
+      shelf.place(box(text, tallest + 2 * padding, false), at * pitch, 0)
+    }
+
+    block.append(shelf, gap: 12)
+  }
+
+  block
+}

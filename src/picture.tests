@@ -1,0 +1,40 @@
+import ./samples
+
+fn draw_columns(columns: [Text]) -> Text {
+  input = samples.table_of(columns)
+  draw(input, hierarchy.discover(input.kinds))
+}
+
+// The titles of the links of one class, apart from the key's sample.
+fn links(svg: Str, class: Str) -> List<Text> {
+  var titles = List<Text>()
+  for line in svg.lines() {
+    rest = line.strip_prefix("<g class=\"{class}\"><title>K") else continue
+    titles.push("K{rest.cut('<').0}")
+  }
+
+  titles
+}
+
+test "a merged box names all of its kinds, and implied links aren't drawn" {
+  svg = draw_columns(["12344", "aabbb", "yyxx.", "zzzzz"])
+  expect links(svg, "solid") == ["K0 nests in K1 = K2", "K1 = K2 nests in K3"]
+  expect svg.contains(">K1</text>") and svg.contains(">= K2</text>")
+  expect svg.contains(">K2: 1 blank</text>")
+  expect not svg.contains("Not linked")
+}
+
+test "an arrowhead is at the larger kind" {
+  points: List<Point> = [Point { x: 0, y: 0 }, Point { x: 0, y: 50 }]
+  route = Route { points, larger_is_above: true, is_on_trunk: false }
+  expect diagram.arrow(route, "").text().contains("d=\"M0 0L-5 10H5Z\"")
+  expect diagram.arrow(Route { ..route, larger_is_above: false }, "")
+    .text()
+    .contains("d=\"M0 50L-5 40H5Z\"")
+}
+
+test "kinds with no links are still shown" {
+  svg = draw_columns(["1122", "abab"])
+  expect links(svg, "solid") == []
+  expect svg.contains("Not linked") and svg.contains(">K0</text>") and svg.contains(">K1</text>")
+}
