@@ -1,9 +1,11 @@
 // Draws the hierarchy's boxes and links.
 import markup
-import ./drawing { Block, navy, slate }
-import ./hierarchy { Group, Link }
+import ./badges
+import ./drawing { Block, navy, orange, slate }
+import ./hierarchy { Group, Hierarchy, Link }
 import ./lanes { box_width }
 import ./layout { Node, Point, Route }
+import ./near_misses { NearMiss }
 import ./ranks { Edge }
 import ./segments { Kind }
 
@@ -55,39 +57,64 @@ fn path_through(points: [Point]) -> Text {
 }
 
 // A line with an arrowhead at the larger kind. The title shows when a pointer rests on it.
-pub fn arrow(route: Route, title: Str) -> Html {
+pub fn arrow(route: Route, is_solid: Bool, title: Str) -> Html {
   var points = if route.larger_is_above { route.points.reversed() } else { copy route.points }
   tip = points[points.size - 1]
   base_y = tip.y + if route.larger_is_above { 10 } else { -10 }
   points[points.size - 1].y = base_y
 
-  (color, weight) = if route.is_on_trunk { (navy, 4) } else { (slate, 2) }
+  (class, dashes) = if is_solid { ("solid", "none") } else { ("dashed", "7 5") }
+  (color, weight) = if not is_solid {
+    (orange, 2)
+  } else if route.is_on_trunk {
+    (navy, 4)
+  } else {
+    (slate, 2)
+  }
+
   head = "M{tip.x} {tip.y}L{tip.x - 3 - weight} {base_y}H{tip.x + 3 + weight}Z"
   """
-    <g class="solid"><title>{title}</title><path d="{path_through(points)}" fill="none" stroke="{color}" stroke-width="{weight}"/><path d="{head}" fill="{color}"/></g>
+    <g class="{class}"><title>{title}</title><path d="{path_through(points)}" fill="none" stroke="{color}" stroke-width="{weight}" stroke-dasharray="{dashes}"/><path d="{head}" fill="{color}"/></g>
 
     """
 }
 
+// The solid links, and then the dashed ones.
+fn edges_of(found: Hierarchy, dashed: [NearMiss]) -> List<Edge> {
+  found.links.map(link => Edge { link, is_solid: true })
+    + dashed.map(miss => Edge { link: miss.link, is_solid: false })
+}
+
+fn arrows(kinds: [Kind], found: Hierarchy, dashed: [NearMiss], routes: [Route]) -> List<Html> {
+  var marks = List<Html>()
+  for at, link in found.links {
+    marks.push(arrow(routes[at], is_solid: true, title: found.describe(kinds, link)))
+  }
+
+  for at, miss in dashed {
+    marks.push(arrow(routes[found.links.size + at], is_solid: false, title: miss.title(kinds)))
+  }
+
+  for at, spot in badges.place(routes, first_dashed: found.links.size) {
+    marks.push(drawing.badge(at + 1, spot.x, spot.y))
+  }
+
+  marks
+}
+
 // The groups that have links, with the trunk down the middle.
-pub fn linked(kinds: [Kind], groups: [Group], edges: [Edge]) -> Block {
-  shown = List<Size>.filled_by(groups.size, at => at).filter(group => is_linked(group, edges))
-  labels = shown.map(group => label(kinds, groups[group]))
+pub fn linked(kinds: [Kind], found: Hierarchy, dashed: [NearMiss]) -> Block {
+  edges = edges_of(found, dashed)
+  shown = List<Size>.filled_by(found.groups.size, at => at).filter(group => is_linked(group, edges))
+  labels = shown.map(group => label(kinds, found.groups[group]))
   nodes = List.filled_by(shown.size, at => Node {
-    district_count: kinds[groups[shown[at]][0]].districts.size,
+    district_count: kinds[found.groups[shown[at]][0]].districts.size,
     height: labels[at].height + 2 * padding,
   })
 
   laid = layout.arrange(nodes, edges.map(edge => renumbered(edge, shown)))
 
-  var centered = Block { width: 0 }
-  for at, route in laid.routes {
-    link = edges[at].link
-    (smaller, larger) = (groups[link.smaller], groups[link.larger])
-    title = "{hierarchy.name_of(kinds, smaller)} nests in {hierarchy.name_of(kinds, larger)}"
-    centered.marks.push(arrow(route, title))
-  }
-
+  var centered = Block { width: 0, marks: arrows(kinds, found, dashed, laid.routes) }
   for at, frame in laid.frames {
     centered.place(
       box(labels[at], frame.height, frame.is_on_trunk),
@@ -112,9 +139,10 @@ fn renumbered(edge: Edge, shown: [Size]) -> Edge {
 }
 
 // The groups that have no links go on shelves, where their height can't suggest a rank.
-pub fn unlinked(kinds: [Kind], groups: [Group], edges: [Edge], width: Int) -> Block? {
+pub fn unlinked(kinds: [Kind], found: Hierarchy, dashed: [NearMiss], width: Int) -> Block? {
+  edges = edges_of(found, dashed)
   var labels = List<Block>()
-  for at, group in groups {
+  for at, group in found.groups {
     if not is_linked(at, edges) { labels.push(label(kinds, group)) }
   }
 

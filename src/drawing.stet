@@ -10,6 +10,8 @@ pub const navy = "#1f4e79"
 pub const orange = "#b84a00"
 pub const purple = "#6d3fa3"
 
+pub const badge_radius = 10
+
 // The widths below are Arial's, which the other two fonts share.
 pub const font_family = "Arial, Helvetica, 'Liberation Sans', sans-serif"
 
@@ -60,6 +62,15 @@ fn Style.wrap(self, text: Str, width: Int) -> List<Text> {
   }
 
   lines
+}
+
+// The number that ties a dashed link to its inset.
+pub fn badge(number: Int, x: Int, y: Int) -> Html {
+  size = if number < 100 { 12 } else { 9 }
+  """
+    <circle cx="{x}" cy="{y}" r="{badge_radius}" fill="{orange}"/><text x="{x}" y="{y + size / 3}" font-size="{size}" font-weight="bold" fill="#fff" text-anchor="middle">{number}</text>
+
+    """
 }
 
 // Its origin is its top left corner.

@@ -25,6 +25,10 @@ pub data Hierarchy {
   nests: List<List<Bool>>,  // whether one group nests in another, linked or not
 }
 
+pub fn Hierarchy.describe(self, kinds: [Kind], link: Link) -> Text {
+  "{name_of(kinds, @groups[link.smaller])} nests in {name_of(kinds, @groups[link.larger])}"
+}
+
 fn nesting_matrix(kinds: [Kind]) -> List<List<Bool>> {
   claim result.size == kinds.size and every row in result { row.size == kinds.size }
   claim every a in 0..kinds.size {

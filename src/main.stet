@@ -74,7 +74,7 @@ fn main() -> u8 {
   output = if options.text {
     report.write(input, found, misses)
   } else {
-    picture.draw(input, found)
+    picture.draw(input, found, misses)
   }
 
   io.save_or_print(options.out?.path(), add => add(output)) catch e {

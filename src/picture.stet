@@ -4,11 +4,12 @@ import ./diagram
 import ./drawing { Block, font_family }
 import ./hierarchy { Hierarchy }
 import ./layout { Point, Route }
-import ./ranks { Edge }
+import ./near_misses { NearMiss }
 import ./segments { Table }
 
 const margin = 32
 const min_width = 900
+const key_width = 280
 
 fn heading(input: Table, width: Int) -> Block {
   kinds = input.kinds.size.with_noun("kind of district", "kinds of district")
@@ -25,33 +26,46 @@ fn heading(input: Table, width: Int) -> Block {
   block
 }
 
-fn key() -> Block {
+fn key_entry(is_solid: Bool, meaning: Str) -> Block {
   sample = Route {
     points: [Point { x: 8, y: 0 }, Point { x: 8, y: 32 }],
     larger_is_above: true,
     is_on_trunk: false,
   }
 
-  var block = Block { width: 280, marks: [diagram.arrow(sample, "A solid link")] }
-  block.write(
-    "Nests: every district lies within exactly one district of the kind that it points to.",
-    :aside,
-    indent: 24,
-  )
+  var block = Block { width: key_width, marks: [diagram.arrow(sample, is_solid, title: "Example")] }
+  block.write(meaning, :aside, indent: 24)
   block
 }
 
-pub fn draw(input: Table, found: Hierarchy) -> Text {
-  edges = found.links.map(link => Edge { link, is_solid: true })
-  linked = diagram.linked(input.kinds, found.groups, edges)
+fn key(has_dashed: Bool) -> Block {
+  solid = key_entry(
+    true,
+    "Nests: every district lies within exactly one district of the kind that it points to.",
+  )
+  if not has_dashed { return solid }
+
+  dashed = key_entry(
+    false,
+    "Doesn't quite nest: the inset with its number shows the districts responsible.",
+  )
+  var block = Block { width: 2 * key_width + margin }
+  block.place(solid, 0, 0)
+  block.place(dashed, key_width + margin, 0)
+  block
+}
+
+pub fn draw(input: Table, found: Hierarchy, misses: [NearMiss]) -> Text {
+  dashed = misses.filter(miss => miss.is_drawn())
+  linked = diagram.linked(input.kinds, found, dashed)
   var page = Block { width: max(linked.width, min_width) }
   page.append(heading(input, page.width), gap: 0)
-  if not edges.is_empty() {
+  if linked.height > 0 {
     page.append(linked, gap: 28)
-    page.append(key(), gap: 28)
+    page.append(key(has_dashed: not dashed.is_empty()), gap: 28)
   }
 
-  if diagram.unlinked(input.kinds, found.groups, edges, page.width) is some(shelves) {
+  if diagram.unlinked(input.kinds, found, dashed, page.width) is some(shelves) {
     page.append(shelves, gap: 28)
   }
 

@@ -2,7 +2,8 @@ import ./samples
 
 fn draw_columns(columns: [Text]) -> Text {
   input = samples.table_of(columns)
-  draw(input, hierarchy.discover(input.kinds))
+  found = hierarchy.discover(input.kinds)
+  draw(input, found, near_misses.find(input.kinds, found, tolerance: 5))
 }
 
 // The titles of the links of one class, apart from the key's sample.
@@ -24,11 +25,20 @@ test "a merged box names all of its kinds, and implied links aren't drawn" {
   expect not svg.contains("Not linked")
 }
 
+test "a single exception makes a link dashed, and an implied near miss isn't drawn" {
+  svg = draw_columns(["112233445566", "AAAABBBBCCCC", "NNNNNNNSSSSS"])
+  expect links(svg, "solid") == ["K0 nests in K1"]
+  expect links(svg, "dashed") == ["K1 almost nests in K2"]
+  for line in svg.lines() {
+    expect line.starts_with("<g class=\"dashed\">") == line.contains("stroke-dasharray=\"7 5\"")
+  }
+}
+
 test "an arrowhead is at the larger kind" {
   points: List<Point> = [Point { x: 0, y: 0 }, Point { x: 0, y: 50 }]
   route = Route { points, larger_is_above: true, is_on_trunk: false }
-  expect diagram.arrow(route, "").text().contains("d=\"M0 0L-5 10H5Z\"")
-  expect diagram.arrow(Route { ..route, larger_is_above: false }, "")
+  expect diagram.arrow(route, true, "").text().contains("d=\"M0 0L-5 10H5Z\"")
+  expect diagram.arrow(Route { ..route, larger_is_above: false }, true, "")
     .text()
     .contains("d=\"M0 50L-5 40H5Z\"")
 }

@@ -13,11 +13,6 @@ fn equivalent_lines(input: Table, found: Hierarchy) -> List<Text> {
   found.groups.filter(group => group.size > 1).map(group => hierarchy.name_of(input.kinds, group))
 }
 
-fn link_lines(input: Table, found: Hierarchy) -> List<Text> {
-  names = found.groups.map(group => hierarchy.name_of(input.kinds, group))
-  found.links.map(link => "{names[link.smaller]} nests in {names[link.larger]}")
-}
-
 fn exception_lines(input: Table, miss: NearMiss, exception: Exception) -> List<Text> {
   larger = input.kinds[miss.larger_kind]
   name = input.kinds[miss.smaller_kind].label(exception.district)
@@ -77,7 +72,7 @@ pub fn write(input: Table, found: Hierarchy, misses: [NearMiss]) -> Text {
     section("Address columns", input.address_columns),
     section("Kinds of district", kind_lines(input)),
     section("Equivalent kinds", equivalent_lines(input, found)),
-    section("Solid links", link_lines(input, found)),
+    section("Solid links", found.links.map(link => found.describe(input.kinds, link))),
     section("Near misses", near_miss_lines(input, misses)),
     section("Blank assignments", blank_lines(input)),
   ]
