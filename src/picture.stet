@@ -3,6 +3,7 @@ import markup
 import ./diagram
 import ./drawing { Block, font_family }
 import ./hierarchy { Hierarchy }
+import ./insets
 import ./layout { Point, Route }
 import ./near_misses { NearMiss }
 import ./segments { Table }
@@ -68,6 +69,9 @@ pub fn draw(input: Table, found: Hierarchy, misses: [NearMiss]) -> Text {
   if diagram.unlinked(input.kinds, found, dashed, page.width) is some(shelves) {
     page.append(shelves, gap: 28)
   }
+
+  panels = insets.of_near_misses(input, dashed)
+  if not panels.is_empty() { page.append(insets.in_columns(panels, page.width), gap: 28) }
 
   (width, height) = (page.width + 2 * margin, page.height + 2 * margin)
   svg: Html = """

@@ -1,0 +1,130 @@
+// Draws the small panels below the hierarchy, which show the districts behind each dashed link.
+import markup
+import ./drawing { Block, badge_radius, orange }
+import ./exceptions { Exception, Part }
+import ./near_misses { NearMiss }
+import ./segments { Table }
+
+const panel_width = 288
+const padding = 12
+const inner_width = panel_width - 2 * padding
+const panel_gap = 18
+
+// A near miss with more exceptions than this continues in another panel.
+const exceptions_per_panel = 4
+
+// The text report lists all of them.
+const addresses_shown = 3
+
+const bar_height = 14
+const indent = 16
+
+fn panel(content: Block, border: Str) -> Block {
+  height = content.height + 2 * padding
+  var block = Block { width: panel_width, height }
+  block.marks.push("""
+    <rect width="{panel_width}" height="{height}" rx="8" fill="#fcfbf9" stroke="{border}"/>
+
+    """)
+  block.place(content, padding, padding)
+  block
+}
+
+fn write_addresses(edit block: Block, input: Table, segments: [Size], at_indent: Int) {
+  for segment in segments.first_items(addresses_shown) {
+    block.write(input.segments[segment].label(), :aside, at_indent)
+  }
+
+  rest = segments.size - addresses_shown
+  if rest > 0 {
+    block.write("and {rest.with_commas()} more", :aside, at_indent)
+  }
+}
+
+// The main part is blue, and the strays are shades of orange.
+fn part_color(at: Size) -> Text {
+  if at == 0 { "#9dbfe0" } else if at % 2 == 1 { "#e0701f" } else { "#f3b27a" }
+}
+
+// Shares out the bar's width by segments, after giving each part enough to be seen.
+fn bar_widths(parts: [Part]) -> List<Int> {
+  least = min(6, inner_width / (2 * parts.size))
+  spare = inner_width - least * parts.size
+  total = parts.sum(part => part.segments.size)
+  var widths = List<Int>(), done = 0
+  for part in parts {
+    start = spare * done / total
+    done += part.segments.size
+    widths.push(least + spare * done / total - start)
+  }
+
+  widths
+}
+
+fn swatch(x: Int, y: Int, width: Int, height: Int, color: Str) -> Html {
+  "<rect x=\"{x}\" y=\"{y}\" width=\"{width}\" height=\"{height}\" fill=\"{color}\"/>\n"
+}
+
+// The bar is the smaller district, and its pieces are the larger districts that cut it.
+fn draw_split(edit block: Block, input: Table, miss: NearMiss, parts: [Part]) {
+  var x = 0
+  for at, width in bar_widths(parts) {
+    block.marks.push(swatch(x, block.height + 2, width, bar_height, part_color(at)))
+    x += width
+  }
+
+  block.height += bar_height + 6
+  for at, part in parts {
+    name = input.kinds[miss.larger_kind].label(part.district)
+    block.marks.push(swatch(0, block.height + 3, 10, 10, part_color(at)))
+    block.write("{name}: {part.segments.size.with_noun("segment", "segments")}", :body, indent)
+    if at > 0 { write_addresses(edit block, input, part.segments, indent) }
+  }
+}
+
+fn draw_exception(edit block: Block, input: Table, miss: NearMiss, exception: Exception) {
+  block.height += 10
+  block.write(input.kinds[miss.smaller_kind].label(exception.district), :subheading)
+  match exception.fault {
+    :split(parts) => draw_split(edit block, input, miss, parts)
+    :unplaced(segments) => {
+      block.write("has no {input.kinds[miss.larger_kind].name} on any of its segments", :blank)
+      write_addresses(edit block, input, segments, indent)
+    }
+  }
+}
+
+pub fn of_near_misses(input: Table, dashed: [NearMiss]) -> List<Block> {
+  var panels = List<Block>()
+  for at, miss in dashed {
+    var is_first = true
+    for listed in miss.exceptions.chunks(exceptions_per_panel) {
+      var content = Block { width: inner_width, marks: [drawing.badge(at + 1, badge_radius, 9)] }
+      content.write(miss.title(input.kinds), :miss_heading, indent: 28)
+      content.write(
+        if is_first { miss.summary(input.kinds) } else { "Continued" },
+        :aside,
+        indent: 28,
+      )
+      for exception in listed { draw_exception(edit content, input, miss, exception) }
+      panels.push(panel(content, border: orange))
+      is_first = false
+    }
+  }
+
+  panels
+}
+
+// Adds each panel to the column that is shortest so far.
+pub fn in_columns(panels: [Block], max_width: Int) -> Block {
+  pitch = panel_width + panel_gap
+  var tops = List.filled(min((max_width + panel_gap) / pitch, panels.size), 0)
+  var block = Block { width: tops.size * pitch - panel_gap }
+  for each in panels {
+    column = tops.find_min_by(top => top) else panic("the page is wider than a panel")
+    block.place(each, column * pitch, tops[column])
+    tops[column] += each.height + panel_gap
+  }
+
+  block
+}

@@ -1,0 +1,59 @@
+import ./hierarchy
+import ./samples
+
+// The lines of text in each panel.
+fn texts(panels: [Block]) -> List<List<Text>> {
+  panels.map(each => {
+    var lines = List<Text>()
+    for line in Html.join(each.marks).text().lines() {
+      rest = line.strip_suffix("</text>") else continue
+      lines.push(rest.cut_last('>').1 else panic("text is in a tag"))
+    }
+
+    lines
+  })
+}
+
+fn insets_of(columns: [Text], tolerance: near_misses.Percent = 5) -> List<List<Text>> {
+  input = samples.table_of(columns)
+  misses = near_misses.find(input.kinds, hierarchy.discover(input.kinds), tolerance)
+  texts(of_near_misses(input, misses))
+}
+
+test "an inset shows the split district, what splits it, and where the stray is" {
+  expect insets_of(["11122334", "NNSSSNNS"]) == [
+    [
+      "1",
+      "K0 almost nests in K1",
+      "1 of 4 districts doesn&#39;t fit, by 1 segment.",
+      "K0 1",
+      "K1 N: 2 segments",
+      "K1 S: 1 segment",
+      "S2 (row 4)",
+    ],
+  ]
+}
+
+test "an inset shows a district that lies in no larger one" {
+  expect insets_of(["1122334", "NNNNSS."])[0][3..]
+    == ["K0 4", "has no K1 on any of its segments", "S6 (row 8)"]
+}
+
+test "every responsible district is shown, however many there are, and no other" {
+  panels = insets_of(["aabbccddeeffggzz", "NSNSNSNSNSNSNNSS"], tolerance: 40)
+  expect panels.map(lines => lines.filter(line => line.starts_with("K0 ") and line.size == 4))
+    == [["K0 a", "K0 b", "K0 c", "K0 d"], ["K0 e", "K0 f"]]
+  expect panels[1][..3] == ["1", "K0 almost nests in K1", "Continued"]
+}
+
+test "a bar is filled exactly, and one stray in thousands can be seen" {
+  parts = [9999, 1].map(count => Part { district: 0, segments: List<Size>.filled(count, 0) })
+  widths = bar_widths(parts)
+  expect widths.sum() == inner_width and widths[1] >= 6
+}
+
+test "panels fill the shortest column" {
+  panels = [100, 20, 20].map(height => Block { width: panel_width, height })
+  block = in_columns(panels, max_width: 600)
+  expect (block.width, block.height) == (594, 100)
+}
