@@ -1,6 +1,7 @@
-// Draws the small panels below the hierarchy, which show the districts behind each dashed link.
+// Draws the small panels below the hierarchy, which show the districts behind each dashed link,
+// and the blanks.
 import markup
-import ./drawing { Block, badge_radius, orange }
+import ./drawing { Block, badge_radius, orange, purple }
 import ./exceptions { Exception, Part }
 import ./near_misses { NearMiss }
 import ./segments { Table }
@@ -113,6 +114,29 @@ pub fn of_near_misses(input: Table, dashed: [NearMiss]) -> List<Block> {
   }
 
   panels
+}
+
+pub fn of_blanks(input: Table) -> Block? {
+  var list = Block { width: inner_width }
+  for summary in input.empty_kind_summaries() {
+    list.height += 10
+    list.write(summary, :subheading)
+  }
+
+  for kind in input.kinds {
+    summary = kind.blank_summary() else continue
+    list.height += 10
+    list.write(summary, :subheading)
+    write_addresses(edit list, input, kind.blanks(), indent)
+  }
+
+  if list.height == 0 { return none }
+
+  var content = Block { width: inner_width }
+  content.write("Blank assignments", :blank_heading)
+  content.write("A blank is no district. It can't split one, but it may hide a split.", :aside)
+  content.append(list, gap: 0)
+  panel(content, border: purple)
 }
 
 // Adds each panel to the column that is shortest so far.

@@ -46,6 +46,20 @@ test "every responsible district is shown, however many there are, and no other"
   expect panels[1][..3] == ["1", "K0 almost nests in K1", "Continued"]
 }
 
+test "blanks have a panel, if there are any" {
+  expect of_blanks(samples.table_of(["12", "AB"])) is none
+  blanks = of_blanks(samples.table_of(["1....", "ABCDE", "....."])) else panic("there are blanks")
+  expect texts([blanks])[0].last_items(7) == [
+    "K2 is blank on every segment, and is",
+    "left out",
+    "K0 is blank on 4 segments",
+    "S1 (row 3)",
+    "S2 (row 4)",
+    "S3 (row 5)",
+    "and 1 more",
+  ]
+}
+
 test "a bar is filled exactly, and one stray in thousands can be seen" {
   parts = [9999, 1].map(count => Part { district: 0, segments: List<Size>.filled(count, 0) })
   widths = bar_widths(parts)

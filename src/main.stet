@@ -56,6 +56,14 @@ fn read_table(source: Path?, out: Path?) -> List<u8> {
   redirected.read_all()
 }
 
+// The picture reports blanks too, but whoever runs the command may not be the one who looks at it.
+fn warn_of_blanks(input: segments.Table) {
+  for summary in input.empty_kind_summaries()
+      + input.kinds.filter_map(kind => kind.blank_summary()) {
+    Log.line("nest: {system.unquoted_line(summary)}")
+  }
+}
+
 fn main() -> u8 {
   options = cli.read<Options>("nest") catch e { return cli.report(e) }
   bytes = read_table(options.file.path(), options.out?.path()) catch e {
@@ -69,6 +77,7 @@ fn main() -> u8 {
     return report_error(1, problem.message())
   }
 
+  if not options.text { warn_of_blanks(input) }
   found = hierarchy.discover(input.kinds)
   misses = near_misses.find(input.kinds, found, options.tolerance)
   output = if options.text {

@@ -58,11 +58,17 @@ test "the report lists everything that was found" with scenarios {
   })
 }
 
-test "the picture is printed, or saved" with scenarios {
+test "the picture is printed or saved, with a warning about blanks" with scenarios {
+  warnings = """
+    nest: Fire is blank on every segment, and is left out
+    nest: Ward is blank on 1 segment
+
+    """
   with_tool(() => {
     printed = run_command("town.csv")
     expect printed.exit_code == 0 and printed.stdout.starts_with("<svg ")
-    expect run_command("town.csv -o town.svg") == CommandResult {}
+    expect printed.stdout.contains(">Ward is blank on 1 segment<")
+    expect run_command("town.csv -o town.svg") == CommandResult { stderr: warnings }
     expect read_file("town.svg") == printed.stdout
     expect run_command("town.csv -o missing/town.svg").exit_code == 3
   })

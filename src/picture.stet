@@ -70,8 +70,16 @@ pub fn draw(input: Table, found: Hierarchy, misses: [NearMiss]) -> Text {
     page.append(shelves, gap: 28)
   }
 
-  panels = insets.of_near_misses(input, dashed)
+  var panels = insets.of_near_misses(input, dashed)
+  if insets.of_blanks(input) is some(blanks) { panels.push(blanks) }
   if not panels.is_empty() { page.append(insets.in_columns(panels, page.width), gap: 28) }
+
+  implied_count = misses.size - dashed.size
+  if implied_count > 0 {
+    implied = implied_count.with_noun("more near miss follows", "more near misses follow")
+    page.height += 16
+    page.write_centered("{implied} from those shown. See the text report.", :aside)
+  }
 
   (width, height) = (page.width + 2 * margin, page.height + 2 * margin)
   svg: Html = """

@@ -28,6 +28,7 @@ test "a merged box names all of its kinds, and implied links aren't drawn" {
 test "a single exception makes a link dashed, and an implied near miss isn't drawn" {
   svg = draw_columns(["112233445566", "AAAABBBBCCCC", "NNNNNNNSSSSS"])
   expect links(svg, "solid") == ["K0 nests in K1"]
+  expect svg.contains("1 more near miss follows")
   expect links(svg, "dashed") == ["K1 almost nests in K2"]
   for line in svg.lines() {
     expect line.starts_with("<g class=\"dashed\">") == line.contains("stroke-dasharray=\"7 5\"")

@@ -48,12 +48,11 @@ fn near_miss_lines(input: Table, misses: [NearMiss]) -> List<Text> {
 }
 
 fn blank_lines(input: Table) -> List<Text> {
-  var lines = input.empty_kinds.map(name => "{name} is blank on every segment, and is left out")
+  var lines = input.empty_kind_summaries()
   for kind in input.kinds {
-    blanks = kind.blanks()
-    if blanks.is_empty() { continue }
-    lines.push("{kind.name} is blank on {blanks.size.with_noun("segment", "segments")}")
-    for segment in blanks { lines.push("  {input.segments[segment].label()}") }
+    summary = kind.blank_summary() else continue
+    lines.push(summary)
+    for segment in kind.blanks() { lines.push("  {input.segments[segment].label()}") }
   }
 
   lines

@@ -58,6 +58,20 @@ pub fn Kind.blanks(self) -> List<Size> {
   blanks
 }
 
+// Says how many blanks there are, as in "Ward is blank on 2 segments".
+pub fn Kind.blank_summary(self) -> Text? {
+  count = @blanks().size
+  if count == 0 {
+    none
+  } else {
+    "{@name} is blank on {count.with_noun("segment", "segments")}"
+  }
+}
+
+pub fn Table.empty_kind_summaries(self) -> List<Text> {
+  @empty_kinds.map(name => "{name} is blank on every segment, and is left out")
+}
+
 // Names a district with its kind, as in "Ward 3", unless the table already has.
 pub fn Kind.label(self, district: Size) -> Text {
   name = @districts[district]
