@@ -38,3 +38,5 @@
   whatever the tolerance.
 - A merged box's near misses are those of its kind with the fewest blanks.
 - If a district is split evenly, the part that comes first in the table counts as its main part.
+- The trunk is the chain with the most solid links, and dashed links may extend it. Larger kinds are
+  above smaller ones, except in a cycle, where the arrowheads tell which is which.

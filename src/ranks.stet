@@ -66,22 +66,21 @@ fn assign_rows(from_the_top: [Size], spans: [Span]) -> List<Int> {
   row_of
 }
 
-type Chain { edges: List<Size> = [], degree: Int = 0 }
+type Chain { edges: List<Size> = [], solid_count: Int = 0, degree: Int = 0 }
 
-fn Chain.merit(self) -> (Int, Int) { (@edges.size, @degree) }
+fn Chain.merit(self) -> (Int, Int, Int) { (@solid_count, @edges.size, @degree) }
 
-// The longest chain of solid edges, or of dashed ones if there are no others. A tie goes to the
-// chain whose boxes have the most edges, since those are best reached from both sides.
+// The chain with the most solid edges, which dashed ones may extend. A tie goes to the chain whose
+// boxes have the most edges, since those are best reached from both sides.
 fn choose_trunk(from_the_top: [Size], edges: [Edge], spans: [Span]) -> List<Size> {
-  has_solid = edges.any(edge => edge.is_solid)
   var chain_above = List.filled(from_the_top.size, Chain {}), best = Chain {}
   for box in from_the_top {
     var chain = Chain {}
     for at, span in spans {
       if span.lower != box or edges[at].link.smaller != box { continue }
-      if has_solid and not edges[at].is_solid { continue }
       above = chain_above[span.upper]
-      longer = Chain { edges: [at] + above.edges, degree: above.degree }
+      var longer = Chain { ..above, edges: [at] + above.edges }
+      if edges[at].is_solid { longer.solid_count += 1 }
       if longer.merit() > chain.merit() { chain = longer }
     }
 

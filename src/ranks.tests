@@ -7,8 +7,9 @@ test "the trunk is the longest chain of solid edges" {
   expect ranks.row_of == [3, 2, 1, 0, 1]
 }
 
-test "dashed edges are the trunk only if there are no solid ones" {
+test "dashed edges extend the trunk, but never displace a solid one" {
   expect assign([4, 3, 2, 1], [dashed(0, 1), dashed(1, 2), solid(0, 3)]).trunk == [2]
+  expect assign([4, 3, 2], [dashed(0, 1), solid(1, 2)]).trunk == [0, 1]
   expect assign([4, 3, 2], [dashed(0, 1), dashed(1, 2)]).trunk == [0, 1]
 }
 
