@@ -51,7 +51,7 @@ fn are_equivalent(nests: [List<Bool>], a: Size, b: Size) -> Bool {
 }
 
 fn merge_equivalent(nests: [List<Bool>]) -> List<Group> {
-  require nests.all(row => row.size == nests.size)
+  proved require every row in nests { row.size == nests.size }
   claim every group in result {
     every kind in group { kind < nests.size and agree(nests, group[0], kind) }
   }
