@@ -49,3 +49,22 @@ test "kinds with no links are still shown" {
   expect links(svg, "solid") == []
   expect svg.contains("Not linked") and svg.contains(">K0</text>") and svg.contains(">K1</text>")
 }
+
+test "any table can be drawn, with a line for each link and a number on each dashed one" {
+  set_time_limit(120s)
+  for seed in 0..60 {
+    input = samples.table_of(samples.random_columns(seed))
+    found = hierarchy.discover(input.kinds)
+    misses = near_misses.find(input.kinds, found, tolerance: 10)
+    svg = draw(input, found, misses)
+    dashed = misses.filter(miss => miss.is_drawn())
+    expect links(svg, "solid").size == found.links.size
+    expect links(svg, "dashed").size == dashed.size
+    for number in 1..=dashed.size {
+      badges = svg.lines().filter(line => line.starts_with("<circle"))
+
+      // the link and its inset
+      expect badges.count(line => line.ends_with(">{number}</text>")) >= 2
+    }
+  }
+}
