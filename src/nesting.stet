@@ -34,7 +34,6 @@ pub fn nests(smaller: Kind, larger: Kind) -> Bool {
   // For each smaller district, a segment that shows which larger district it's in.
   var example_of = List<Size?>.filled(smaller.districts.size, none)
   for segment, assigned in smaller.district_of {
-    invariant example_of.size == smaller.districts.size
     invariant every district, example in example_of {
       if example is some(at) {
         at < segment and smaller.district_of[at] == district and larger.district_of[at] is not none
