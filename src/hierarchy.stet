@@ -88,6 +88,8 @@ fn every_link(nests: [List<Bool>]) -> List<Link> {
 pub fn reached(group_count: Size, links: [Link], start: Size) -> List<Bool> {
   upward = graph.Graph.from_edges(group_count, links.map(link => (link.smaller, link.larger)))
     else panic("links join groups")
+
+  // allow(slow-guard): the list that it checks has one item
   upward.reached([start])
 }
 
