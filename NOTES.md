@@ -36,6 +36,9 @@
   reverse of a nesting that holds gets no such grace.
 - Where blanks let a chain of solid links suggest a nesting that doesn't hold, it gets a dashed link
   whatever the tolerance.
+- A near miss is left out of the picture only if solid links lead to and from a drawn one, whose
+  insets have each of its exceptions inside one of theirs: the same strays parted from the same main
+  part, or the same segments with no larger district. So one that blanks hide from the rest is drawn.
 - A merged box's near misses are those of its kind with the fewest blanks.
 - If a district is split evenly, the part that comes first in the table counts as its main part.
 - The trunk is the chain with the most solid links, and dashed links may extend it. Larger kinds are

@@ -55,19 +55,55 @@ fn allowance(smaller: Kind, larger: Kind, tolerance: Percent, nests_in_reverse: 
   if tolerance == 0 or compared == 0 or nests_in_reverse { share } else { max(share, 1) }
 }
 
-// If wards almost nest in school zones, it's no news that the precincts inside them do too. They're
-// marked one at a time, since in a cycle two of them may each imply the other.
-fn mark_implied(edit misses: List<NearMiss>, leads: [List<Bool>]) {
-  for at in 0..misses.size {
-    link = misses[at].link
-    is_implied = misses[at].standing == :drawn and misses.any(other => {
-      other.link != link
-        and other.is_drawn()
-        and leads[link.smaller][other.link.smaller]
-        and leads[other.link.larger][link.larger]
+// Whether a near miss has an exception that takes in this one, which is from another near miss. It
+// has to part the same strays from the same main part, or else lack a district on the same
+// segments.
+fn NearMiss.explains(self, kinds: [Kind], exception: Exception) -> Bool {
+  smaller = kinds[@smaller_kind].district_of
+  larger = kinds[@larger_kind].district_of
+  match exception.fault {
+    :unplaced(segments) => @exceptions.any(own => {
+      own.fault is :unplaced(_) and segments.all(segment => smaller[segment] == own.district)
     })
+    :split(parts) => {
+      main = parts[0].segments.first_where(segment => {
+        smaller[segment] is not none and larger[segment] is not none
+      }) else return false
 
-    if is_implied { misses[at].standing = :implied }
+      parts[1..].all(part => part.segments.all(stray => {
+        smaller[stray] == smaller[main]
+          and larger[stray] is not none
+          and larger[stray] != larger[main]
+      }))
+    }
+  }
+}
+
+// If wards almost nest in school zones, it's no news that the precincts inside them do too. The
+// links alone can't tell, since a precinct may stray just where its ward is blank.
+fn is_implied(kinds: [Kind], miss: NearMiss, misses: [NearMiss], leads: [List<Bool>]) -> Bool {
+  misses.any(other => {
+    other.link != miss.link
+      and other.is_drawn()
+      and leads[miss.link.smaller][other.link.smaller]
+      and leads[other.link.larger][miss.link.larger]
+      and miss.exceptions.all(exception => other.explains(kinds, exception))
+  })
+}
+
+// They're marked one at a time, since in a cycle two of them may each imply the other.
+fn mark_implied(kinds: [Kind], edit misses: List<NearMiss>, leads: [List<Bool>]) {
+  for at in 0..misses.size {
+    if misses[at].standing == :drawn and is_implied(kinds, misses[at], misses, leads) {
+      misses[at].standing = :implied
+    }
+  }
+
+  // The one that it followed from may have been marked since, and blanks can break such a chain.
+  for at in 0..misses.size {
+    if misses[at].standing == :implied and not is_implied(kinds, misses[at], misses, leads) {
+      misses[at].standing = :drawn
+    }
   }
 }
 
@@ -101,7 +137,7 @@ pub fn find(kinds: [Kind], found: Hierarchy, tolerance: Percent) -> List<NearMis
     }
   }
 
-  mark_implied(edit misses, leads)
+  mark_implied(kinds, edit misses, leads)
   misses.sort_by(miss => not miss.is_drawn())
   misses
 }

@@ -38,6 +38,26 @@ test "only the tightest near miss is drawn" {
     == [(1, 2, :drawn), (0, 2, :implied)]
 }
 
+test "a split that a blank hides from the drawn near misses is drawn too" {
+  expect find_in(["11123344", "AA.ABBBB", "NNSNSSSN"], tolerance: 25)
+    == [(0, 2, :drawn), (1, 2, :drawn), (2, 1, :drawn)]
+}
+
+test "a district that lies in no larger one is drawn, unless the one around it lies in none" {
+  expect find_in(["1122334455", "AAAAAABBBB", "NNNN..SSSN"], tolerance: 40).has((0, 2, :drawn))
+  expect find_in(["11223344", "AAAABBCC", "NNNNNN.."], tolerance: 40).has((0, 2, :implied))
+}
+
+test "a blank in the main part of a split doesn't keep it from being implied" {
+  expect find_in(["1122334445566", "AAAABB.BBCCCC", "NNNNNNNNSSSSS"])
+    == [(1, 2, :drawn), (0, 2, :implied)]
+}
+
+test "a near miss is drawn after all if the only one that it follows from is implied" {
+  expect find_in(["abc", "xyy", "12.", "zzz"], tolerance: 100).last_items(3)
+    == [(3, 0, :drawn), (3, 2, :drawn), (3, 1, :implied)]
+}
+
 test "a chain of solid links that misleads gets a dashed link, whatever the tolerance" {
   expect find_in(["111234", "A..ABC", "XYZXYY"], tolerance: 0) == [(0, 2, :contradicts)]
 }
@@ -84,4 +104,70 @@ test "every pair within the tolerance is found, and is drawn or follows from one
       }
     }
   }
+}
+
+// The most strays that NOTES.md allows a near miss.
+fn model_allowance(smaller: Str, larger: Str, percent: Int) -> Int {
+  compared =
+    List.filled_by(smaller.size, at => at).count(at => smaller[at] != '.' and larger[at] != '.')
+  share = compared * percent / 100
+  has_grace = percent > 0 and compared > 0 and not samples.model_nests(larger, smaller)
+  if has_grace and share == 0 { 1 } else { share }
+}
+
+test "with blanks, a pair is listed once if it's within the tolerance or the solid links mislead" {
+  set_time_limit(120s)
+  percent = each(0, 5, 25)
+  for seed in 0..500 {
+    columns = samples.random_columns(seed)
+    kinds = samples.table_of(columns).kinds
+    found = hierarchy.discover(kinds)
+    misses = find(kinds, found, Percent(Hundredths(percent)))
+    fullest = found.groups.map(group => group.sorted_by(kind => columns[kind].count("."))[0])
+    for smaller, a in fullest {
+      leads = hierarchy.reached(found.groups.size, found.links, smaller)
+      for larger, b in fullest {
+        strays = samples.model_strays(columns[a], columns[b])
+        is_near = strays <= model_allowance(columns[a], columns[b], percent)
+        listed = misses.filter(miss => miss.link == Link { smaller, larger })
+        expect listed.size == Int(strays > 0 and (is_near or leads[larger]))
+        for miss in listed {
+          expect (miss.smaller_kind, miss.larger_kind) == (a, b)
+          expect (miss.standing == :contradicts) == leads[larger]
+        }
+      }
+    }
+  }
+}
+
+// Whether an inset for `shown` has the same trouble on the same segments. It reads only the two
+// exceptions, where the code reads the table.
+fn takes_in(shown: Exception, hidden: Exception) -> Bool {
+  match (shown.fault, hidden.fault) {
+    (:unplaced(outer), :unplaced(inner)) => inner.all(segment => outer.has(segment))
+    (:split(outer), :split(inner)) => outer.any(home => {
+      elsewhere = outer.filter(part => part != home).flat_map(part => part.segments)
+      inner[0].segments.any(segment => home.segments.has(segment))
+        and inner[1..].all(part => part.segments.all(stray => elsewhere.has(stray)))
+    })
+    else => false
+  }
+}
+
+test "with blanks, every exception of an implied near miss is part of one that is drawn" {
+  set_time_limit(120s)
+  tolerance: Percent = each(5, 25, 100)
+  var implied_count = 0
+  for seed in 0..500 {
+    kinds = samples.table_of(samples.random_columns(seed)).kinds
+    misses = find(kinds, hierarchy.discover(kinds), tolerance)
+    expect misses.map(miss => not miss.is_drawn()).is_sorted()
+    shown = misses.filter(miss => miss.is_drawn()).flat_map(miss => miss.exceptions)
+    for miss in misses.filter(miss => not miss.is_drawn()) {
+      implied_count += 1
+      for hidden in miss.exceptions { expect shown.any(exception => takes_in(exception, hidden)) }
+    }
+  }
+
+  expect implied_count > 50
 }
