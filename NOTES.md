@@ -18,7 +18,9 @@
 4. Every blank assignment is reported, and a blank is never a district.
 5. The insets of a dashed link show every district that is responsible, and no others.
 6. The trunk is straight and central, no boxes overlap, and no link passes through a box.
-7. The table is never overwritten.
+7. `--out` never overwrites the table, whether that's named, redirected or piped in unchanged. It
+   can't know the file behind a pipe that changes the table, as in `sort t.csv | nest - -o t.csv`,
+   and it can't stop the shell's own `> t.csv`.
 
 ## Other rules
 - A cell is blank if it's empty or only whitespace. "N/A" and "-" are names like any other.

@@ -49,4 +49,7 @@ loses no nesting and leaves none spare; the near misses and their exceptions; th
 the picture and the report show what was found. Merging, links and exceptions are compared with a
 slow model on random tables.
 
-**Checked on each run:** the output file isn't the table.
+**Checked on each run:** `--out` isn't the table's file, and doesn't hold the same bytes. It's proved
+that nothing is saved until both checks have passed, and that no other file is written. A pipe that
+changes the table hides where it came from, so `sort t.csv | nest - -o t.csv` does replace t.csv, as
+does the shell's own `> t.csv`.

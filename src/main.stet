@@ -9,6 +9,16 @@ import ./picture
 import ./report
 import ./segments
 
+// The only file that's written is --out, and only once both tests have said that it isn't the
+// table.
+claim never uses files except [files.read, io.save_or_print]
+
+claim before io.save_or_print(out, _) {
+  any read_table(_, checked) returned bytes {
+    checked == out and holds_table(out, bytes) returned false
+  }
+}
+
 // Finds which kinds of district nest inside which, and draws them as SVG.
 data Options {
   file: cli.FileOrDash,  // a CSV file with a row for each street segment, or - for standard input
@@ -56,6 +66,13 @@ fn read_table(source: Path?, out: Path?) -> List<u8> {
   redirected.read_all()
 }
 
+// A pipe doesn't say which file fed it, so all that can give that file away is what's in it.
+fn holds_table(out: Path?, bytes: [u8]) -> Bool {
+  target = out else return false
+  existing = io.stat(target) else return false
+  existing.kind == :file and existing.size == bytes.size and io.read(target) == bytes
+}
+
 // The picture reports blanks too, but whoever runs the command may not be the one who looks at it.
 fn warn_of_blanks(input: segments.Table) {
   for summary in input.empty_kind_summaries()
@@ -75,6 +92,14 @@ fn main() -> u8 {
 
   input = segments.parse(bytes, options.column_choices()) catch problem {
     return report_error(1, problem.message())
+  }
+
+  is_table = holds_table(options.out?.path(), bytes) catch e {
+    return report_error(3, "couldn't write the output: {e}")
+  }
+
+  if is_table {
+    return report_error(2, "--out is the table itself, or a copy of it")
   }
 
   if not options.text { warn_of_blanks(input) }

@@ -1,6 +1,6 @@
 // These tests run the real main on a simulated machine.
 import server/scenarios {
-  CommandResult, check_all_or_nothing, read_file, run_command, start_command,
+  CommandResult, check_all_or_nothing, read_file, run_command, start_command, write_file,
 }
 
 const town = """
@@ -79,6 +79,26 @@ test "the table is never overwritten" with scenarios {
     expect run_command("town.csv -o ./town.csv")
       == CommandResult { exit_code: 2, stderr: "nest: --out is the table itself\n" }
     expect read_file("town.csv") == town
+  })
+}
+
+test "a table that is piped in is never overwritten" with scenarios {
+  with_tool(() => {
+    expect run_command("- -o town.csv", input: town) == CommandResult {
+      exit_code: 2,
+      stderr: "nest: --out is the table itself, or a copy of it\n",
+    }
+
+    expect read_file("town.csv") == town
+  })
+}
+
+test "any other file is replaced, even one of the table's size" with scenarios {
+  source = each("town.csv", "-")
+  with_tool(() => {
+    write_file("town.txt", town.replace("Fir St", "Fig St"))
+    expect run_command("{source} --text -o town.txt", input: town) == CommandResult {}
+    expect read_file("town.txt") == run_command("town.csv --text").stdout
   })
 }
 

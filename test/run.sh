@@ -25,14 +25,21 @@ expect_text out 'Precinct: 2 districts'
 expect_exit 0 "$PROGRAM" town.csv -o town.svg
 expect_text town.svg 'Precinct nests in Ward'
 
+cp town.csv original.csv
 ln -s town.csv alias.csv
+ln town.csv hard.csv
+expect_exit 2 "$PROGRAM" town.csv -o hard.csv
 expect_exit 2 "$PROGRAM" town.csv -o alias.csv
 expect_exit 2 "$PROGRAM" - -o town.csv < town.csv
-expect_text town.csv 'Oak St'
+expect_exit 2 "$PROGRAM" - -o town.csv <> town.csv
+cat town.csv | expect_exit 2 "$PROGRAM" - -o town.csv
+cat town.csv | expect_exit 2 "$PROGRAM" /dev/stdin -o alias.csv
+cmp original.csv town.csv
 
 expect_exit 0 "$PROGRAM" - -o redirected.svg < town.csv
 cmp town.svg redirected.svg
 cat town.csv | "$PROGRAM" - | cmp town.svg -
+cat town.csv | "$PROGRAM" - -o /dev/stdout | cmp town.svg -
 
 expect_exit 2 "$PROGRAM" missing
 expect_text err 'no such file or folder'
