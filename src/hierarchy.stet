@@ -47,13 +47,43 @@ spec fn agree(nests: [List<Bool>], a: Int, b: Int) -> Bool {
 // Two kinds that nest in each other can still differ about a third, where one of them is blank.
 // Merging those would give one of them a link that only the other has earned.
 fn are_equivalent(nests: [List<Bool>], a: Size, b: Size) -> Bool {
+  proved require a < nests.size and b < nests.size and every row in nests { row.size == nests.size }
+  claim result == agree(nests, a, b)
+
   nests[a] == nests[b] and nests.all(row => row[a] == row[b])
+}
+
+// Each of this many kinds is in exactly one group, and is there once.
+spec fn is_partition(groups: [Group], kind_count: Int) -> Bool {
+  (every group in groups {
+    every kind in group { kind < kind_count }
+  })
+    and (every kind in 0..kind_count {
+      any group in groups {
+        any member in group { member == kind }
+      }
+    })
+    and (every a in 0..groups.size {
+      every b in 0..a {
+        every kind in groups[a] { not groups[b].has(kind) }
+      }
+    })
+    and (every group in groups {
+      every j in 0..group.size {
+        every i in 0..j { group[i] < group[j] }
+      }
+    })
 }
 
 fn merge_equivalent(nests: [List<Bool>]) -> List<Group> {
   proved require every row in nests { row.size == nests.size }
   claim every group in result {
     every kind in group { kind < nests.size and agree(nests, group[0], kind) }
+  }
+
+  claim is_partition(result, nests.size)
+  claim every a in 0..result.size {
+    every b in 0..a { not agree(nests, result[b][0], result[a][0]) }
   }
 
   var groups = List<Group>()
@@ -108,7 +138,34 @@ fn without_implied(group_count: Size, links: [Link]) -> List<Link> {
   kept
 }
 
+// They nest in the same kinds, and the same kinds nest in them.
+spec fn are_alike(kinds: [Kind], a: Kind, b: Kind) -> Bool {
+  every other in kinds {
+    lies_within(a, other) == lies_within(b, other)
+      and lies_within(other, a) == lies_within(other, b)
+  }
+}
+
+// So only blanks can keep apart two kinds that nest in each other.
+pub proof fn alike_without_blanks(kinds: [Kind], a: Kind, b: Kind) {
+  require lies_within(a, b), lies_within(b, a)
+  require every district in a.district_of + b.district_of { district is not none }
+  claim are_alike(kinds, a, b)
+}
+
 pub fn discover(kinds: [Kind]) -> Hierarchy {
+  // Every kind is in exactly one box.
+  claim is_partition(result.groups, kinds.size)
+
+  // Two kinds share a box exactly when they're equivalent.
+  claim every i, first in result.groups {
+    every j, second in result.groups {
+      every a in first {
+        every b in second { (i == j) == are_alike(kinds, kinds[a], kinds[b]) }
+      }
+    }
+  }
+
   // Kinds share a box only if each nests in the other.
   claim every group in result.groups {
     every a in group {
