@@ -104,6 +104,14 @@ fn every_link(nests: [List<Bool>]) -> List<Link> {
       and nests[link.smaller][link.larger]
   }
 
+  claim every a, row in nests {
+    every b, does_nest in row {
+      if does_nest and a != b {
+        any link in result { link.smaller == a and link.larger == b }
+      }
+    }
+  }
+
   var links = List<Link>()
   for smaller, row in nests {
     for larger, does_nest in row {
@@ -114,13 +122,45 @@ fn every_link(nests: [List<Bool>]) -> List<Link> {
   links
 }
 
+// No link leads out of the groups that are flagged.
+pub spec fn is_closed(flags: [Bool], links: [Link]) -> Bool {
+  every link in links {
+    if flags.get(link.smaller) == true { flags.get(link.larger) == true }
+  }
+}
+
+// A chain of zero or more links goes from one group to the other. In other words, any set of groups
+// that has the first, and that no link leads out of, has the second too.
+pub spec fn leads_to(links: [Link], from: Int, to: Int) -> Bool {
+  every flags: List<Bool> {
+    if is_closed(flags, links) and flags.get(from) == true { flags.get(to) == true }
+  }
+}
+
 // A flag for each group, which is set if it's `start` or if links lead up to it from there.
 pub fn reached(group_count: Size, links: [Link], start: Size) -> List<Bool> {
+  claim result.size == group_count
+  claim every group, is_reached in result { is_reached == leads_to(links, start, group) }
+
   upward = graph.Graph.from_edges(group_count, links.map(link => (link.smaller, link.larger)))
     else panic("links join groups")
 
   // allow(slow-guard): the list that it checks has one item
-  upward.reached([start])
+  order = upward.reachable([start])
+  var flags = List.filled(group_count, false)
+  for at, group in order {
+    invariant every g, flag in flags {
+      flag == any i in 0..at { order[i] == g }
+    }
+
+    invariant every i in 0..at { leads_to(links, start, order[i]) }
+
+    flags[group] = true
+  }
+
+  prove is_closed(flags, links)
+  prove flags.get(start) == true
+  flags
 }
 
 // Links go one at a time, since in a cycle two of them may each imply the other. A pair that goes
@@ -128,8 +168,16 @@ pub fn reached(group_count: Size, links: [Link], start: Size) -> List<Bool> {
 fn without_implied(group_count: Size, links: [Link]) -> List<Link> {
   claim every link in result { links.has(link) }
 
+  claim every flags: List<Bool> {
+    if is_closed(flags, result) { is_closed(flags, links) }
+  }
+
   var kept = copy links
   for link in links {
+    invariant every flags: List<Bool> {
+      if is_closed(flags, kept) { is_closed(flags, links) }
+    }
+
     if links.has(link.reversed()) { continue }
     others = kept.filter(other => other != link)
     if reached(group_count, others, link.smaller)[link.larger] { kept = others }
@@ -177,6 +225,27 @@ pub fn discover(kinds: [Kind]) -> Hierarchy {
   claim every link in result.links {
     every smaller in result.groups[link.smaller] {
       every larger in result.groups[link.larger] { lies_within(kinds[smaller], kinds[larger]) }
+    }
+  }
+
+  // No nesting is lost: links lead from a kind's box to the box of each kind that it nests in.
+  claim every i, lower in result.groups {
+    every j, upper in result.groups {
+      every a in lower {
+        every b in upper {
+          if lies_within(kinds[a], kinds[b]) { leads_to(result.links, i, j) }
+        }
+      }
+    }
+  }
+
+  claim result.nests.size == result.groups.size
+    and every row in result.nests { row.size == result.groups.size }
+  claim every i, lower in result.groups {
+    every j, upper in result.groups {
+      every a in lower {
+        every b in upper { result.nests[i][j] == lies_within(kinds[a], kinds[b]) }
+      }
     }
   }
 
