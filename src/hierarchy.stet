@@ -163,6 +163,16 @@ pub fn reached(group_count: Size, links: [Link], start: Size) -> List<Bool> {
   flags
 }
 
+// The other links lead from this one's smaller group to its larger one.
+spec fn is_spare(link: Link, links: [Link]) -> Bool {
+  leads_to(links.filter(other => other != link), link.smaller, link.larger)
+}
+
+proof fn more_links_lead_on(few: [Link], many: [Link], from: Int, to: Int) {
+  require every link in few { many.has(link) }
+  claim if leads_to(few, from, to) { leads_to(many, from, to) }
+}
+
 // Links go one at a time, since in a cycle two of them may each imply the other. A pair that goes
 // both ways stays, to show that its groups would have been merged but for their blanks.
 fn without_implied(group_count: Size, links: [Link]) -> List<Link> {
@@ -172,15 +182,34 @@ fn without_implied(group_count: Size, links: [Link]) -> List<Link> {
     if is_closed(flags, result) { is_closed(flags, links) }
   }
 
+  claim every link in result { links.has(link.reversed()) or not is_spare(link, result) }
+
   var kept = copy links
-  for link in links {
+  for at, link in links {
+    invariant every done in links[..at] {
+      links.has(done.reversed()) or not kept.has(done) or not is_spare(done, kept)
+    }
+
     invariant every flags: List<Bool> {
       if is_closed(flags, kept) { is_closed(flags, links) }
     }
 
     if links.has(link.reversed()) { continue }
     others = kept.filter(other => other != link)
-    if reached(group_count, others, link.smaller)[link.larger] { kept = others }
+    if reached(group_count, others, link.smaller)[link.larger] {
+      prove every done in links {
+        if is_spare(done, others) { is_spare(done, kept) }
+      } by {
+        more_links_lead_on(
+          others.filter(other => other != done),
+          kept.filter(other => other != done),
+          done.smaller,
+          done.larger,
+        )
+      }
+
+      kept = others
+    }
   }
 
   kept
@@ -237,6 +266,11 @@ pub fn discover(kinds: [Kind]) -> Hierarchy {
         }
       }
     }
+  }
+
+  // No link is implied by the others, unless its boxes nest both ways.
+  claim every link in result.links {
+    result.nests[link.larger][link.smaller] or not is_spare(link, result.links)
   }
 
   claim result.nests.size == result.groups.size
