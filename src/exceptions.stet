@@ -18,10 +18,71 @@ pub fn Exception.stray_count(self) -> Int {
   }
 }
 
+// The segment is assigned to this district.
+pub spec fn is_in(kind: Kind, segment: Int, district: Int) -> Bool {
+  kind.district_of.get(segment) is some(some(assigned)) and assigned == district
+}
+
+pub spec fn is_blank_at(kind: Kind, segment: Int) -> Bool {
+  kind.district_of.get(segment) is some(none)
+}
+
+// This smaller district lies within exactly one larger district.
+pub spec fn fits(smaller: Kind, district: Int, larger: Kind) -> Bool {
+  any i in 0..smaller.district_of.size {
+    is_in(smaller, i, district)
+      and larger.district_of.get(i) is some(some(container))
+      and every j in 0..smaller.district_of.size {
+        if is_in(smaller, j, district) { is_blank_at(larger, j) or is_in(larger, j, container) }
+      }
+  }
+}
+
+// These are the district's segments, and no others.
+spec fn are_members(segments: [Size], kind: Kind, district: Int) -> Bool {
+  (every segment in segments { is_in(kind, segment, district) })
+    and every segment in 0..kind.district_of.size {
+      if is_in(kind, segment, district) {
+        any member in segments { member == segment }
+      }
+    }
+}
+
+// Every district that doesn't fit is listed once, and no other is.
+pub spec fn are_responsible(listed: [Exception], smaller: Kind, larger: Kind) -> Bool {
+  (every exception in listed {
+    exception.district < smaller.districts.size and not fits(smaller, exception.district, larger)
+  })
+    and (every district in 0..smaller.districts.size {
+      fits(smaller, district, larger) or any exception in listed { exception.district == district }
+    })
+    and every j in 0..listed.size {
+      every i in 0..j { listed[i].district != listed[j].district }
+    }
+}
+
+pub spec fn lists_members(members: [List<Size>], kind: Kind) -> Bool {
+  members.size == kind.districts.size
+    and every district, segments in members { are_members(segments, kind, district) }
+}
+
 // The segments in each of a kind's districts.
 pub fn members_of(kind: Kind) -> List<List<Size>> {
+  claim lists_members(result, kind)
+
   var members = List.filled(kind.districts.size, List<Size>())
   for segment, assigned in kind.district_of {
+    invariant members.size == kind.districts.size
+    invariant every district, segments in members {
+      every member in segments { is_in(kind, member, district) }
+    }
+
+    invariant every done in 0..segment {
+      if kind.district_of[done] is some(district) {
+        district < members.size and any member in members[district] { member == done }
+      }
+    }
+
     if assigned is some(district) { members[district].push(segment) }
   }
 
@@ -29,14 +90,22 @@ pub fn members_of(kind: Kind) -> List<List<Size>> {
 }
 
 fn fault_of(segments: [Size], larger: Kind) -> Fault? {
+  claim every smaller: Kind {
+    every district: Size {
+      if are_members(segments, smaller, district) {
+        (result is none) == fits(smaller, district, larger)
+      }
+    }
+  }
+
   first = segments.first_where(segment => larger.district_of[segment] is not none)
     else return :unplaced(segments)
   container = larger.district_of[first]
-  fits = segments.all(segment => {
+  is_whole = segments.all(segment => {
     larger.district_of[segment] is none or larger.district_of[segment] == container
   })
 
-  if fits { return none }
+  if is_whole { return none }
 
   var segments_in = Map<Size, List<Size>>()
   for segment in segments {
@@ -53,8 +122,30 @@ fn fault_of(segments: [Size], larger: Kind) -> Fault? {
 // Lists the exceptions among the districts that have these members, with the worst first. It gives
 // up and returns none once they have more than `max_strays`, as unrelated kinds soon do.
 pub fn find(members: [List<Size>], larger: Kind, max_strays: Int) -> List<Exception>? {
+  claim if result is some(listed) {
+    every smaller: Kind {
+      if lists_members(members, smaller) { are_responsible(listed, smaller, larger) }
+    }
+  }
+
+  claim if max_strays == Int.max_value() { result is not none }
+
   var found = List<Exception>(), stray_count = 0
   for district, segments in members {
+    invariant every exception in found { exception.district < district }
+    invariant every j in 0..found.size {
+      every i in 0..j { found[i].district != found[j].district }
+    }
+
+    invariant every smaller: Kind {
+      if lists_members(members, smaller) {
+        (every exception in found { not fits(smaller, exception.district, larger) })
+          and every done in 0..district {
+            fits(smaller, done, larger) or any exception in found { exception.district == done }
+          }
+      }
+    }
+
     fault = fault_of(segments, larger) else continue
     exception = Exception { district, fault }
     stray_count += exception.stray_count()
