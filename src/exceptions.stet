@@ -61,6 +61,34 @@ pub spec fn are_responsible(listed: [Exception], smaller: Kind, larger: Kind) ->
     }
 }
 
+// The parts are the larger districts that cut this one, each with just the segments that it takes.
+spec fn are_parts(parts: [Part], smaller: Kind, district: Int, larger: Kind) -> Bool {
+  (every part in parts {
+    part.segments.size > 0 and every segment in part.segments {
+      is_in(smaller, segment, district) and is_in(larger, segment, part.district)
+    }
+  })
+    and (every segment in 0..smaller.district_of.size {
+      if is_in(smaller, segment, district) and not is_blank_at(larger, segment) {
+        any part in parts {
+          any member in part.segments { member == segment }
+        }
+      }
+    })
+    and every j in 0..parts.size {
+      every i in 0..j { parts[i].district != parts[j].district }
+    }
+}
+
+// What the fault says of the district is so in the table.
+pub spec fn is_true_of(fault: Fault, smaller: Kind, district: Int, larger: Kind) -> Bool {
+  match fault {
+    :split(parts) => parts.size >= 2 and are_parts(parts, smaller, district, larger)
+    :unplaced(segments) => are_members(segments, smaller, district)
+      and every segment in segments { is_blank_at(larger, segment) }
+  }
+}
+
 pub spec fn lists_members(members: [List<Size>], kind: Kind) -> Bool {
   members.size == kind.districts.size
     and every district, segments in members { are_members(segments, kind, district) }
@@ -93,7 +121,11 @@ fn fault_of(segments: [Size], larger: Kind) -> Fault? {
   claim every smaller: Kind {
     every district: Size {
       if are_members(segments, smaller, district) {
-        (result is none) == fits(smaller, district, larger)
+        match result {
+          none => fits(smaller, district, larger)
+          some(fault) =>
+            not fits(smaller, district, larger) and is_true_of(fault, smaller, district, larger)
+        }
       }
     }
   }
@@ -108,7 +140,19 @@ fn fault_of(segments: [Size], larger: Kind) -> Fault? {
   if is_whole { return none }
 
   var segments_in = Map<Size, List<Size>>()
-  for segment in segments {
+  for at, segment in segments {
+    invariant every district, shared in segments_in {
+      shared.size > 0
+        and every member in shared { segments.has(member) and is_in(larger, member, district) }
+    }
+
+    invariant every done in segments[..at] {
+      is_blank_at(larger, done)
+        or (larger.district_of.get(done) is some(some(district))
+          and segments_in.get(district) is some(shared)
+          and shared.has(done))
+    }
+
     if larger.district_of[segment] is some(district) {
       segments_in.get_or_insert(district, []).push(segment)
     }
@@ -128,6 +172,16 @@ pub fn find(members: [List<Size>], larger: Kind, max_strays: Int) -> List<Except
     }
   }
 
+  claim if result is some(listed) {
+    every smaller: Kind {
+      if lists_members(members, smaller) {
+        every exception in listed {
+          is_true_of(exception.fault, smaller, exception.district, larger)
+        }
+      }
+    }
+  }
+
   claim if max_strays == Int.max_value() { result is not none }
 
   var found = List<Exception>(), stray_count = 0
@@ -143,6 +197,14 @@ pub fn find(members: [List<Size>], larger: Kind, max_strays: Int) -> List<Except
           and every done in 0..district {
             fits(smaller, done, larger) or any exception in found { exception.district == done }
           }
+      }
+    }
+
+    invariant every smaller: Kind {
+      if lists_members(members, smaller) {
+        every exception in found {
+          is_true_of(exception.fault, smaller, exception.district, larger)
+        }
       }
     }
 
