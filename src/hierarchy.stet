@@ -230,6 +230,27 @@ pub proof fn alike_without_blanks(kinds: [Kind], a: Kind, b: Kind) {
   claim are_alike(kinds, a, b)
 }
 
+// `nests` is right for every kind in every group, and links lead wherever it's true.
+pub spec fn has_all_nesting(found: Hierarchy, kinds: [Kind]) -> Bool {
+  found.nests.size == found.groups.size
+    and (every row in found.nests { row.size == found.groups.size })
+    and (every group in found.groups {
+      every kind in group { kind < kinds.size }
+    })
+    and (every i, lower in found.groups {
+      every j, upper in found.groups {
+        every a in lower {
+          every b in upper { found.nests[i][j] == lies_within(kinds[a], kinds[b]) }
+        }
+      }
+    })
+    and every i, row in found.nests {
+      every j, does_nest in row {
+        if does_nest { leads_to(found.links, i, j) }
+      }
+    }
+}
+
 pub fn discover(kinds: [Kind]) -> Hierarchy {
   // Every kind is in exactly one box.
   claim is_partition(result.groups, kinds.size)
@@ -258,29 +279,11 @@ pub fn discover(kinds: [Kind]) -> Hierarchy {
   }
 
   // No nesting is lost: links lead from a kind's box to the box of each kind that it nests in.
-  claim every i, lower in result.groups {
-    every j, upper in result.groups {
-      every a in lower {
-        every b in upper {
-          if lies_within(kinds[a], kinds[b]) { leads_to(result.links, i, j) }
-        }
-      }
-    }
-  }
+  claim has_all_nesting(result, kinds)
 
   // No link is implied by the others, unless its boxes nest both ways.
   claim every link in result.links {
     result.nests[link.larger][link.smaller] or not is_spare(link, result.links)
-  }
-
-  claim result.nests.size == result.groups.size
-    and every row in result.nests { row.size == result.groups.size }
-  claim every i, lower in result.groups {
-    every j, upper in result.groups {
-      every a in lower {
-        every b in upper { result.nests[i][j] == lies_within(kinds[a], kinds[b]) }
-      }
-    }
   }
 
   kinds_nest = nesting_matrix(kinds)

@@ -1,6 +1,7 @@
 // Finds the nesting that almost holds, and decides which of it earns a dashed link.
 import ./exceptions { Exception }
-import ./hierarchy { Group, Hierarchy, Link }
+import ./hierarchy { Group, Hierarchy, Link, leads_to }
+import ./nesting { lies_within }
 import ./segments { Kind }
 
 pub type Hundredths = Decimal(2)
@@ -91,9 +92,21 @@ fn is_implied(kinds: [Kind], miss: NearMiss, misses: [NearMiss], leads: [List<Bo
   })
 }
 
+// Only the standing differs, and one that contradicts the solid links still does.
+spec fn is_remarked(now: NearMiss, was: NearMiss) -> Bool {
+  now == NearMiss { ..was, standing: now.standing }
+    and (now.standing == :contradicts) == (was.standing == :contradicts)
+}
+
 // They're marked one at a time, since in a cycle two of them may each imply the other.
 fn mark_implied(kinds: [Kind], edit misses: List<NearMiss>, leads: [List<Bool>]) {
+  claim misses.size == old misses.size
+    and every at, miss in misses { is_remarked(miss, (old misses)[at]) }
+
   for at in 0..misses.size {
+    invariant misses.size == old misses.size
+      and every i, miss in misses { is_remarked(miss, (old misses)[i]) }
+
     if misses[at].standing == :drawn and is_implied(kinds, misses[at], misses, leads) {
       misses[at].standing = :implied
     }
@@ -101,22 +114,87 @@ fn mark_implied(kinds: [Kind], edit misses: List<NearMiss>, leads: [List<Bool>])
 
   // The one that it followed from may have been marked since, and blanks can break such a chain.
   for at in 0..misses.size {
+    invariant misses.size == old misses.size
+      and every i, miss in misses { is_remarked(miss, (old misses)[i]) }
+
     if misses[at].standing == :implied and not is_implied(kinds, misses[at], misses, leads) {
       misses[at].standing = :drawn
     }
   }
 }
 
+spec fn is_dashed(misses: [NearMiss], smaller: Int, larger: Int) -> Bool {
+  any miss in misses {
+    miss.link.smaller == smaller and miss.link.larger == larger and miss.standing != :implied
+  }
+}
+
+spec fn is_contradicted(misses: [NearMiss], smaller: Int, larger: Int) -> Bool {
+  any miss in misses {
+    miss.link.smaller == smaller and miss.link.larger == larger and miss.standing == :contradicts
+  }
+}
+
+// It compares a kind from the box at each end, and lists just the districts that keep one out of
+// the other.
+spec fn is_accurate(miss: NearMiss, kinds: [Kind], groups: [Group]) -> Bool {
+  groups.get(miss.link.smaller) is some(lower)
+    and lower.has(miss.smaller_kind)
+    and groups.get(miss.link.larger) is some(upper)
+    and upper.has(miss.larger_kind)
+    and kinds.get(miss.smaller_kind) is some(smaller)
+    and kinds.get(miss.larger_kind) is some(larger)
+    and not lies_within(smaller, larger)
+    and exceptions.are_responsible(miss.exceptions, smaller, larger)
+    and every exception in miss.exceptions {
+      exceptions.is_true_of(exception.fault, smaller, exception.district, larger)
+    }
+}
+
 // Returns those that are drawn, and then those that are implied.
 pub fn find(kinds: [Kind], found: Hierarchy, tolerance: Percent) -> List<NearMiss> {
+  proved require hierarchy.has_all_nesting(found, kinds)
+
+  // One kind nests in another exactly when solid links lead from its box to the other's, which may
+  // be the same box, and no dashed link does.
+  claim every i, lower in found.groups {
+    every j, upper in found.groups {
+      every a in lower {
+        every b in upper {
+          lies_within(kinds[a], kinds[b])
+            == (leads_to(found.links, i, j) and not is_dashed(result, i, j))
+        }
+      }
+    }
+  }
+
+  // A near miss doesn't nest, and its exceptions are all the districts responsible, and no others.
+  claim every miss in result { is_accurate(miss, kinds, found.groups) }
+
   group_count = found.groups.size
   leads = List.filled_by(group_count, group => hierarchy.reached(group_count, found.links, group))
   kind_of = found.groups.map(group => most_complete(kinds, group))
 
   var misses = List<NearMiss>()
   for smaller, smaller_kind in kind_of {
+    invariant every miss in misses { is_accurate(miss, kinds, found.groups) }
+    invariant every i in 0..smaller {
+      every j in 0..group_count {
+        if leads[i][j] and not found.nests[i][j] { is_contradicted(misses, i, j) }
+      }
+    }
+
     members = exceptions.members_of(kinds[smaller_kind])
     for larger, larger_kind in kind_of {
+      invariant every miss in misses { is_accurate(miss, kinds, found.groups) }
+      invariant every i in 0..=smaller {
+        every j in 0..group_count {
+          if (i < smaller or j < larger) and leads[i][j] and not found.nests[i][j] {
+            is_contradicted(misses, i, j)
+          }
+        }
+      }
+
       if found.nests[smaller][larger] { continue }
 
       is_suggested = leads[smaller][larger]
