@@ -91,6 +91,9 @@ pub spec fn is_true_of(fault: Fault, smaller: Kind, district: Int, larger: Kind)
 
 pub spec fn lists_members(members: [List<Size>], kind: Kind) -> Bool {
   members.size == kind.districts.size
+    and (every assigned in kind.district_of {
+      if assigned is some(district) { district < members.size }
+    })
     and every district, segments in members { are_members(segments, kind, district) }
 }
 

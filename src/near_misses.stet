@@ -1,5 +1,5 @@
 // Finds the nesting that almost holds, and decides which of it earns a dashed link.
-import ./exceptions { Exception }
+import ./exceptions { Exception, Fault, Part }
 import ./hierarchy { Group, Hierarchy, Link, leads_to }
 import ./nesting { lies_within }
 import ./segments { Kind }
@@ -56,10 +56,90 @@ fn allowance(smaller: Kind, larger: Kind, tolerance: Percent, nests_in_reverse: 
   if tolerance == 0 or compared == 0 or nests_in_reverse { share } else { max(share, 1) }
 }
 
+// Its kinds don't nest, and its exceptions are the districts responsible, as the table has them.
+spec fn has_true_exceptions(miss: NearMiss, kinds: [Kind]) -> Bool {
+  kinds.get(miss.smaller_kind) is some(smaller)
+    and kinds.get(miss.larger_kind) is some(larger)
+    and not lies_within(smaller, larger)
+    and (every assigned in smaller.district_of {
+      if assigned is some(district) { district < smaller.districts.size }
+    })
+    and exceptions.are_responsible(miss.exceptions, smaller, larger)
+    and every exception in miss.exceptions {
+      exceptions.is_true_of(exception.fault, smaller, exception.district, larger)
+    }
+}
+
+// The outer fault has the inner one's trouble: it parts each stray from a segment of the main part,
+// or it has no larger district for any of the segments.
+spec fn takes_in(outer: Fault, inner: Fault) -> Bool {
+  match inner {
+    :unplaced(segments) => outer is :unplaced(all)
+      and every segment in segments { all.has(segment) }
+    :split(parts) => outer is :split(cuts) and parts.size > 0 and any main in parts[0].segments {
+      every part in parts[1..] {
+        every stray in part.segments { are_parted(cuts, main, stray) }
+      }
+    }
+  }
+}
+
+spec fn are_parted(parts: [Part], a: Size, b: Size) -> Bool {
+  any first in parts {
+    first.segments.has(a)
+      and any second in parts { second.segments.has(b) and first.district != second.district }
+  }
+}
+
+spec fn follows_from(hidden: [Exception], shown: [Exception]) -> Bool {
+  every inner in hidden {
+    any outer in shown { takes_in(outer.fault, inner.fault) }
+  }
+}
+
+spec fn follows_from_drawn(hidden: [Exception], misses: [NearMiss]) -> Bool {
+  any other in misses {
+    other.standing != :implied and follows_from(hidden, other.exceptions)
+  }
+}
+
+// The two segments share a smaller district, and lie in different larger ones.
+spec fn is_cut(smaller: Kind, larger: Kind, a: Size, b: Size) -> Bool {
+  smaller.district_of.get(a) is some(some(district))
+    and exceptions.is_in(smaller, b, district)
+    and larger.district_of.get(a) is some(some(first))
+    and larger.district_of.get(b) is some(some(second))
+    and first != second
+}
+
+proof fn cut_is_listed(miss: NearMiss, kinds: [Kind], a: Size, b: Size) {
+  require has_true_exceptions(miss, kinds)
+  require is_cut(kinds[miss.smaller_kind], kinds[miss.larger_kind], a, b)
+  claim any own in miss.exceptions {
+    kinds[miss.smaller_kind].district_of[a] == own.district
+      and own.fault is :split(cuts)
+      and are_parted(cuts, a, b)
+  }
+
+  smaller = kinds[miss.smaller_kind]
+  if smaller.district_of[a] is some(district) {
+    prove not exceptions.fits(smaller, district, kinds[miss.larger_kind])
+  }
+}
+
 // Whether a near miss has an exception that takes in this one, which is from another near miss. It
 // has to part the same strays from the same main part, or else lack a district on the same
 // segments.
 fn NearMiss.explains(self, kinds: [Kind], exception: Exception) -> Bool {
+  proved require has_true_exceptions(self, kinds)
+  proved require if exception.fault is :split(parts) {
+    parts.size >= 2 and parts[1].segments.size > 0
+  }
+
+  claim if result {
+    any own in @exceptions { takes_in(own.fault, exception.fault) }
+  }
+
   smaller = kinds[@smaller_kind].district_of
   larger = kinds[@larger_kind].district_of
   match exception.fault {
@@ -70,6 +150,23 @@ fn NearMiss.explains(self, kinds: [Kind], exception: Exception) -> Bool {
       main = parts[0].segments.first_where(segment => {
         smaller[segment] is not none and larger[segment] is not none
       }) else return false
+
+      prove every part in parts[1..] {
+        every stray in part.segments {
+          if is_cut(kinds[@smaller_kind], kinds[@larger_kind], main, stray) {
+            any own in @exceptions {
+              smaller[main] == own.district
+                and own.fault is :split(cuts)
+                and are_parted(cuts, main, stray)
+            }
+          }
+        }
+      } by {
+        cut_is_listed(self, kinds, main, stray)
+      }
+
+      spec first_stray = parts[1].segments[0]
+      prove parts[1..][0].segments[0] == first_stray
 
       parts[1..].all(part => part.segments.all(stray => {
         smaller[stray] == smaller[main]
@@ -83,6 +180,16 @@ fn NearMiss.explains(self, kinds: [Kind], exception: Exception) -> Bool {
 // If wards almost nest in school zones, it's no news that the precincts inside them do too. The
 // links alone can't tell, since a precinct may stray just where its ward is blank.
 fn is_implied(kinds: [Kind], miss: NearMiss, misses: [NearMiss], leads: [List<Bool>]) -> Bool {
+  proved require has_true_exceptions(miss, kinds)
+  proved require every other in misses { has_true_exceptions(other, kinds) }
+  claim if result {
+    any other in misses {
+      other.link != miss.link
+        and other.standing != :implied
+        and follows_from(miss.exceptions, other.exceptions)
+    }
+  }
+
   misses.any(other => {
     other.link != miss.link
       and other.is_drawn()
@@ -100,6 +207,11 @@ spec fn is_remarked(now: NearMiss, was: NearMiss) -> Bool {
 
 // They're marked one at a time, since in a cycle two of them may each imply the other.
 fn mark_implied(kinds: [Kind], edit misses: List<NearMiss>, leads: [List<Bool>]) {
+  proved require every miss in misses { has_true_exceptions(miss, kinds) }
+  claim every miss in misses {
+    miss.standing != :implied or follows_from_drawn(miss.exceptions, misses)
+  }
+
   claim misses.size == old misses.size
     and every at, miss in misses { is_remarked(miss, (old misses)[at]) }
 
@@ -116,6 +228,10 @@ fn mark_implied(kinds: [Kind], edit misses: List<NearMiss>, leads: [List<Bool>])
   for at in 0..misses.size {
     invariant misses.size == old misses.size
       and every i, miss in misses { is_remarked(miss, (old misses)[i]) }
+
+    invariant every i in 0..at {
+      misses[i].standing != :implied or follows_from_drawn(misses[i].exceptions, misses)
+    }
 
     if misses[at].standing == :implied and not is_implied(kinds, misses[at], misses, leads) {
       misses[at].standing = :drawn
@@ -142,13 +258,7 @@ spec fn is_accurate(miss: NearMiss, kinds: [Kind], groups: [Group]) -> Bool {
     and lower.has(miss.smaller_kind)
     and groups.get(miss.link.larger) is some(upper)
     and upper.has(miss.larger_kind)
-    and kinds.get(miss.smaller_kind) is some(smaller)
-    and kinds.get(miss.larger_kind) is some(larger)
-    and not lies_within(smaller, larger)
-    and exceptions.are_responsible(miss.exceptions, smaller, larger)
-    and every exception in miss.exceptions {
-      exceptions.is_true_of(exception.fault, smaller, exception.district, larger)
-    }
+    and has_true_exceptions(miss, kinds)
 }
 
 // Returns those that are drawn, and then those that are implied.
@@ -170,6 +280,11 @@ pub fn find(kinds: [Kind], found: Hierarchy, tolerance: Percent) -> List<NearMis
 
   // A near miss doesn't nest, and its exceptions are all the districts responsible, and no others.
   claim every miss in result { is_accurate(miss, kinds, found.groups) }
+
+  // Nothing is hidden by leaving one out: its exceptions are all part of those of one that's drawn.
+  claim every miss in result {
+    miss.standing != :implied or follows_from_drawn(miss.exceptions, result)
+  }
 
   group_count = found.groups.size
   leads = List.filled_by(group_count, group => hierarchy.reached(group_count, found.links, group))
