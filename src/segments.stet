@@ -13,11 +13,15 @@ pub data Kind {
 // `row` is the number that a spreadsheet shows.
 pub data Segment { row: Size, address: Text }
 
+pub data Row { cells: List<Text> }
+
 pub data Table {
   segments: List<Segment>,
   kinds: List<Kind>,        // each has at least one district
   empty_kinds: List<Text>,  // the names of those that are blank on every segment
   address_columns: List<Text>,
+  headings: ProofOnly<Row>,
+  rows: ProofOnly<List<Row>>,  // each segment's cells, as the CSV reader gave them
 }
 
 pub type Problem =
@@ -82,6 +86,12 @@ pub fn Segment.label(self) -> Text {
   if @address.is_empty() { "row {@row}" } else { "{@address} (row {@row})" }
 }
 
+fn is_blank(cell: Str) -> Bool {
+  claim result == every char in cell.chars { char.is_space() }
+
+  cell.chars.all(char => char.is_space())
+}
+
 // Names that look the same have to be the same, however their accents were typed.
 fn tidy(cell: Str) -> Text {
   trimmed = unicode.trim(cell)
@@ -89,17 +99,30 @@ fn tidy(cell: Str) -> Text {
 }
 
 type KindColumn { at: Size, numbers: Map<Text, Size> = Map(), district_of: List<Size?> = [] }
+  // Districts are numbered in order, and each has a segment.
+  claim every number, entry in @numbers.entry_list() { entry.value == number }
+  claim every number in 0..@numbers.size {
+    any assigned in @district_of { assigned is some(district) and district == number }
+  }
+
 type AddressColumn { at: Size, ends_range: Bool }
 
 fn KindColumn.add(edit self, cell: Str) {
-  name = tidy(cell)
-  if name.is_empty() {
+  claim @at == old @at and @district_of.size == old @district_of.size + 1
+  claim @district_of[..old @district_of.size] == old @district_of
+  claim every name, number in old @numbers { @numbers.get(name) == number }
+  claim match @district_of[old @district_of.size] {
+    none => is_blank(cell)
+    some(number) => not is_blank(cell) and @numbers.get(tidy(cell)) == number
+  }
+
+  if is_blank(cell) {
     @district_of.push(none)
     return
   }
 
   next_number = @numbers.size
-  number = @numbers.get_or_insert(name, next_number)
+  number = @numbers.get_or_insert(tidy(cell), next_number)
   @district_of.push(number)
 }
 
@@ -127,7 +150,7 @@ fn next_row(edit reader: csv.Reader) -> Bool {
   loop {
     has_row = reader.next() catch e { fail Problem.not_csv("{e}") }
     if not has_row { return false }
-    if reader.row.any(cell => not unicode.trim(cell).is_empty()) { return true }
+    if reader.row.any(cell => not is_blank(cell)) { return true }
   }
 }
 
@@ -157,7 +180,58 @@ fn check_choices(choices: [columns.Choice], headings: [Text]) {
   }
 }
 
+// Each segment has no district if its cell in this column is blank, and else the one that it names.
+spec fn is_read_from(kind: Kind, rows: [Row], column: Int) -> Bool {
+  kind.district_of.size == rows.size and every segment, row in rows {
+    row.cells.get(column) is some(cell) and match kind.district_of[segment] {
+      none => is_blank(cell)
+      some(district) => not is_blank(cell) and kind.districts.get(district) == tidy(cell)
+    }
+  }
+}
+
+spec fn KindColumn.has_read(self, rows: [Row]) -> Bool {
+  @district_of.size == rows.size and every segment, row in rows {
+    row.cells.get(@at) is some(cell) and match @district_of[segment] {
+      none => is_blank(cell)
+      some(number) => not is_blank(cell) and @numbers.get(tidy(cell)) == number
+    }
+  }
+}
+
+spec fn is_all_blank(rows: [Row], column: Int) -> Bool {
+  every row in rows { row.cells.get(column) is some(cell) and is_blank(cell) }
+}
+
+// Each district has a name of its own, and at least one segment.
+spec fn has_real_districts(kind: Kind) -> Bool {
+  (every j in 0..kind.districts.size {
+    every i in 0..j { kind.districts[i] != kind.districts[j] }
+  })
+    and every number in 0..kind.districts.size {
+      any assigned in kind.district_of { assigned is some(district) and district == number }
+    }
+}
+
 pub fn parse(bytes: [u8], choices: [columns.Choice] = []) -> Table {
+  claim if succeeds { result.rows.size == result.segments.size }
+
+  // Each kind is read from the column with its name, where a blank is never a district.
+  claim if succeeds {
+    every kind in result.kinds {
+      has_real_districts(kind) and any at, heading in result.headings.cells {
+        heading == kind.name and is_read_from(kind, result.rows, at)
+      }
+    }
+  }
+
+  // A kind is only set aside if all of its cells are blank.
+  claim if succeeds {
+    every name in result.empty_kinds {
+      any at, heading in result.headings.cells { heading == name and is_all_blank(result.rows, at) }
+    }
+  }
+
   text = bytes.utf8() else fail Problem.not_utf8
   var reader = csv.reader(text, csv.guess_separator(text))
   headings = read_headings(edit reader)
@@ -174,18 +248,38 @@ pub fn parse(bytes: [u8], choices: [columns.Choice] = []) -> Table {
   }
 
   var segments = List<Segment>()
+  var rows: ProofOnly<List<Row>> = proof_only([])
   while next_row(edit reader) {
+    invariant rows.size == segments.size
+    invariant every column in kind_columns { column.has_read(rows) }
+
     if reader.row.size != headings.size {
       fail Problem.wrong_cell_count(reader.row_number, reader.row.size, headings.size)
     }
 
     address = address_of(reader.row, address_columns)
     segments.push(Segment { row: reader.row_number, address })
-    for edit column in kind_columns { column.add(reader.row[column.at]) }
+    for at, edit column in kind_columns {
+      invariant every i in 0..at { kind_columns[i].has_read(rows + [Row { cells: reader.row }]) }
+      invariant every i in at..kind_columns.size { kind_columns[i].has_read(rows) }
+
+      column.add(reader.row[column.at])
+    }
+
+    rows = proof_only(rows + [Row { cells: reader.row }])
   }
 
   var kinds = List<Kind>(), empty_kinds = List<Text>()
   for column in take kind_columns {
+    invariant every kind in kinds {
+      has_real_districts(kind)
+        and any at, heading in headings { heading == kind.name and is_read_from(kind, rows, at) }
+    }
+
+    invariant every name in empty_kinds {
+      any at, heading in headings { heading == name and is_all_blank(rows, at) }
+    }
+
     name = headings[column.at]
     if column.numbers.is_empty() {
       empty_kinds.push(name)
@@ -201,5 +295,7 @@ pub fn parse(bytes: [u8], choices: [columns.Choice] = []) -> Table {
     kinds,
     empty_kinds,
     address_columns: address_columns.map(column => headings[column.at]),
+    headings: proof_only(Row { cells: headings }),
+    rows,
   }
 }
