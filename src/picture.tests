@@ -1,9 +1,10 @@
 import ./samples
+import ./svg_reader { Arrow, Card, Page, Spot }
 
-fn draw_columns(columns: [Text]) -> Text {
+fn draw_columns(columns: [Text], tolerance: near_misses.Percent = 5) -> Text {
   input = samples.table_of(columns)
   found = hierarchy.discover(input.kinds)
-  draw(input, found, near_misses.find(input.kinds, found, tolerance: 5))
+  draw(input, found, near_misses.find(input.kinds, found, tolerance))
 }
 
 // The titles of the links of one class, apart from the key's sample.
@@ -67,4 +68,143 @@ test "any table can be drawn, with a line for each link and a number on each das
       expect badges.count(line => line.ends_with(">{number}</text>")) >= 2
     }
   }
+}
+
+// The kinds that a box names.
+fn kinds_in(box: Card) -> List<Int> {
+  box.lines.filter_map(line => line.text.trim_prefix("= ").strip_prefix("K")?.to_int())
+}
+
+// The boxes at an arrow's tail and at its tip.
+fn ends_of(arrow: Arrow, boxes: [Card]) -> (Size, Size) {
+  tail = boxes.find_where(box => box.holds(arrow.points[0])) else panic("an arrow starts at a box")
+  tip = boxes.find_where(box => box.holds(arrow.points[arrow.points.size - 1]))
+    else panic("an arrow ends at a box")
+  (tail, tip)
+}
+
+// Whether a card reaches into the rectangle between two spots.
+fn overlaps(card: Card, a: Spot, b: Spot) -> Bool {
+  card.left <= max(a.x, b.x)
+    and min(a.x, b.x) <= card.right
+    and card.top < max(a.y, b.y)
+    and min(a.y, b.y) < card.bottom
+}
+
+// Rules 1 to 3 of NOTES.md.
+fn expect_true_links(page: Page, columns: [Text]) {
+  boxes = page.cards.filter(card => not card.is_inset)
+  expect boxes.flat_map(box => kinds_in(box)).sorted() == List.filled_by(columns.size, at => at)
+
+  solid = page.arrows.filter(arrow => arrow.is_solid).map(arrow => ends_of(arrow, boxes))
+  dashed = page.arrows.filter(arrow => not arrow.is_solid).map(arrow => ends_of(arrow, boxes))
+  expect not solid.any(ends => dashed.has(ends))
+  for a, lower in boxes {
+    var above = Set.of([a])
+    for _ in boxes {
+      for (tail, tip) in solid {
+        if above.has(tail) { above.add(tip) }
+      }
+    }
+
+    for b, upper in boxes {
+      looks_nested = above.has(b) and not dashed.has((a, b))
+      for smaller in kinds_in(lower) {
+        for larger in kinds_in(upper) {
+          expect looks_nested == samples.model_nests(columns[smaller], columns[larger])
+        }
+      }
+    }
+  }
+}
+
+// Rule 4.
+fn expect_blanks_counted(page: Page, columns: [Text]) {
+  lines = page.cards.flat_map(card => card.lines.map(line => line.text))
+  for box in page.cards.filter(card => not card.is_inset) {
+    for kind in kinds_in(box) {
+      count = columns[kind].count(".")
+      prefix = if kinds_in(box).size > 1 { "K{kind}: " } else { "" }
+      expect box.lines.any(line => line.text == prefix + count.with_noun("blank", "blanks"))
+        == (count > 0)
+      expect lines.has("K{kind} is blank on {count.with_noun("segment", "segments")}")
+        == (count > 0)
+    }
+  }
+}
+
+// Rule 5. It finds a link's insets as a reader would, by the number that's on the link.
+fn expect_true_insets(page: Page, columns: [Text]) {
+  boxes = page.cards.filter(card => not card.is_inset)
+  dashed = page.arrows.filter(arrow => not arrow.is_solid)
+  expect page.badges.size == dashed.size
+  expect Set.of(page.badges.map(badge => badge.0))
+    == Set.of(page.cards.filter_map(card => card.number))
+  for at, (number, spot) in page.badges {
+    points = dashed[at].points
+    expect any step in 1..points.size {
+      (from, to) = (points[step - 1], points[step])
+      min(from.x, to.x) <= spot.x <= max(from.x, to.x)
+        and min(from.y, to.y) <= spot.y <= max(from.y, to.y)
+    }
+
+    headings = page.cards
+      .filter(card => card.number == number)
+      .flat_map(card => card.lines.filter(line => line.is_bold).map(line => line.text))
+    [smaller, larger] = headings[0].words().filter_map(word => word.strip_prefix("K")?.to_int())
+      else panic("an inset's title names two kinds")
+    (tail, tip) = ends_of(dashed[at], boxes)
+    expect kinds_in(boxes[tail]).has(smaller) and kinds_in(boxes[tip]).has(larger)
+
+    responsible = samples.model_responsible(columns[smaller], columns[larger])
+    expect not responsible.is_empty()
+    expect headings.filter(heading => heading != headings[0]).sorted()
+      == responsible.map(district => "K{smaller} {Char(district)}").sorted()
+  }
+}
+
+// Rule 6.
+fn expect_clear_layout(page: Page) {
+  for card in page.cards {
+    expect 0 <= card.left
+      and card.right <= page.width
+      and 0 <= card.top
+      and card.bottom <= page.height
+    corners = (Spot { x: card.left, y: card.top }, Spot { x: card.right, y: card.bottom })
+    expect page.cards.count(other => overlaps(other, corners.0, corners.1)) == 1
+    expect not card.is_highlighted or card.left + card.right == page.width
+  }
+
+  expect page.cards.any(card => card.is_highlighted) == not page.arrows.is_empty()
+  expect page.arrows.any(arrow => arrow.is_thick) == page.arrows.any(arrow => arrow.is_solid)
+  for arrow in page.arrows {
+    expect not arrow.is_thick or arrow.points.all(point => 2 * point.x == page.width)
+    for step in 1..arrow.points.size {
+      expect not page.cards.any(card => overlaps(card, arrow.points[step - 1], arrow.points[step]))
+    }
+  }
+}
+
+fn expect_true_picture(columns: [Text], tolerance: near_misses.Percent) {
+  page = svg_reader.read_page(draw_columns(columns, tolerance))
+  expect_true_links(page, columns)
+  expect_blanks_counted(page, columns)
+  expect_true_insets(page, columns)
+  expect_clear_layout(page)
+}
+
+test "the picture, read back from its shapes, is true of a random table" {
+  set_time_limit(120s)
+  seed = each(0..80)
+  expect_true_picture(samples.random_columns(seed), if seed % 2 == 0 { 0 } else { 10 })
+}
+
+test "the picture is true where blanks hide a split, mislead or form a cycle" {
+  expect_true_picture(["11123344", "AA.ABBBB", "NNSNSSSN"], tolerance: 25)
+  expect_true_picture(["111234", "A..ABC", "XYZXYY"], tolerance: 0)
+  expect_true_picture(["abc", "xyy", "12.", "zzz"], tolerance: 100)
+}
+
+test "the picture is true where one link needs several insets" {
+  expect_true_picture(["aabbccddeeffggzz", "NSNSNSNSNSNSNNSS"], tolerance: 40)
 }

@@ -57,6 +57,13 @@ pub fn model_nests(smaller: Str, larger: Str) -> Bool {
   smaller.bytes.all(district => district == '.' or touched(district, smaller, larger).size == 1)
 }
 
+// The smaller districts that don't.
+pub fn model_responsible(smaller: Str, larger: Str) -> List<u8> {
+  Set.of(smaller.bytes)
+    .filter(district => district != '.' and touched(district, smaller, larger).size != 1)
+    .keys()
+}
+
 // How many segments are outside the larger district that holds most of their smaller one.
 pub fn model_strays(smaller: Str, larger: Str) -> Int {
   var strays = 0
