@@ -61,6 +61,8 @@ test "any table can be drawn, with a line for each link and a number on each das
     dashed = misses.filter(miss => miss.is_drawn())
     expect links(svg, "solid").size == found.links.size
     expect links(svg, "dashed").size == dashed.size
+    expect svg.contains(">{misses.size - dashed.size} more near miss")
+      == (misses.size > dashed.size)
     for number in 1..=dashed.size {
       badges = svg.lines().filter(line => line.starts_with("<circle"))
 
@@ -118,11 +120,14 @@ fn expect_true_links(page: Page, columns: [Text]) {
   }
 }
 
-// Rule 4.
-fn expect_blanks_counted(page: Page, columns: [Text]) {
+// Rule 4, and that a blank isn't counted as a district.
+fn expect_true_counts(page: Page, columns: [Text]) {
   lines = page.cards.flat_map(card => card.lines.map(line => line.text))
   for box in page.cards.filter(card => not card.is_inset) {
     for kind in kinds_in(box) {
+      districts = Set.of(columns[kind].replace(".", "").bytes).size
+      expect box.lines.any(line => line.text == districts.with_noun("district", "districts"))
+
       count = columns[kind].count(".")
       prefix = if kinds_in(box).size > 1 { "K{kind}: " } else { "" }
       expect box.lines.any(line => line.text == prefix + count.with_noun("blank", "blanks"))
@@ -131,6 +136,33 @@ fn expect_blanks_counted(page: Page, columns: [Text]) {
         == (count > 0)
     }
   }
+}
+
+fn first_three(addresses: [Text]) -> List<Text> {
+  if addresses.size <= 3 { addresses } else { addresses[..3] + ["and {addresses.size - 3} more"] }
+}
+
+// What an inset should say of one district that doesn't fit.
+fn model_exception(columns: [Text], smaller: Int, district: u8, larger: Int) -> List<Text> {
+  var lines: List<Text> = ["K{smaller} {Char(district)}"]
+  parts = samples.model_parts(district, columns[smaller], columns[larger])
+  if parts.is_empty() {
+    lines.push("has no K{larger} on any of its segments")
+    lines.append(first_three(samples.addresses_with(columns[smaller], district)))
+  }
+
+  for at, (cut, addresses) in parts {
+    lines.push("K{larger} {Char(cut)}: {addresses.size.with_noun("segment", "segments")}")
+    if at > 0 { lines.append(first_three(addresses)) }
+  }
+
+  lines
+}
+
+// An inset's text after its title and summary.
+fn body_of(inset: Card) -> List<Text> {
+  start = inset.lines[1..].find_where(line => line.is_bold) else panic("an inset names a district")
+  inset.lines[1 + start..].map(line => line.text)
 }
 
 // Rule 5. It finds a link's insets as a reader would, by the number that's on the link.
@@ -148,18 +180,18 @@ fn expect_true_insets(page: Page, columns: [Text]) {
         and min(from.y, to.y) <= spot.y <= max(from.y, to.y)
     }
 
-    headings = page.cards
-      .filter(card => card.number == number)
-      .flat_map(card => card.lines.filter(line => line.is_bold).map(line => line.text))
-    [smaller, larger] = headings[0].words().filter_map(word => word.strip_prefix("K")?.to_int())
+    panels = page.cards.filter(card => card.number == number)
+    title = panels[0].lines[0].text
+    expect panels.all(panel => panel.lines[0].text == title)
+    [smaller, larger] = title.words().filter_map(word => word.strip_prefix("K")?.to_int())
       else panic("an inset's title names two kinds")
     (tail, tip) = ends_of(dashed[at], boxes)
     expect kinds_in(boxes[tail]).has(smaller) and kinds_in(boxes[tip]).has(larger)
 
     responsible = samples.model_responsible(columns[smaller], columns[larger])
     expect not responsible.is_empty()
-    expect headings.filter(heading => heading != headings[0]).sorted()
-      == responsible.map(district => "K{smaller} {Char(district)}").sorted()
+    expect panels.flat_map(panel => body_of(panel))
+      == responsible.flat_map(district => model_exception(columns, smaller, district, larger))
   }
 }
 
@@ -188,7 +220,7 @@ fn expect_clear_layout(page: Page) {
 fn expect_true_picture(columns: [Text], tolerance: near_misses.Percent) {
   page = svg_reader.read_page(draw_columns(columns, tolerance))
   expect_true_links(page, columns)
-  expect_blanks_counted(page, columns)
+  expect_true_counts(page, columns)
   expect_true_insets(page, columns)
   expect_clear_layout(page)
 }
@@ -207,4 +239,8 @@ test "the picture is true where blanks hide a split, mislead or form a cycle" {
 
 test "the picture is true where one link needs several insets" {
   expect_true_picture(["aabbccddeeffggzz", "NSNSNSNSNSNSNNSS"], tolerance: 40)
+  expect_true_picture(
+    ["abcdefghijklmnopqrstuvwxyz".repeat(3), "N".repeat(26) + "S".repeat(26) + "E".repeat(26)],
+    tolerance: 100,
+  )
 }

@@ -11,34 +11,21 @@ fn section_of(report: Str, heading: Str) -> List<Text> {
   rest.cut_text("\n\n").0.lines().map(line => copy line.trim()).filter(line => line != "none")
 }
 
-fn segments_with(column: Str, cell: u8) -> List<Int> {
-  List.filled_by(column.size, at => at).filter(at => column[at] == cell)
-}
-
-fn address(segment: Int) -> Text { "S{segment} (row {segment + 2})" }
-
-// What the report should say of one district that doesn't fit, and how many strays that has.
-fn model_exception(columns: [Text], smaller: Int, district: u8, larger: Int) -> (Int, List<Text>) {
+// What the report should say of one district that doesn't fit.
+fn model_exception(columns: [Text], smaller: Int, district: u8, larger: Int) -> List<Text> {
   name = "K{smaller} {Char(district)}"
-  members = segments_with(columns[smaller], district)
-  cuts = samples.touched(district, columns[smaller], columns[larger]).keys()
-  if cuts.is_empty() {
-    return (members.size, ["{name} has no K{larger}"] + members.map(segment => address(segment)))
+  parts = samples.model_parts(district, columns[smaller], columns[larger])
+  if parts.is_empty() {
+    return ["{name} has no K{larger}"] + samples.addresses_with(columns[smaller], district)
   }
 
-  // The biggest part comes first, and a tie goes to the one that's first in the table.
-  parts = cuts
-    .map(cut => (cut, members.filter(segment => columns[larger][segment] == cut)))
-    .sorted_by(((_, segments)) => (-segments.size, segments[0]))
-  var lines: List<Text> = ["{name} is split"], strays = 0
-  for at, (cut, segments) in parts {
-    lines.push("{segments.size.with_noun("segment", "segments")} in K{larger} {Char(cut)}")
-    if at == 0 { continue }
-    strays += segments.size
-    lines.append(segments.map(segment => address(segment)))
+  var lines: List<Text> = ["{name} is split"]
+  for at, (cut, addresses) in parts {
+    lines.push("{addresses.size.with_noun("segment", "segments")} in K{larger} {Char(cut)}")
+    if at > 0 { lines.append(addresses) }
   }
 
-  (strays, lines)
+  lines
 }
 
 test "each near miss, drawn or not, lists every district responsible and every stray segment" {
@@ -53,9 +40,11 @@ test "each near miss, drawn or not, lists every district responsible and every s
       (a, b) = (miss.smaller_kind, miss.larger_kind)
       mark = if miss.standing == :implied { "Implied:" } else { "{at + 1}." }
       expected.push("{mark} {miss.title(input.kinds)}. {miss.summary(input.kinds)}")
-      listed = samples.model_responsible(columns[a], columns[b])
-        .map(district => model_exception(columns, a, district, b))
-      for (_, lines) in listed.sorted_by(((strays, _)) => -strays) { expected.append(lines) }
+      responsible = samples.model_responsible(columns[a], columns[b])
+      expect miss.summary(input.kinds).starts_with("{responsible.size} of ")
+      expect miss.summary(input.kinds)
+        .contains(" by {samples.model_strays(columns[a], columns[b])} segment")
+      for district in responsible { expected.append(model_exception(columns, a, district, b)) }
     }
 
     expect section_of(write(input, found, misses), "Near misses") == expected
@@ -67,10 +56,10 @@ test "every blank is listed, and nothing else is" {
     columns = samples.random_columns(seed)
     var expected = List<Text>()
     for kind, column in columns {
-      blanks = segments_with(column, '.')
+      blanks = samples.addresses_with(column, '.')
       if blanks.is_empty() { continue }
       expected.push("K{kind} is blank on {blanks.size.with_noun("segment", "segments")}")
-      expected.append(blanks.map(segment => address(segment)))
+      expected.append(blanks)
     }
 
     expect section_of(report_of(columns), "Blank assignments") == expected
@@ -81,4 +70,11 @@ test "a chain of solid links that misleads is called out" {
   expect section_of(report_of(["111234", "A..ABC", "XYZXYY"], tolerance: 0), "Near misses")[0]
     == "1. K0 doesn't nest in K2. 1 of 4 districts doesn't fit, by 2 segments. "
       + "Blanks hide this from the solid links."
+}
+
+test "every merged kind and every solid link is listed" {
+  report = report_of(["1234", "aabc", "ppqr", "ssut", "xxxy", "zzzz", "wwww"])
+  expect section_of(report, "Equivalent kinds") == ["K1 = K2 = K3", "K5 = K6"]
+  expect section_of(report, "Solid links")
+    == ["K0 nests in K1 = K2 = K3", "K1 = K2 = K3 nests in K4", "K4 nests in K5 = K6"]
 }

@@ -57,11 +57,35 @@ pub fn model_nests(smaller: Str, larger: Str) -> Bool {
   smaller.bytes.all(district => district == '.' or touched(district, smaller, larger).size == 1)
 }
 
-// The smaller districts that don't.
+// The smaller districts that don't, with the worst first.
 pub fn model_responsible(smaller: Str, larger: Str) -> List<u8> {
   Set.of(smaller.bytes)
-    .filter(district => district != '.' and touched(district, smaller, larger).size != 1)
     .keys()
+    .filter(district => district != '.' and touched(district, smaller, larger).size != 1)
+    .sorted_by(district => {
+      parts = model_parts(district, smaller, larger)
+      if parts.is_empty() {
+        -addresses_with(smaller, district).size
+      } else {
+        -parts[1..].sum(part => part.1.size)
+      }
+    })
+}
+
+fn address(segment: Int) -> Text { "S{segment} (row {segment + 2})" }
+
+pub fn addresses_with(column: Str, cell: u8) -> List<Text> {
+  List.filled_by(column.size, at => at).filter(at => column[at] == cell).map(at => address(at))
+}
+
+// The addresses that a smaller district shares with each larger one. The biggest part comes first,
+// and a tie goes to the one that's first in the table.
+pub fn model_parts(district: u8, smaller: Str, larger: Str) -> List<(u8, List<Text>)> {
+  members = addresses_with(smaller, district)
+  touched(district, smaller, larger)
+    .keys()
+    .map(cut => (cut, addresses_with(larger, cut).filter(each => members.has(each))))
+    .sorted_by(part => -part.1.size)
 }
 
 // How many segments are outside the larger district that holds most of their smaller one.
