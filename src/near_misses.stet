@@ -70,6 +70,28 @@ spec fn has_true_exceptions(miss: NearMiss, kinds: [Kind]) -> Bool {
     }
 }
 
+// The definitions of nesting and of fitting agree, so a dashed link never lacks an inset.
+pub proof fn has_an_exception(miss: NearMiss, kinds: [Kind]) {
+  require has_true_exceptions(miss, kinds)
+  require kinds[miss.smaller_kind].district_of.size == kinds[miss.larger_kind].district_of.size
+  claim miss.exceptions.size > 0
+
+  smaller = kinds[miss.smaller_kind]
+  larger = kinds[miss.larger_kind]
+  if miss.exceptions.size == 0 {
+    prove every assigned in smaller.district_of {
+      if assigned is some(district) { exceptions.fits(smaller, district, larger) }
+    }
+
+    prove every i in 0..smaller.district_of.size {
+      if smaller.district_of[i] is some(district) { exceptions.is_in(smaller, i, district) }
+    }
+
+    prove nesting.none_is_split(smaller.district_of, larger.district_of)
+    prove nesting.all_are_placed(smaller.district_of, larger.district_of)
+  }
+}
+
 // The outer fault has the inner one's trouble: it parts each stray from a segment of the main part,
 // or it has no larger district for any of the segments.
 spec fn takes_in(outer: Fault, inner: Fault) -> Bool {
