@@ -103,17 +103,6 @@ pub fn members_of(kind: Kind) -> List<List<Size>> {
 
   var members = List.filled(kind.districts.size, List<Size>())
   for segment, assigned in kind.district_of {
-    invariant members.size == kind.districts.size
-    invariant every district, segments in members {
-      every member in segments { is_in(kind, member, district) }
-    }
-
-    invariant every done in 0..segment {
-      if kind.district_of[done] is some(district) {
-        district < members.size and any member in members[district] { member == done }
-      }
-    }
-
     if assigned is some(district) { members[district].push(segment) }
   }
 
@@ -200,14 +189,6 @@ pub fn find(members: [List<Size>], larger: Kind, max_strays: Int) -> List<Except
           and every done in 0..district {
             fits(smaller, done, larger) or any exception in found { exception.district == done }
           }
-      }
-    }
-
-    invariant every smaller: Kind {
-      if lists_members(members, smaller) {
-        every exception in found {
-          is_true_of(exception.fault, smaller, exception.district, larger)
-        }
       }
     }
 

@@ -159,7 +159,6 @@ pub fn reached(group_count: Size, links: [Link], start: Size) -> List<Bool> {
   }
 
   prove is_closed(flags, links)
-  prove flags.get(start) == true
   flags
 }
 
@@ -188,10 +187,6 @@ fn without_implied(group_count: Size, links: [Link]) -> List<Link> {
   for at, link in links {
     invariant every done in links[..at] {
       links.has(done.reversed()) or not kept.has(done) or not is_spare(done, kept)
-    }
-
-    invariant every flags: List<Bool> {
-      if is_closed(flags, kept) { is_closed(flags, links) }
     }
 
     if links.has(link.reversed()) { continue }

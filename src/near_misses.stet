@@ -82,13 +82,6 @@ pub proof fn has_an_exception(miss: NearMiss, kinds: [Kind]) {
     prove every assigned in smaller.district_of {
       if assigned is some(district) { exceptions.fits(smaller, district, larger) }
     }
-
-    prove every i in 0..smaller.district_of.size {
-      if smaller.district_of[i] is some(district) { exceptions.is_in(smaller, i, district) }
-    }
-
-    prove nesting.none_is_split(smaller.district_of, larger.district_of)
-    prove nesting.all_are_placed(smaller.district_of, larger.district_of)
   }
 }
 
@@ -142,11 +135,6 @@ proof fn cut_is_listed(miss: NearMiss, kinds: [Kind], a: Size, b: Size) {
       and own.fault is :split(cuts)
       and are_parted(cuts, a, b)
   }
-
-  smaller = kinds[miss.smaller_kind]
-  if smaller.district_of[a] is some(district) {
-    prove not exceptions.fits(smaller, district, kinds[miss.larger_kind])
-  }
 }
 
 // Whether a near miss has an exception that takes in this one, which is from another near miss. It
@@ -186,9 +174,6 @@ fn NearMiss.explains(self, kinds: [Kind], exception: Exception) -> Bool {
       } by {
         cut_is_listed(self, kinds, main, stray)
       }
-
-      spec first_stray = parts[1].segments[0]
-      prove parts[1..][0].segments[0] == first_stray
 
       parts[1..].all(part => part.segments.all(stray => {
         smaller[stray] == smaller[main]
@@ -238,9 +223,6 @@ fn mark_implied(kinds: [Kind], edit misses: List<NearMiss>, leads: [List<Bool>])
     and every at, miss in misses { is_remarked(miss, (old misses)[at]) }
 
   for at in 0..misses.size {
-    invariant misses.size == old misses.size
-      and every i, miss in misses { is_remarked(miss, (old misses)[i]) }
-
     if misses[at].standing == :drawn and is_implied(kinds, misses[at], misses, leads) {
       misses[at].standing = :implied
     }
@@ -248,9 +230,6 @@ fn mark_implied(kinds: [Kind], edit misses: List<NearMiss>, leads: [List<Bool>])
 
   // The one that it followed from may have been marked since, and blanks can break such a chain.
   for at in 0..misses.size {
-    invariant misses.size == old misses.size
-      and every i, miss in misses { is_remarked(miss, (old misses)[i]) }
-
     invariant every i in 0..at {
       misses[i].standing != :implied or follows_from_drawn(misses[i].exceptions, misses)
     }

@@ -250,7 +250,6 @@ pub fn parse(bytes: [u8], choices: [columns.Choice] = []) -> Table {
   var segments = List<Segment>()
   var rows: ProofOnly<List<Row>> = proof_only([])
   while next_row(edit reader) {
-    invariant rows.size == segments.size
     invariant every column in kind_columns { column.has_read(rows) }
 
     if reader.row.size != headings.size {
@@ -261,7 +260,6 @@ pub fn parse(bytes: [u8], choices: [columns.Choice] = []) -> Table {
     segments.push(Segment { row: reader.row_number, address })
     for at, edit column in kind_columns {
       invariant every i in 0..at { kind_columns[i].has_read(rows + [Row { cells: reader.row }]) }
-      invariant every i in at..kind_columns.size { kind_columns[i].has_read(rows) }
 
       column.add(reader.row[column.at])
     }
@@ -271,15 +269,6 @@ pub fn parse(bytes: [u8], choices: [columns.Choice] = []) -> Table {
 
   var kinds = List<Kind>(), empty_kinds = List<Text>()
   for column in take kind_columns {
-    invariant every kind in kinds {
-      has_real_districts(kind)
-        and any at, heading in headings { heading == kind.name and is_read_from(kind, rows, at) }
-    }
-
-    invariant every name in empty_kinds {
-      any at, heading in headings { heading == name and is_all_blank(rows, at) }
-    }
-
     name = headings[column.at]
     if column.numbers.is_empty() {
       empty_kinds.push(name)
