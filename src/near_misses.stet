@@ -1,4 +1,6 @@
 // Finds the nesting that almost holds, and decides which of it earns a dashed link.
+part proofs/near_misses
+
 import ./exceptions { Exception, Fault, Part }
 import ./hierarchy { Group, Hierarchy, Link, leads_to }
 import ./nesting { lies_within }
@@ -70,21 +72,6 @@ spec fn has_true_exceptions(miss: NearMiss, kinds: [Kind]) -> Bool {
     }
 }
 
-// The definitions of nesting and of fitting agree, so a dashed link never lacks an inset.
-pub proof fn has_an_exception(miss: NearMiss, kinds: [Kind]) {
-  require has_true_exceptions(miss, kinds)
-  require kinds[miss.smaller_kind].district_of.size == kinds[miss.larger_kind].district_of.size
-  claim miss.exceptions.size > 0
-
-  smaller = kinds[miss.smaller_kind]
-  larger = kinds[miss.larger_kind]
-  if miss.exceptions.size == 0 {
-    prove every assigned in smaller.district_of {
-      if assigned is some(district) { exceptions.fits(smaller, district, larger) }
-    }
-  }
-}
-
 // The outer fault has the inner one's trouble: it parts each stray from a segment of the main part,
 // or it has no larger district for any of the segments.
 spec fn takes_in(outer: Fault, inner: Fault) -> Bool {
@@ -115,25 +102,6 @@ spec fn follows_from(hidden: [Exception], shown: [Exception]) -> Bool {
 spec fn follows_from_drawn(hidden: [Exception], misses: [NearMiss]) -> Bool {
   any other in misses {
     other.standing != :implied and follows_from(hidden, other.exceptions)
-  }
-}
-
-// The two segments share a smaller district, and lie in different larger ones.
-spec fn is_cut(smaller: Kind, larger: Kind, a: Size, b: Size) -> Bool {
-  smaller.district_of.get(a) is some(some(district))
-    and exceptions.is_in(smaller, b, district)
-    and larger.district_of.get(a) is some(some(first))
-    and larger.district_of.get(b) is some(some(second))
-    and first != second
-}
-
-proof fn cut_is_listed(miss: NearMiss, kinds: [Kind], a: Size, b: Size) {
-  require has_true_exceptions(miss, kinds)
-  require is_cut(kinds[miss.smaller_kind], kinds[miss.larger_kind], a, b)
-  claim any own in miss.exceptions {
-    kinds[miss.smaller_kind].district_of[a] == own.district
-      and own.fault is :split(cuts)
-      and are_parted(cuts, a, b)
   }
 }
 
@@ -206,12 +174,6 @@ fn is_implied(kinds: [Kind], miss: NearMiss, misses: [NearMiss], leads: [List<Bo
   })
 }
 
-// Only the standing differs, and one that contradicts the solid links still does.
-spec fn is_remarked(now: NearMiss, was: NearMiss) -> Bool {
-  now == NearMiss { ..was, standing: now.standing }
-    and (now.standing == :contradicts) == (was.standing == :contradicts)
-}
-
 // They're marked one at a time, since in a cycle two of them may each imply the other.
 fn mark_implied(kinds: [Kind], edit misses: List<NearMiss>, leads: [List<Bool>]) {
   proved require every miss in misses { has_true_exceptions(miss, kinds) }
@@ -220,7 +182,7 @@ fn mark_implied(kinds: [Kind], edit misses: List<NearMiss>, leads: [List<Bool>])
   }
 
   claim misses.size == old misses.size
-    and every at, miss in misses { is_remarked(miss, (old misses)[at]) }
+    and every at, miss in misses { is_same_finding(miss, (old misses)[at]) }
 
   for at in 0..misses.size {
     if misses[at].standing == :drawn and is_implied(kinds, misses[at], misses, leads) {
@@ -243,12 +205,6 @@ fn mark_implied(kinds: [Kind], edit misses: List<NearMiss>, leads: [List<Bool>])
 spec fn is_dashed(misses: [NearMiss], smaller: Int, larger: Int) -> Bool {
   any miss in misses {
     miss.link.smaller == smaller and miss.link.larger == larger and miss.standing != :implied
-  }
-}
-
-spec fn is_contradicted(misses: [NearMiss], smaller: Int, larger: Int) -> Bool {
-  any miss in misses {
-    miss.link.smaller == smaller and miss.link.larger == larger and miss.standing == :contradicts
   }
 }
 

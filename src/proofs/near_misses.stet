@@ -1,0 +1,48 @@
+// Lemmas, and the terms that only proofs use.
+part of near_misses
+
+// The definitions of nesting and of fitting agree, so a dashed link never lacks an inset.
+pub proof fn has_an_exception(miss: NearMiss, kinds: [Kind]) {
+  require has_true_exceptions(miss, kinds)
+  require kinds[miss.smaller_kind].district_of.size == kinds[miss.larger_kind].district_of.size
+  claim miss.exceptions.size > 0
+
+  smaller = kinds[miss.smaller_kind]
+  larger = kinds[miss.larger_kind]
+  if miss.exceptions.size == 0 {
+    prove every assigned in smaller.district_of {
+      if assigned is some(district) { exceptions.fits(smaller, district, larger) }
+    }
+  }
+}
+
+// The two segments share a smaller district, and lie in different larger ones.
+spec fn is_cut(smaller: Kind, larger: Kind, a: Size, b: Size) -> Bool {
+  smaller.district_of.get(a) is some(some(district))
+    and exceptions.is_in(smaller, b, district)
+    and larger.district_of.get(a) is some(some(first))
+    and larger.district_of.get(b) is some(some(second))
+    and first != second
+}
+
+proof fn cut_is_listed(miss: NearMiss, kinds: [Kind], a: Size, b: Size) {
+  require has_true_exceptions(miss, kinds)
+  require is_cut(kinds[miss.smaller_kind], kinds[miss.larger_kind], a, b)
+  claim any own in miss.exceptions {
+    kinds[miss.smaller_kind].district_of[a] == own.district
+      and own.fault is :split(cuts)
+      and are_parted(cuts, a, b)
+  }
+}
+
+// Only the standing differs, and one that contradicts the solid links still does.
+spec fn is_same_finding(now: NearMiss, was: NearMiss) -> Bool {
+  now == NearMiss { ..was, standing: now.standing }
+    and (now.standing == :contradicts) == (was.standing == :contradicts)
+}
+
+spec fn is_contradicted(misses: [NearMiss], smaller: Int, larger: Int) -> Bool {
+  any miss in misses {
+    miss.link.smaller == smaller and miss.link.larger == larger and miss.standing == :contradicts
+  }
+}
