@@ -26,6 +26,7 @@
 - A cell is blank if it's empty or only whitespace. "N/A" and "-" are names like any other.
 - Whitespace around a name is dropped, and it doesn't matter how an accent was typed. Otherwise names
   are compared exactly, so "1", "01" and "1a" are three districts, and two towns' "Ward 1" are one.
+- `--out` is refused if it holds an exact copy of the table, since a pipe may have come from it.
 - A kind that is blank on every segment is reported and left out, since it would nest in everything.
 - Empty rows, and columns with no heading, are skipped. A row with too few or too many cells is
   refused, as are two headings that differ only in case.

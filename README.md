@@ -38,18 +38,33 @@ million segments with 25 kinds take about 7 seconds and 500 MB. A high tolerance
 takes far more, since nearly every district becomes an exception.
 
 ## How far it's checked
-**Proved,** for the assignments as they were read:
+**Proved,** for every table that's accepted:
+- A cell that's empty or only whitespace becomes no district, and any other becomes the district
+  that it names. A kind is left out as blank only if all of its cells are.
 - The test for nesting says yes exactly when every smaller district lies within exactly one larger
   district, with blanks counting as no district.
-- Every solid link that's found holds, for each kind in the boxes at its two ends.
-- Kinds share a box only if each nests in the other.
+- Every kind is in exactly one box. Two kinds share a box exactly when they nest in the same kinds
+  and the same kinds nest in them. Then each nests in the other, and without blanks that's enough.
+- Every solid link holds, for each kind in the boxes at its two ends. None is implied by the others,
+  unless its boxes nest both ways.
+- No nesting is lost or invented. One kind nests in another exactly when they share a box, or solid
+  links lead from the first to the second and no dashed link does.
+- A near miss compares one kind from the box at each end. Its exceptions are all the districts that
+  don't fit, and no others, and each is split or blank in just the way that it says.
+- If a near miss is left out of the picture, each of its exceptions is part of one that's drawn.
 
-**Only tested:** reading the table; that equivalent kinds do get merged; that removing implied links
-loses no nesting and leaves none spare; the near misses and their exceptions; the layout; and that
-the picture and the report show what was found. Merging, links and exceptions are compared with a
-slow model on random tables.
+The proofs start from the cells that the CSV reader gives, and stop at what's found, before it's laid
+out or written. They rely on the claims of Stet's libraries, and don't rule out a panic.
+
+**Only tested:**
+- Reading: splitting the file into rows and cells, which tables are accepted, which columns are
+  kinds, and the tidying of spaces and accents in names.
+- Which pairs are within the tolerance, which part of a split is its main one, and that a near miss
+  which follows from another does get left out. These are compared with a slow model on random tables.
+- The layout, and that the picture and the report show what was found, including every blank. Pictures
+  of random tables are read back from their shapes, and compared with that model.
 
 **Checked on each run:** `--out` isn't the table's file, and doesn't hold the same bytes. It's proved
-that nothing is saved until both checks have passed, and that no other file is written. A pipe that
-changes the table hides where it came from, so `sort t.csv | nest - -o t.csv` does replace t.csv, as
-does the shell's own `> t.csv`.
+that no file is written before both checks have passed, and the checks themselves are only tested. A
+pipe that changes the table hides where it came from, so `sort t.csv | nest - -o t.csv` does replace
+t.csv, as does the shell's own `> t.csv`.

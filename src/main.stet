@@ -9,8 +9,7 @@ import ./picture
 import ./report
 import ./segments
 
-// The only file that's written is --out, and only once both tests have said that it isn't the
-// table.
+// No file is written until both checks have said that it isn't the table.
 claim never uses files except [files.read, io.save_or_print]
 
 claim before io.save_or_print(out, _) {
