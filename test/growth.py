@@ -1,0 +1,37 @@
+#!/usr/bin/env python3
+# Checks that the time that the built program, $PROGRAM, takes grows in step with the table, even
+# where most districts are exceptions.
+import os
+import resource
+import subprocess
+
+SMALL = 20_000
+LARGE = 8 * SMALL
+
+# Each gives a segment's cells.
+SHAPES = {
+    "a record number, and districts that are blank together": lambda n: (
+        [n] + [n // size if n % 2 else "" for size in (100, 1000, 10_000)]
+    ),
+}
+
+
+def cpu_seconds(cells_of, count, options):
+    lines = [",".join(f"K{at}" for at, _ in enumerate(cells_of(0)))]
+    lines += [",".join(map(str, cells_of(n))) for n in range(count)]
+    before = resource.getrusage(resource.RUSAGE_CHILDREN).ru_utime
+    subprocess.run(
+        [os.environ["PROGRAM"], "-", "--tolerance", "100", *options],
+        input="\n".join(lines).encode(),
+        stdout=subprocess.DEVNULL,
+        stderr=subprocess.DEVNULL,
+        check=True,
+    )
+    return resource.getrusage(resource.RUSAGE_CHILDREN).ru_utime - before
+
+
+# Eight times the table should take 8 times as long, where its square would take 64.
+for shape, cells_of in SHAPES.items():
+    for options in [["--text"]]:
+        small, large = (cpu_seconds(cells_of, count, options) for count in (SMALL, LARGE))
+        assert large < 24 * small + 1, f"{shape} {options}: {small:.2f} s, then {large:.2f} s"
