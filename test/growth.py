@@ -13,6 +13,12 @@ SHAPES = {
     "a record number, and districts that are blank together": lambda n: (
         [n] + [n // size if n % 2 else "" for size in (100, 1000, 10_000)]
     ),
+    "many split districts": lambda n: [n // 2, n // 4, n % 2, n % 2 + 2 * (n // 4 % 2)],
+    "a few districts in many parts": lambda n: [n, n // 2, n % 2, 0],
+    "equivalent kinds with different blanks": lambda n: (
+        [n, n] + [n // 100 if n % 2 and n != gap else "" for gap in (1, 3)]
+    ),
+    "a kind that covers a corner of the map": lambda n: [n, n // 2, 0, 1 if n < 10 else ""],
 }
 
 
@@ -32,6 +38,6 @@ def cpu_seconds(cells_of, count, options):
 
 # Eight times the table should take 8 times as long, where its square would take 64.
 for shape, cells_of in SHAPES.items():
-    for options in [["--text"]]:
+    for options in [["--text"], []]:
         small, large = (cpu_seconds(cells_of, count, options) for count in (SMALL, LARGE))
         assert large < 24 * small + 1, f"{shape} {options}: {small:.2f} s, then {large:.2f} s"
