@@ -202,3 +202,22 @@ pub fn find(members: [List<Size>], larger: Kind, max_strays: Int) -> List<Except
   found.sort_by(exception => -exception.stray_count())
   found
 }
+
+pub spec fn are_unplaced(districts: Set<Size>, listed: [Exception]) -> Bool {
+  every district in districts {
+    any exception in listed {
+      exception.district == district and exception.fault is :unplaced(_)
+    }
+  }
+}
+
+pub fn unplaced_districts(listed: [Exception]) -> Set<Size> {
+  claim are_unplaced(result, listed)
+
+  var districts = Set<Size>()
+  for exception in listed {
+    if exception.fault is :unplaced(_) { districts.add(exception.district) }
+  }
+
+  districts
+}

@@ -19,6 +19,7 @@ pub data NearMiss {
   smaller_kind: Size,
   larger_kind: Size,
   exceptions: List<Exception>,
+  unplaced: Set<Size>,  // the districts of the exceptions that lie in no larger one
   standing: Standing,
 }
 
@@ -67,6 +68,7 @@ spec fn has_true_exceptions(miss: NearMiss, kinds: [Kind]) -> Bool {
       if assigned is some(district) { district < smaller.districts.size }
     })
     and exceptions.are_responsible(miss.exceptions, smaller, larger)
+    and exceptions.are_unplaced(miss.unplaced, miss.exceptions)
     and every exception in miss.exceptions {
       exceptions.is_true_of(exception.fault, smaller, exception.district, larger)
     }
@@ -121,9 +123,9 @@ fn NearMiss.explains(self, kinds: [Kind], exception: Exception) -> Bool {
   smaller = kinds[@smaller_kind].district_of
   larger = kinds[@larger_kind].district_of
   match exception.fault {
-    :unplaced(segments) => @exceptions.any(own => {
-      own.fault is :unplaced(_) and segments.all(segment => smaller[segment] == own.district)
-    })
+    :unplaced(segments) => smaller[segments[0]] is some(district)
+      and @unplaced.has(district)
+      and segments.all(segment => smaller[segment] == district)
     :split(parts) => {
       main = parts[0].segments.first_where(segment => {
         smaller[segment] is not none and larger[segment] is not none
@@ -281,6 +283,7 @@ pub fn find(kinds: [Kind], found: Hierarchy, tolerance: Percent) -> List<NearMis
         link: Link { smaller, larger },
         smaller_kind,
         larger_kind,
+        unplaced: exceptions.unplaced_districts(listed),
         exceptions: listed,
         standing: if is_suggested { :contradicts } else { :drawn },
       })
