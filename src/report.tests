@@ -78,3 +78,19 @@ test "every merged kind and every solid link is listed" {
   expect section_of(report, "Solid links")
     == ["K0 nests in K1 = K2 = K3", "K1 = K2 = K3 nests in K4", "K4 nests in K5 = K6"]
 }
+
+test "a split is reported even if an equivalent kind is blank where it strays" {
+  report = report_of(["11122.334", "AAABBBC.D", "NNSSSNNNS"], tolerance: 25)
+  expect section_of(report, "Equivalent kinds") == ["K0 = K1"]
+  expect section_of(report, "Near misses").first_items(9) == [
+    "1. K1 almost nests in K2. 2 of 4 districts don't fit, by 2 segments.",
+    "K1 A is split",
+    "2 segments in K2 N",
+    "1 segment in K2 S",
+    "S2 (row 4)",
+    "K1 B is split",
+    "2 segments in K2 S",
+    "1 segment in K2 N",
+    "S5 (row 7)",
+  ]
+}
