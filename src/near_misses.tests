@@ -171,3 +171,34 @@ test "with blanks, every exception of an implied near miss is part of one that i
 
   expect implied_count > 50
 }
+
+test "sharing a box hides none of a kind's exceptions" {
+  set_time_limit(120s)
+  percent = each(0, 5, 25)
+  for seed in 0..300 {
+    columns = samples.columns_with_twins(seed)
+    kinds = samples.table_of(columns).kinds
+    found = hierarchy.discover(kinds)
+    misses = find(kinds, found, Percent(Hundredths(percent)))
+    for smaller, lower in found.groups {
+      leads = hierarchy.reached(found.groups.size, found.links, smaller)
+      for larger, upper in found.groups {
+        listed = misses.filter(miss => miss.link == Link { smaller, larger })
+        shown = listed.flat_map(miss => miss.exceptions)
+        for a in lower {
+          for b in upper {
+            strays = samples.model_strays(columns[a], columns[b])
+            if strays > model_allowance(columns[a], columns[b], percent) and not leads[larger] {
+              expect not listed.any(miss => (miss.smaller_kind, miss.larger_kind) == (a, b))
+              continue
+            }
+
+            own = exceptions.find(exceptions.members_of(kinds[a]), kinds[b], strays)
+              else panic("the model counts the same strays")
+            for exception in own { expect shown.any(other => takes_in(other, exception)) }
+          }
+        }
+      }
+    }
+  }
+}

@@ -42,6 +42,19 @@ pub fn random_columns(seed: Int) -> List<Text> {
   columns.map(column => column.utf8_lossy())
 }
 
+// Random columns, and a copy of two of them. A copy and its original get blanks of their own, so
+// they often share a box without being filled in on the same segments.
+pub fn columns_with_twins(seed: Int) -> List<Text> {
+  var rng = random.new(seed), columns = random_columns(seed).map(column => copy column.bytes)
+  for _ in 0..2 {
+    original = rng.below(columns.size)
+    columns.push(columns[original])
+    for at in [original, columns.size - 1] { columns[at][1 + rng.below(columns[0].size - 1)] = '.' }
+  }
+
+  columns.map(column => column.utf8_lossy())
+}
+
 // The larger districts that one smaller district touches.
 pub fn touched(district: u8, smaller: Str, larger: Str) -> Set<u8> {
   var found = Set<u8>()
