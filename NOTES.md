@@ -42,7 +42,9 @@
 - A near miss is left out of the picture only if solid links lead to and from a drawn one, whose
   insets have each of its exceptions inside one of theirs: the same strays parted from the same main
   part, or the same segments with no larger district. So one that blanks hide from the rest is drawn.
-- A merged box's near misses are those of its kind with the fewest blanks.
+- Each kind in a merged box is compared by itself, starting with the one that has the fewest blanks.
+  A later one's near miss is listed only if it adds an exception, so blanks can give two boxes
+  several dashed links.
 - If a district is split evenly, the part that comes first in the table counts as its main part.
 - The trunk is the chain with the most solid links, and dashed links may extend it. Larger kinds are
   above smaller ones, except in a cycle, where the arrowheads tell which is which.

@@ -25,6 +25,8 @@ pub data NearMiss {
 
 pub fn NearMiss.is_drawn(self) -> Bool { @standing != :implied }
 
+fn NearMiss.compared(self) -> (Size, Size) { (@smaller_kind, @larger_kind) }
+
 pub fn NearMiss.title(self, kinds: [Kind]) -> Text {
   verb = if @standing == :contradicts { "doesn't nest" } else { "almost nests" }
   "{kinds[@smaller_kind].name} {verb} in {kinds[@larger_kind].name}"
@@ -42,9 +44,19 @@ pub fn NearMiss.summary(self, kinds: [Kind]) -> Text {
   }
 }
 
-// The kind that stands for its group, which is the one whose blanks can hide the least.
-fn most_complete(kinds: [Kind], group: Group) -> Size {
-  group.min_by(kind => kinds[kind].blanks().size) else panic("a group isn't empty")
+// Each group and kind, group by group. A group's kind whose blanks can hide the least comes first.
+fn fullest_first(kinds: [Kind], groups: [Group]) -> List<(Size, Size)> {
+  claim every (at, kind) in result { groups.get(at) is some(group) and group.has(kind) }
+  claim every at in 0..groups.size {
+    any (own, _) in result { own == at }
+  }
+
+  var order = List<(Size, Size)>()
+  for at, group in groups {
+    for kind in group.sorted_by(each => kinds[each].blanks().size) { order.push((at, kind)) }
+  }
+
+  order
 }
 
 // The most stray segments that a near miss may have. One is forgiven even in a small table, unless
@@ -161,18 +173,33 @@ fn is_implied(kinds: [Kind], miss: NearMiss, misses: [NearMiss], leads: [List<Bo
   proved require every other in misses { has_true_exceptions(other, kinds) }
   claim if result {
     any other in misses {
-      other.link != miss.link
+      other.compared() != miss.compared()
         and other.standing != :implied
         and follows_from(miss.exceptions, other.exceptions)
     }
   }
 
   misses.any(other => {
-    other.link != miss.link
+    other.compared() != miss.compared()
       and other.is_drawn()
       and leads[miss.link.smaller][other.link.smaller]
       and leads[other.link.larger][miss.link.larger]
       and miss.exceptions.all(exception => other.explains(kinds, exception))
+  })
+}
+
+// The kinds in a box have the same exceptions, except where their blanks differ.
+fn is_repeat(kinds: [Kind], miss: NearMiss, misses: [NearMiss]) -> Bool {
+  proved require has_true_exceptions(miss, kinds)
+  proved require every other in misses { has_true_exceptions(other, kinds) }
+  claim if result {
+    any other in misses {
+      other.link == miss.link and follows_from(miss.exceptions, other.exceptions)
+    }
+  }
+
+  misses.any(other => {
+    other.link == miss.link and miss.exceptions.all(exception => other.explains(kinds, exception))
   })
 }
 
@@ -220,6 +247,72 @@ spec fn is_accurate(miss: NearMiss, kinds: [Kind], groups: [Group]) -> Bool {
     and has_true_exceptions(miss, kinds)
 }
 
+// Compares each kind with every one that it doesn't nest in. None is marked as implied yet.
+fn compare_all(
+  kinds: [Kind],
+  found: Hierarchy,
+  leads: [List<Bool>],
+  tolerance: Percent,
+) -> List<NearMiss> {
+  proved require hierarchy.has_all_nesting(found, kinds)
+  proved require leads.size == found.groups.size and every row in leads { row.size == leads.size }
+  claim every miss in result { is_accurate(miss, kinds, found.groups) }
+  claim every i in 0..found.groups.size {
+    every j in 0..found.groups.size {
+      if leads[i][j] and not found.nests[i][j] { is_contradicted(result, i, j) }
+    }
+  }
+
+  order = fullest_first(kinds, found.groups)
+
+  var misses = List<NearMiss>()
+  for lower, (smaller, smaller_kind) in order {
+    invariant every miss in misses { is_accurate(miss, kinds, found.groups) }
+    invariant every miss in misses { is_marked_by(miss, leads) }
+    invariant every (i, _) in order[..lower] {
+      every (j, _) in order {
+        if leads[i][j] and not found.nests[i][j] { is_contradicted(misses, i, j) }
+      }
+    }
+
+    members = exceptions.members_of(kinds[smaller_kind])
+    for upper, (larger, larger_kind) in order {
+      invariant every miss in misses { is_accurate(miss, kinds, found.groups) }
+      invariant every miss in misses { is_marked_by(miss, leads) }
+      invariant every a, (i, _) in order {
+        every b, (j, _) in order {
+          if (a < lower or (a == lower and b < upper)) and leads[i][j] and not found.nests[i][j] {
+            is_contradicted(misses, i, j)
+          }
+        }
+      }
+
+      if found.nests[smaller][larger] { continue }
+
+      is_suggested = leads[smaller][larger]
+      max_strays = if is_suggested {
+        Int.max_value()
+      } else {
+        allowance(kinds[smaller_kind], kinds[larger_kind], tolerance, found.nests[larger][smaller])
+      }
+
+      listed = exceptions.find(members, kinds[larger_kind], max_strays) else continue
+      candidate = NearMiss {
+        link: Link { smaller, larger },
+        smaller_kind,
+        larger_kind,
+        unplaced: exceptions.unplaced_districts(listed),
+        exceptions: listed,
+        standing: if is_suggested { :contradicts } else { :drawn },
+      }
+
+      if not is_repeat(kinds, candidate, misses) { misses.push(candidate) }
+    }
+  }
+
+  misses
+}
+
 // Returns those that are drawn, and then those that are implied.
 pub fn find(kinds: [Kind], found: Hierarchy, tolerance: Percent) -> List<NearMiss> {
   proved require hierarchy.has_all_nesting(found, kinds)
@@ -247,49 +340,7 @@ pub fn find(kinds: [Kind], found: Hierarchy, tolerance: Percent) -> List<NearMis
 
   group_count = found.groups.size
   leads = List.filled_by(group_count, group => hierarchy.reached(group_count, found.links, group))
-  kind_of = found.groups.map(group => most_complete(kinds, group))
-
-  var misses = List<NearMiss>()
-  for smaller, smaller_kind in kind_of {
-    invariant every miss in misses { is_accurate(miss, kinds, found.groups) }
-    invariant every i in 0..smaller {
-      every j in 0..group_count {
-        if leads[i][j] and not found.nests[i][j] { is_contradicted(misses, i, j) }
-      }
-    }
-
-    members = exceptions.members_of(kinds[smaller_kind])
-    for larger, larger_kind in kind_of {
-      invariant every miss in misses { is_accurate(miss, kinds, found.groups) }
-      invariant every i in 0..=smaller {
-        every j in 0..group_count {
-          if (i < smaller or j < larger) and leads[i][j] and not found.nests[i][j] {
-            is_contradicted(misses, i, j)
-          }
-        }
-      }
-
-      if found.nests[smaller][larger] { continue }
-
-      is_suggested = leads[smaller][larger]
-      max_strays = if is_suggested {
-        Int.max_value()
-      } else {
-        allowance(kinds[smaller_kind], kinds[larger_kind], tolerance, found.nests[larger][smaller])
-      }
-
-      listed = exceptions.find(members, kinds[larger_kind], max_strays) else continue
-      misses.push(NearMiss {
-        link: Link { smaller, larger },
-        smaller_kind,
-        larger_kind,
-        unplaced: exceptions.unplaced_districts(listed),
-        exceptions: listed,
-        standing: if is_suggested { :contradicts } else { :drawn },
-      })
-    }
-  }
-
+  var misses = compare_all(kinds, found, leads, tolerance)
   mark_implied(kinds, edit misses, leads)
   misses.sort_by(miss => not miss.is_drawn())
   misses

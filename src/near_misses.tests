@@ -66,6 +66,10 @@ test "the kind with the fewest blanks stands for its group" {
   expect find_in(["11.23344", "aabbccdd", "NNNNNSSS"]) == [(1, 2, :drawn)]
 }
 
+test "two kinds in a box each get a dashed link if each has an exception that the other lacks" {
+  expect find_in(["11122.33", "AA.BBBCC", "NNSSSNNN"]) == [(0, 2, :drawn), (1, 2, :drawn)]
+}
+
 test "a kind nests just where solid links lead and no dashed link does" {
   tolerance: Percent = each(0, 5, 100)
   for seed in 0..1000 {
@@ -130,11 +134,10 @@ test "with blanks, a pair is listed once if it's within the tolerance or the sol
         strays = samples.model_strays(columns[a], columns[b])
         is_near = strays <= model_allowance(columns[a], columns[b], percent)
         listed = misses.filter(miss => miss.link == Link { smaller, larger })
-        expect listed.size == Int(strays > 0 and (is_near or leads[larger]))
-        for miss in listed {
-          expect (miss.smaller_kind, miss.larger_kind) == (a, b)
-          expect (miss.standing == :contradicts) == leads[larger]
-        }
+        expect listed.count(miss => (miss.smaller_kind, miss.larger_kind) == (a, b))
+          == Int(strays > 0 and (is_near or leads[larger]))
+        expect Set.of(listed.map(miss => miss.exceptions)).size == listed.size
+        for miss in listed { expect (miss.standing == :contradicts) == leads[larger] }
       }
     }
   }

@@ -237,6 +237,14 @@ test "the picture is true where blanks hide a split, mislead or form a cycle" {
   expect_true_picture(["abc", "xyy", "12.", "zzz"], tolerance: 100)
 }
 
+test "the picture is true where the kinds in a box have exceptions of their own" {
+  set_time_limit(120s)
+  expect_true_picture(["11122.33", "AA.BBBCC", "NNSSSNNN"], tolerance: 5)
+  for seed in 0..10 {
+    expect_true_picture(samples.columns_with_twins(seed), tolerance: 5)
+  }
+}
+
 test "the picture is true where one link needs several insets" {
   expect_true_picture(["aabbccddeeffggzz", "NSNSNSNSNSNSNNSS"], tolerance: 40)
   expect_true_picture(

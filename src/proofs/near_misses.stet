@@ -46,3 +46,12 @@ spec fn is_contradicted(misses: [NearMiss], smaller: Int, larger: Int) -> Bool {
     miss.link.smaller == smaller and miss.link.larger == larger and miss.standing == :contradicts
   }
 }
+
+// If solid links lead along its link, it's marked as contradicting them.
+spec fn is_marked_by(miss: NearMiss, leads: [List<Bool>]) -> Bool {
+  if leads.get(miss.link.smaller) is some(row) and row.get(miss.link.larger) == true {
+    miss.standing == :contradicts
+  } else {
+    true
+  }
+}
