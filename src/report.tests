@@ -94,3 +94,11 @@ test "a split is reported even if an equivalent kind is blank where it strays" {
     "S5 (row 7)",
   ]
 }
+
+test "two districts whose names differ only by the kind's are told apart" {
+  input = segments.parse("Precinct,Ward\n1,3\n1,3\n1,Ward 3\n2,4\n3,4\n4,3\n")
+  found = hierarchy.discover(input.kinds)
+  report = write(input, found, near_misses.find(input.kinds, found, tolerance: 5))
+  expect section_of(report, "Near misses")[1..]
+    == ["Precinct 1 is split", "2 segments in Ward \"3\"", "1 segment in Ward \"Ward 3\"", "row 4"]
+}
