@@ -1,3 +1,4 @@
+import printf
 import tasks
 
 test "districts are numbered as they appear, and segments keep their addresses and rows" {
@@ -56,4 +57,44 @@ test "a damaged table is read or refused, with no panic or hang" (position: u16,
     limits: tasks.Limits { cpu: :total(1s), memory: 1 << 28 },
     () => parse(input).kinds.size catch _ { 0 },
   )
+}
+
+// What a browser shows of a label. It closes up spaces, and some characters take no room.
+fn as_seen(label: Str) -> Text {
+  shown = printf.replace_control_chars(label).replace("\u{200b}", "").replace("\u{a0}", " ")
+  shown.words().list().join(" ")
+}
+
+const name_pieces: List<Text> = [
+  "",
+  "Ward",
+  "3",
+  " ",
+  "\u{a0}",
+  "\u{200b}",
+  "\t",
+  "\n",
+  "\u{fffd}",
+  "\"",
+  "<U+0020>",
+  "<U+200B>",
+]
+
+test "no two districts look alike, and none looks nameless" {
+  set_time_limit(120s)
+  (before, after) = each(("", ""), ("", "3"), ("Ward", "3"), ("3", "3"))
+  cells = name_pieces.flat_map(a => name_pieces.map(b => "{before}{a}{b}{after}"))
+  for at, first in cells {
+    for second in cells[..at] + ["3"] {
+      quoted = [first, second].map(cell => "\"{cell.replace("\"", "\"\"")}\"")
+      ward = parse("Ward,Zone\n{quoted[0]},N\n{quoted[1]},N\n4,N\n").kinds[0]
+      seen = List.filled_by(ward.districts.size, district => as_seen(ward.label(district)))
+      expect Set.of(seen).size == seen.size and not seen.has("Ward")
+    }
+  }
+}
+
+test "headings that look alike are refused" {
+  gap = each("  ", "\u{a0}", " \u{200b}")
+  expect parse("School zone,School{gap}zone\n1,2\n") fails :repeated_heading(_)
 }
