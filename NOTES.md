@@ -26,10 +26,12 @@
 - A cell is blank if it's empty or only whitespace. "N/A" and "-" are names like any other.
 - Whitespace around a name is dropped, and it doesn't matter how an accent was typed. Otherwise names
   are compared exactly, so "1", "01" and "1a" are three districts, and two towns' "Ward 1" are one.
+- If two of a kind's districts would look the same, as "3" and "Ward 3" do, or one would look
+  nameless, that kind's names are shown in quotes. What can't be seen is spelled out, as `<U+00A0>`.
 - `--out` is refused if it holds an exact copy of the table, since a pipe may have come from it.
 - A kind that is blank on every segment is reported and left out, since it would nest in everything.
 - Empty rows, and columns with no heading, are skipped. A row with too few or too many cells is
-  refused, as are two headings that differ only in case.
+  refused, as are two headings that differ only in case, spacing or invisible characters.
 - Rows are numbered as a spreadsheet numbers them.
 - Blanks can make two kinds nest in each other yet differ about a third. They then keep their own
   boxes, with a solid link each way.

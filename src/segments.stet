@@ -2,12 +2,14 @@
 import csv
 import unicode
 import ./columns
+import ./names
 
 // One column of assignments. Segments and districts are known by their positions.
 pub data Kind {
   name: Text,
   districts: List<Text>,     // in the order that they first appear
   district_of: List<Size?>,  // for each segment, or none where the cell is blank
+  has_lookalikes: Bool = false,
 }
 
 // `row` is the number that a spreadsheet shows.
@@ -76,10 +78,10 @@ pub fn Table.empty_kind_summaries(self) -> List<Text> {
   @empty_kinds.map(name => "{name} is blank on every segment, and is left out")
 }
 
-// Names a district with its kind, as in "Ward 3", unless the table already has.
+// No two of a kind's districts have labels that look the same.
 pub fn Kind.label(self, district: Size) -> Text {
   name = @districts[district]
-  if name.starts_with("{@name} ") { name } else { "{@name} {name}" }
+  if @has_lookalikes { "{@name} {names.quoted(name)}" } else { names.with_kind(@name, name) }
 }
 
 pub fn Segment.label(self) -> Text {
@@ -160,7 +162,7 @@ fn read_headings(edit reader: csv.Reader) -> List<Text> {
   headings = reader.row.map(cell => tidy(cell))
   var seen = Set<Text>()
   for heading in headings {
-    if not heading.is_empty() and not seen.add(unicode.name_key(heading)) {
+    if not heading.is_empty() and not seen.add(unicode.name_key(names.appearance(heading))) {
       fail Problem.repeated_heading(heading)
     }
   }
@@ -273,7 +275,9 @@ pub fn parse(bytes: [u8], choices: [columns.Choice] = []) -> Table {
     if column.numbers.is_empty() {
       empty_kinds.push(name)
     } else {
-      kinds.push(Kind { name, districts: column.numbers.keys(), district_of: column.district_of })
+      districts = column.numbers.keys()
+      has_lookalikes = names.has_lookalikes(name, districts)
+      kinds.push(Kind { name, districts, district_of: column.district_of, has_lookalikes })
     }
   }
 
