@@ -128,6 +128,16 @@ test "options overrule the guess at what a column is for" with scenarios {
   })
 }
 
+test "a title above the headings doesn't lose the other columns in silence" with scenarios {
+  with_tool(() => {
+    input = "Street index,,\nStreet,Precinct,Ward\nOak St,1,A\nElm St,2,A\n"
+    expect run_command("- -o town.svg", input: input) == CommandResult {
+      stderr: "nest: column 2 has no heading, and is left out\n"
+        + "nest: column 3 has no heading, and is left out\n",
+    }
+  })
+}
+
 test "a name can't send escape codes to the terminal" with scenarios {
   with_tool(() => {
     expect run_command("- --text", input: "Ward\u{1b}[2J\n1\n").stdout.contains("Ward\u{fffd}[2J")
