@@ -138,6 +138,19 @@ test "a title above the headings doesn't lose the other columns in silence" with
   })
 }
 
+test "a column with anything in it is named in the output or warned of" with scenarios {
+  heading = each("", " ", "Zone", "Side")
+  cells = each(("", ""), (" ", ""), ("N", ""), ("", "N"), ("N", "S"))
+  options = each("", " --text")
+  with_tool(() => {
+    result = run_command("-{options}", input: "Ward,{heading}\n1,{cells.0}\n2,{cells.1}\n")
+    is_named = not heading.is_blank() and result.stdout.contains(heading)
+    is_unused = heading.is_blank() and cells.0.is_blank() and cells.1.is_blank()
+    expect result.exit_code == 0
+    expect result.stderr.contains("column 2") == not (is_named or is_unused)
+  })
+}
+
 test "a name can't send escape codes to the terminal" with scenarios {
   with_tool(() => {
     expect run_command("- --text", input: "Ward\u{1b}[2J\n1\n").stdout.contains("Ward\u{fffd}[2J")
