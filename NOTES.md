@@ -30,8 +30,10 @@
   nameless, that kind's names are shown in quotes. What can't be seen is spelled out, as `<U+00A0>`.
 - `--out` is refused if it holds an exact copy of the table, since a pipe may have come from it.
 - A kind that is blank on every segment is reported and left out, since it would nest in everything.
-- Empty rows, and columns with no heading, are skipped. A row with too few or too many cells is
-  refused, as are two headings that differ only in case, spacing or invisible characters.
+- Empty rows are skipped. So are columns with no heading, with a warning on standard error if they
+  have anything in them. `--ignore ""` silences it.
+- A row with too few or too many cells is refused, as are two headings that differ only in case,
+  spacing or invisible characters.
 - Rows are numbered as a spreadsheet numbers them.
 - Blanks can make two kinds nest in each other yet differ about a third. They then keep their own
   boxes, with a solid link each way.

@@ -101,6 +101,10 @@ fn main() -> u8 {
     return report_error(2, "--out is the table itself, or a copy of it")
   }
 
+  for at in input.unheaded_columns {
+    Log.line("nest: column {at + 1} has no heading, and is left out")
+  }
+
   if not options.text { warn_of_blanks(input) }
   found = hierarchy.discover(input.kinds)
   misses = near_misses.find(input.kinds, found, options.tolerance)

@@ -151,6 +151,12 @@ test "a column with anything in it is named in the output or warned of" with sce
   })
 }
 
+test "a column with no heading can be ignored on purpose" with scenarios {
+  with_tool(() => {
+    expect run_command("- -o town.svg --ignore=", input: ",Ward\n0,A\n1,B\n") == CommandResult {}
+  })
+}
+
 test "a name can't send escape codes to the terminal" with scenarios {
   with_tool(() => {
     expect run_command("- --text", input: "Ward\u{1b}[2J\n1\n").stdout.contains("Ward\u{fffd}[2J")

@@ -22,6 +22,7 @@ pub data Table {
   kinds: List<Kind>,        // each has at least one district
   empty_kinds: List<Text>,  // the names of those that are blank on every segment
   address_columns: List<Text>,
+  unheaded_columns: List<Size>,  // those that are left out for lack of a heading, and aren't empty
   headings: ProofOnly<Row>,
   rows: ProofOnly<List<Row>>,  // each segment's cells, as the CSV reader gave them
 }
@@ -249,7 +250,7 @@ pub fn parse(bytes: [u8], choices: [columns.Choice] = []) -> Table {
     }
   }
 
-  var segments = List<Segment>()
+  var segments = List<Segment>(), is_filled = List.filled(headings.size, false)
   var rows: ProofOnly<List<Row>> = proof_only([])
   while next_row(edit reader) {
     invariant every column in kind_columns { column.has_read(rows) }
@@ -257,6 +258,8 @@ pub fn parse(bytes: [u8], choices: [columns.Choice] = []) -> Table {
     if reader.row.size != headings.size {
       fail Problem.wrong_cell_count(reader.row_number, reader.row.size, headings.size)
     }
+
+    for at, edit filled in is_filled { filled = filled or not is_blank(reader.row[at]) }
 
     address = address_of(reader.row, address_columns)
     segments.push(Segment { row: reader.row_number, address })
@@ -288,6 +291,9 @@ pub fn parse(bytes: [u8], choices: [columns.Choice] = []) -> Table {
     kinds,
     empty_kinds,
     address_columns: address_columns.map(column => headings[column.at]),
+    unheaded_columns: List<Size>.filled_by(headings.size, at => at).filter(at => {
+      is_filled[at] and headings[at].is_empty() and not choices.any(choice => choice.names(""))
+    }),
     headings: proof_only(Row { cells: headings }),
     rows,
   }
