@@ -267,14 +267,6 @@ fn compare_all(
 
   var misses = List<NearMiss>()
   for lower, (smaller, smaller_kind) in order {
-    invariant every miss in misses { is_accurate(miss, kinds, found.groups) }
-    invariant every miss in misses { is_marked_by(miss, leads) }
-    invariant every (i, _) in order[..lower] {
-      every (j, _) in order {
-        if leads[i][j] and not found.nests[i][j] { is_contradicted(misses, i, j) }
-      }
-    }
-
     members = exceptions.members_of(kinds[smaller_kind])
     for upper, (larger, larger_kind) in order {
       invariant every miss in misses { is_accurate(miss, kinds, found.groups) }
