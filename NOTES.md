@@ -6,8 +6,21 @@
   treat the blank as a second ward. A precinct whose ward is blank on *every* segment lies in no
   ward, so it does prevent the link. If a blank means "outside the city" and not "unknown", the
   table should say so with a name.
+- **What about a kind that covers only part of the map?** The rule above serves it badly. Add a
+  lighting district on the example's first 3 segments, blank elsewhere, and the picture says that
+  County nests in Lighting, which nests in Polling place. It then takes 70 dashed links, in place of
+  2, to correct what those suggest. The alternative is that any blank in the larger kind prevents a
+  solid link. That ends all such chains, but one forgotten cell would turn a solid link dashed.
 - **How near is a near miss?** The spec gives no number. Here, reassigning at most 5% of the
-  segments would make the nesting hold, and the user can change the percentage.
+  segments would make the nesting hold, and the user can change the percentage. A district that
+  lies in no larger one counts all of its segments, though filling in one would be enough. So if one
+  of ten equal precincts has no ward, precincts and wards get no link at all. Counting one segment
+  would draw that link, and also many from kinds that are mostly blank.
+- **Should a column be taken as part of the address without asking?** Here it is, if its heading has
+  only address words. That includes `ST_HOUSE`, `Post` and `Unit`, which may be kinds of district.
+  The output names the address columns, and `--kind` corrects the guess.
+- **Should `--out` refuse every file that `nest` didn't write?** That would close the gap with pipes
+  in rule 7, but old files would have to be removed by hand. Here it replaces them.
 
 ## Rules that must always hold
 1. A solid link means that every smaller district lies within exactly one larger district. A single
@@ -23,7 +36,8 @@
    and it can't stop the shell's own `> t.csv`.
 
 ## Other rules
-- A cell is blank if it's empty or only whitespace. "N/A" and "-" are names like any other.
+- A cell is blank if it's empty or only whitespace. "N/A", "-" and a zero-width space are names
+  like any other.
 - Whitespace around a name is dropped, and it doesn't matter how an accent was typed. Otherwise names
   are compared exactly, so "1", "01" and "1a" are three districts, and two towns' "Ward 1" are one.
 - If two of a kind's districts would look the same, as "3" and "Ward 3" do, or one would look

@@ -25,17 +25,21 @@ other column is a kind of district. The output names the address columns. To cor
   single exception prevents it. Links that others imply are left out.
 - A **dashed link** is a near miss: reassigning at most 5% of the segments would make it hold.
   `--tolerance PERCENT` changes that. The **inset** with its number shows each district responsible,
-  how it's split, and the first few stray segments.
+  how it's split, and the first few stray segments. A single stray can earn one in a small table.
+  So does any pair, however far off, that blanks make the solid links suggest.
 - **Blanks** are counted in their boxes, in an inset and on standard error. A blank is never a
   district, so it can't split one, and a district that has only blanks lies in none.
+
+If a kind covers only part of the map, fill in the rest with a name such as "Outside", or `--ignore`
+it. Left blank, it can make a whole county seem to nest in one small district.
 
 `--text` writes a report instead. It lists every stray and blank segment, and also the near misses
 that the picture leaves out because they follow from others.
 
 The exit code is 0 for success, even with near misses or blanks, 1 for a table that can't be used, 2
 for a wrong command line or a file that can't be read, and 3 if the output can't be written. A
-million segments with 25 kinds take about 7 seconds and 500 MB. A high tolerance on a table that size
-takes far more, since nearly every district becomes an exception.
+million segments with 25 kinds take a few seconds and 500 MB if there are few exceptions. Every
+exception is shown, so scattered typos, mostly blank kinds or a high tolerance can take gigabytes.
 
 ## How far it's checked
 **Proved,** for every table that's accepted:
@@ -51,7 +55,8 @@ takes far more, since nearly every district becomes an exception.
   links lead from the first to the second and no dashed link does.
 - A near miss compares one kind from the box at each end. Its exceptions are all the districts that
   don't fit, and no others, and each is split or blank in just the way that it says.
-- If a near miss is left out of the picture, each of its exceptions is part of one that's drawn.
+- If a near miss is in the report but not the picture, each of its exceptions is part of one that's
+  drawn.
 
 The proofs start from the cells that the CSV reader gives, and stop at what's found, before it's laid
 out or written. They rely on the claims of Stet's libraries, and don't rule out a panic.
@@ -59,8 +64,10 @@ out or written. They rely on the claims of Stet's libraries, and don't rule out 
 **Only tested:**
 - Reading: splitting the file into rows and cells, which tables are accepted, which columns are
   kinds, and the tidying of spaces and accents in names.
-- Which pairs are within the tolerance, which part of a split is its main one, and that a near miss
-  which follows from another does get left out. These are compared with a slow model on random tables.
+- That every near miss is found, for each kind in a merged box too. Also the tolerance, the counts of
+  segments, which part of a split is its main one, and that a near miss which follows from another
+  does get left out. These are compared with a slow model on random tables.
+- That spaces and invisible characters can't make two districts look alike.
 - The layout, and that the picture and the report show what was found, including every blank. Pictures
   of random tables are read back from their shapes, and compared with that model.
 

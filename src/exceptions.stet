@@ -10,7 +10,7 @@ pub type Fault =
 
 pub data Exception { district: Size, fault: Fault }
 
-// The fewest segments that would have to be reassigned for the district to fit.
+// The segments outside the district's main part, or all of them if it lies in no larger one.
 pub fn Exception.stray_count(self) -> Int {
   match @fault {
     :split(parts) => parts[1..].sum(part => part.segments.size)
