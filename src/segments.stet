@@ -79,7 +79,7 @@ pub fn Table.empty_kind_summaries(self) -> List<Text> {
   @empty_kinds.map(name => "{name} is blank on every segment, and is left out")
 }
 
-// No two of a kind's districts have labels that look the same.
+// Names a district with its kind, in quotes if the plain way would make two of them look alike.
 pub fn Kind.label(self, district: Size) -> Text {
   name = @districts[district]
   if @has_lookalikes { "{@name} {names.quoted(name)}" } else { names.with_kind(@name, name) }
