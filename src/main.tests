@@ -184,3 +184,31 @@ test "a reader that goes away ends the tool with 141" with scenarios {
     expect process.wait_for_exit(1m) == 141
   })
 }
+
+const riverton: Str = embed "../examples/riverton.csv"
+
+// The example, with a lighting district on its first three segments.
+fn riverton_with_lighting() -> Text {
+  var text = ""
+  for at, line in riverton.lines() {
+    text.add("{line},{if at == 0 { "Lighting" } else if at <= 3 { "L1" } else { "" }}\n")
+  }
+
+  text
+}
+
+test "a county doesn't nest in a lighting district" with scenarios {
+  with_tool(() => {
+    report = run_command("- --text", input: riverton_with_lighting()).stdout
+    expect report.lines().filter(line => line.contains("Lighting") and line.contains(" nest")) == [
+      "  Lighting nests in Polling place",
+      "  Lighting nests in State house",
+      "  Lighting nests in School zone",
+      "  Lighting nests in Fire district",
+      "  Lighting nests in Water board",
+      "  3. Lighting almost nests in Precinct. 1 of 1 district doesn't fit, by 1 segment.",
+    ]
+
+    expect not report.contains("\n  4. ")
+  })
+}
