@@ -4,12 +4,16 @@ import unicode
 import ./columns
 import ./names
 
+// A kind with more blanks than this, and more than one, is taken to cover only part of the map.
+pub const max_unknown_percent = 5
+
 // One column of assignments. Segments and districts are known by their positions.
 pub data Kind {
   name: Text,
   districts: List<Text>,     // in the order that they first appear
   district_of: List<Size?>,  // for each segment, or none where the cell is blank
   has_lookalikes: Bool = false,
+  is_partial: Bool = false,  // its blanks mean "outside", where any other kind's mean "unknown"
 }
 
 // `row` is the number that a spreadsheet shows.
@@ -216,6 +220,11 @@ spec fn has_real_districts(kind: Kind) -> Bool {
     }
 }
 
+spec fn has_many_blanks(kind: Kind) -> Bool {
+  blank_count = kind.district_of.count(district => district is none)
+  blank_count > 1 and 20 * blank_count > kind.district_of.size
+}
+
 pub fn parse(bytes: [u8], choices: [columns.Choice] = []) -> Table {
   claim if succeeds { result.rows.size == result.segments.size }
 
@@ -226,6 +235,11 @@ pub fn parse(bytes: [u8], choices: [columns.Choice] = []) -> Table {
         heading == kind.name and is_read_from(kind, result.rows, at)
       }
     }
+  }
+
+  // A kind is partial if it's blank on more than one segment, and on more than 5% of them all.
+  claim if succeeds {
+    every kind in result.kinds { kind.is_partial == has_many_blanks(kind) }
   }
 
   // A kind is only set aside if all of its cells are blank.
@@ -280,7 +294,15 @@ pub fn parse(bytes: [u8], choices: [columns.Choice] = []) -> Table {
     } else {
       districts = column.numbers.keys()
       has_lookalikes = names.has_lookalikes(name, districts)
-      kinds.push(Kind { name, districts, district_of: column.district_of, has_lookalikes })
+      blank_count = column.district_of.count(district => district is none)
+      is_partial = blank_count > 1 and 100 * blank_count > max_unknown_percent * segments.size
+      kinds.push(Kind {
+        name,
+        districts,
+        district_of: column.district_of,
+        has_lookalikes,
+        is_partial,
+      })
     }
   }
 

@@ -16,6 +16,22 @@ test "a blank is never a district" {
   expect ward.blanks() == [0, 2]
 }
 
+test "a kind is partial if it's blank on more than one segment, and on more than 5% of them" {
+  (blanks, total, is_partial) = each(
+    (0, 2, false),
+    (1, 2, false),
+    (2, 3, true),
+    (2, 39, true),
+    (2, 40, false),
+    (50, 1000, false),
+    (51, 1000, true),
+  )
+
+  // Empty rows aren't segments.
+  text = "Street,City\n" + "Oak,\n,\n".repeat(blanks) + "Elm,Avon\n".repeat(total - blanks)
+  expect parse(text).kinds[0].is_partial == is_partial
+}
+
 test "a district's label names its kind once" {
   ward = parse("Ward\n3\nWard 4\n").kinds[0]
   expect (ward.label(0), ward.label(1)) == ("Ward 3", "Ward 4")
