@@ -246,6 +246,13 @@ pub spec fn has_all_nesting(found: Hierarchy, kinds: [Kind]) -> Bool {
     }
 }
 
+// The outer kind has a district wherever the inner one does.
+spec fn covers(outer: Kind, inner: Kind) -> Bool {
+  every segment, assigned in inner.district_of {
+    assigned is none or outer.district_of.get(segment) is some(some(_))
+  }
+}
+
 pub fn discover(kinds: [Kind]) -> Hierarchy {
   // Every kind is in exactly one box.
   claim is_partition(result.groups, kinds.size)
@@ -270,6 +277,17 @@ pub fn discover(kinds: [Kind]) -> Hierarchy {
   claim every link in result.links {
     every smaller in result.groups[link.smaller] {
       every larger in result.groups[link.larger] { lies_within(kinds[smaller], kinds[larger]) }
+    }
+  }
+
+  // A kind nests in a partial kind only if none of its districts has a segment outside that kind.
+  claim every i, lower in result.groups {
+    every j, upper in result.groups {
+      every a in lower {
+        every b in upper {
+          if result.nests[i][j] and kinds[b].is_partial { covers(kinds[b], kinds[a]) }
+        }
+      }
     }
   }
 

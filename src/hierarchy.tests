@@ -73,3 +73,26 @@ test "without blanks, kinds that nest in each other are always merged" {
     }
   }
 }
+
+test "no box or chain of solid links puts a segment in a partial kind that it's outside" {
+  var inside_count = 0
+  for seed in 0..1000 {
+    columns = samples.random_columns(seed)
+    found = discover_in(columns)
+    leads = model_paths(found.groups.size, found.links)
+    for a, lower in found.groups {
+      for b, upper in found.groups {
+        if not leads[a][b] { continue }
+        for larger in upper.filter(kind => samples.model_is_partial(columns[kind])) {
+          if a != b { inside_count += 1 }
+          outside = samples.addresses_with(columns[larger], '.')
+          for smaller in lower {
+            expect Set.of(samples.addresses_with(columns[smaller], '.')).has_all(Set.of(outside))
+          }
+        }
+      }
+    }
+  }
+
+  expect inside_count > 100
+}

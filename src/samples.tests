@@ -17,6 +17,24 @@ pub fn table_of(columns: [Text]) -> Table {
   segments.parse(text) catch e { panic("a sample is a valid table: {e.message()}") }
 }
 
+// Adds a district of its own to every kind, so that the table is long enough for two blanks to
+// mean "unknown".
+pub fn lengthened(columns: [Text], size: Size = 40) -> List<Text> {
+  columns.map(column => column.pad_end(size, 'z'))
+}
+
+// Blanks some kinds outside a few of another's districts, as wards are outside their cities.
+fn confine_some(edit rng: random.Rng, edit columns: List<List<u8>>) {
+  guide = copy columns[rng.below(columns.size)]
+  inside = guide.filter(_ => rng.chance(0.2)) + [guide[0]]
+  for edit column in columns {
+    if rng.chance(0.5) { continue }
+    for segment, cell in guide {
+      if not inside.has(cell) { column[segment] = '.' }
+    }
+  }
+}
+
 // Independent columns seldom nest, so most of these coarsen an earlier one. A few cells are then
 // changed or blanked, but never the first, so that no kind is left out.
 pub fn random_columns(seed: Int) -> List<Text> {
@@ -39,7 +57,8 @@ pub fn random_columns(seed: Int) -> List<Text> {
     columns.push(column)
   }
 
-  columns.map(column => column.utf8_lossy())
+  while rng.chance(0.3) { confine_some(edit rng, edit columns) }
+  lengthened(columns.map(column => column.utf8_lossy()), size: [0, 0, 40, 60][rng.below(4)])
 }
 
 // Random columns, and a copy of two of them. A copy and its original get blanks of their own, so
@@ -53,6 +72,11 @@ pub fn columns_with_twins(seed: Int) -> List<Text> {
   }
 
   columns.map(column => column.utf8_lossy())
+}
+
+// "Blank on more than one segment and on more than 5% of all segments."
+pub fn model_is_partial(column: Str) -> Bool {
+  column.count(".") > 1 and column.count(".") * 100 > column.size * 5
 }
 
 // The larger districts that one smaller district touches.
