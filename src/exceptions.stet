@@ -5,7 +5,8 @@ import ./segments { Kind }
 pub data Part { district: Size, segments: List<Size> }
 
 pub type Fault =
-  | split(parts: List<Part>)        // two or more, with the biggest first
+  // The biggest part is first. Only a partial kind has segments outside it, and they're no part.
+  | split(parts: List<Part>, outside: List<Size>)
   | unplaced(segments: List<Size>)  // the larger kind is blank on all of them
 
 pub data Exception { district: Size, fault: Fault }
@@ -13,7 +14,7 @@ pub data Exception { district: Size, fault: Fault }
 // The segments outside the district's main part, or all of them if it lies in no larger one.
 pub fn Exception.stray_count(self) -> Int {
   match @fault {
-    :split(parts) => parts[1..].sum(part => part.segments.size)
+    :split(parts, outside) => parts[1..].sum(part => part.segments.size) + outside.size
     :unplaced(segments) => segments.size
   }
 }
@@ -27,13 +28,21 @@ pub spec fn is_blank_at(kind: Kind, segment: Int) -> Bool {
   kind.district_of.get(segment) is some(none)
 }
 
+pub spec fn is_outside(kind: Kind, segment: Int) -> Bool {
+  kind.is_partial and is_blank_at(kind, segment)
+}
+
+spec fn is_unknown(kind: Kind, segment: Int) -> Bool {
+  not kind.is_partial and is_blank_at(kind, segment)
+}
+
 // This smaller district lies within exactly one larger district.
 pub spec fn fits(smaller: Kind, district: Int, larger: Kind) -> Bool {
   any i in 0..smaller.district_of.size {
     is_in(smaller, i, district)
       and larger.district_of.get(i) is some(some(container))
       and every j in 0..smaller.district_of.size {
-        if is_in(smaller, j, district) { is_blank_at(larger, j) or is_in(larger, j, container) }
+        if is_in(smaller, j, district) { is_unknown(larger, j) or is_in(larger, j, container) }
       }
   }
 }
@@ -80,10 +89,24 @@ spec fn are_parts(parts: [Part], smaller: Kind, district: Int, larger: Kind) -> 
     }
 }
 
+// These are the district's segments that are outside the larger kind, and no others.
+spec fn are_outside(segments: [Size], smaller: Kind, district: Int, larger: Kind) -> Bool {
+  (every segment in segments {
+    is_in(smaller, segment, district) and is_outside(larger, segment)
+  })
+    and every segment in 0..smaller.district_of.size {
+      if is_in(smaller, segment, district) and is_outside(larger, segment) {
+        any member in segments { member == segment }
+      }
+    }
+}
+
 // What the fault says of the district is so in the table.
 pub spec fn is_true_of(fault: Fault, smaller: Kind, district: Int, larger: Kind) -> Bool {
   match fault {
-    :split(parts) => parts.size >= 2 and are_parts(parts, smaller, district, larger)
+    :split(parts, outside) => parts.size >= (if outside.size == 0 { 2 } else { 1 })
+      and are_parts(parts, smaller, district, larger)
+      and are_outside(outside, smaller, district, larger)
     :unplaced(segments) => are_members(segments, smaller, district)
       and every segment in segments { is_blank_at(larger, segment) }
   }
@@ -125,7 +148,8 @@ fn fault_of(segments: [Size], larger: Kind) -> Fault? {
   first = segments.first_where(segment => larger.district_of[segment] is not none)
     else return :unplaced(segments)
   container = larger.district_of[first]
-  is_whole = segments.all(segment => {
+  outside = segments.filter(segment => larger.is_partial and larger.district_of[segment] is none)
+  is_whole = outside.is_empty() and segments.all(segment => {
     larger.district_of[segment] is none or larger.district_of[segment] == container
   })
 
@@ -152,7 +176,7 @@ fn fault_of(segments: [Size], larger: Kind) -> Fault? {
 
   var parts = segments_in.map((district, shared) => Part { district, segments: shared })
   parts.sort_by(part => -part.segments.size)
-  :split(parts)
+  :split(parts, outside)
 }
 
 // Lists the exceptions among the districts that have these members, with the worst first. It gives

@@ -7,11 +7,22 @@ fn find_in(smaller: Text, larger: Text, max_strays: Int = 99) -> List<Exception>
 
 test "a split district lists its parts, biggest first and without its blanks" {
   parts: List<Part> = [Part { district: 1, segments: [2, 4] }, Part { district: 0, segments: [1] }]
-  expect find_in("12222", "AAB.B") == [Exception { district: 1, fault: :split(parts) }]
+  expect find_in("12222", "AAB.B") == [Exception { district: 1, fault: :split(parts, []) }]
 }
 
 test "a district that is blank throughout is unplaced" {
-  expect find_in("122", "A..") == [Exception { district: 1, fault: :unplaced([1, 2]) }]
+  columns = samples.lengthened(["122", "A.."])
+  expect find_in(columns[0], columns[1]) == [Exception { district: 1, fault: :unplaced([1, 2]) }]
+}
+
+test "what's outside a partial kind strays, and is never the main part" {
+  parts: List<Part> = [Part { district: 0, segments: [3] }]
+  expect find_in("11112", "...AA") == [Exception { district: 0, fault: :split(parts, [0, 1, 2]) }]
+  expect find_in("11112", "...AA", max_strays: 2) is none
+}
+
+test "a district that is wholly outside a partial kind is unplaced" {
+  expect find_in("1122", "AA..") == [Exception { district: 1, fault: :unplaced([2, 3]) }]
 }
 
 test "the worst exception comes first" {
@@ -31,7 +42,7 @@ test "the exceptions are the districts that aren't in exactly one larger distric
       for b, larger in columns {
         found = find(members_of(kinds[a]), kinds[b], smaller.size) else panic("there's no limit")
         expected =
-          kinds[a].districts.filter(name => { samples.touched(name[0], smaller, larger).size != 1 })
+          kinds[a].districts.filter(name => not samples.model_fits(name[0], smaller, larger))
         expect found.map(each => kinds[a].districts[each.district]).sorted() == expected.sorted()
         expect found.sum(each => each.stray_count()) == samples.model_strays(smaller, larger)
       }

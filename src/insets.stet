@@ -4,7 +4,7 @@ import markup
 import ./drawing { Block, badge_radius, orange, purple }
 import ./exceptions { Exception, Part }
 import ./near_misses { NearMiss }
-import ./segments { Table }
+import ./segments { Kind, Table }
 
 const panel_width = 288
 const padding = 12
@@ -47,15 +47,15 @@ fn part_color(at: Size) -> Text {
   if at == 0 { "#9dbfe0" } else if at % 2 == 1 { "#e0701f" } else { "#f3b27a" }
 }
 
-// Shares out the bar's width by segments, after giving each part enough to be seen.
-fn bar_widths(parts: [Part]) -> List<Int> {
-  least = min(6, inner_width / (2 * parts.size))
-  spare = inner_width - least * parts.size
-  total = parts.sum(part => part.segments.size)
+// Shares out the bar's width by segments, after giving each piece enough to be seen.
+fn bar_widths(counts: [Int]) -> List<Int> {
+  least = min(6, inner_width / (2 * counts.size))
+  spare = inner_width - least * counts.size
+  total = counts.sum()
   var widths = List<Int>(), done = 0
-  for part in parts {
+  for count in counts {
     start = spare * done / total
-    done += part.segments.size
+    done += count
     widths.push(least + spare * done / total - start)
   }
 
@@ -66,20 +66,44 @@ fn swatch(x: Int, y: Int, width: Int, height: Int, color: Str) -> Html {
   "<rect x=\"{x}\" y=\"{y}\" width=\"{width}\" height=\"{height}\" fill=\"{color}\"/>\n"
 }
 
-// The bar is the smaller district, and its pieces are the larger districts that cut it.
-fn draw_split(edit block: Block, input: Table, miss: NearMiss, parts: [Part]) {
-  var x = 0
-  for at, width in bar_widths(parts) {
-    block.marks.push(swatch(x, block.height + 2, width, bar_height, part_color(at)))
+// What's outside the larger kind is left hollow, since it's no district.
+fn hollow(x: Int, y: Int, width: Int, height: Int) -> Html {
+  """
+    <path d="M{x}.5 {y}.5h{width - 1}v{height - 1}h{1 - width}Z" fill="none" stroke="{purple}"/>
+
+    """
+}
+
+// The bar is the smaller district, and its pieces are the larger districts that cut it, and then
+// whatever is outside them all.
+fn draw_split(edit block: Block, input: Table, larger: Kind, parts: [Part], outside: [Size]) {
+  var counts = parts.map(part => Int(part.segments.size)), x = 0
+  if not outside.is_empty() { counts.push(outside.size) }
+  for at, width in bar_widths(counts) {
+    block.marks.push(
+      if at < parts.size {
+        swatch(x, block.height + 2, width, bar_height, part_color(at))
+      } else {
+        hollow(x, block.height + 2, width, bar_height)
+      }
+    )
+
     x += width
   }
 
   block.height += bar_height + 6
   for at, part in parts {
-    name = input.kinds[miss.larger_kind].label(part.district)
+    name = larger.label(part.district)
     block.marks.push(swatch(0, block.height + 3, 10, 10, part_color(at)))
     block.write("{name}: {part.segments.size.with_noun("segment", "segments")}", :body, indent)
     if at > 0 { write_addresses(edit block, input, part.segments, indent) }
+  }
+
+  if not outside.is_empty() {
+    count = outside.size.with_noun("segment", "segments")
+    block.marks.push(hollow(0, block.height + 3, 10, 10))
+    block.write("{count} with no {larger.name}", :blank, indent)
+    write_addresses(edit block, input, outside, indent)
   }
 }
 
@@ -87,7 +111,8 @@ fn draw_exception(edit block: Block, input: Table, miss: NearMiss, exception: Ex
   block.height += 10
   block.write(input.kinds[miss.smaller_kind].label(exception.district), :subheading)
   match exception.fault {
-    :split(parts) => draw_split(edit block, input, miss, parts)
+    :split(parts, outside) =>
+      draw_split(edit block, input, input.kinds[miss.larger_kind], parts, outside)
     :unplaced(segments) => {
       block.write("has no {input.kinds[miss.larger_kind].name} on any of its segments", :blank)
       write_addresses(edit block, input, segments, indent)

@@ -39,6 +39,25 @@ test "an inset shows a district that lies in no larger one" {
     == ["K0 4", "has no K1 on any of its segments", "S6 (row 8)"]
 }
 
+test "an inset shows the segments that are outside a partial kind, and not as a district" {
+  input = samples.table_of(["11112233", "N...NNNN"])
+  misses = near_misses.find(input.kinds, hierarchy.discover(input.kinds), tolerance: 60)
+  panels = of_near_misses(input, misses)
+  expect texts(panels)[0][3..] == [
+    "K0 1",
+    "K1 N: 1 segment",
+    "3 segments with no K1",
+    "S1 (row 3)",
+    "S2 (row 4)",
+    "S3 (row 5)",
+  ]
+
+  // They take the last three quarters of the bar, and it's hollow there.
+  marks = Html.join(panels[0].marks).text().lines()
+  expect marks.count(mark => mark.starts_with("<rect x=")) == 2
+  expect marks.any(mark => mark.starts_with("<path d=\"M69.5 ") and mark.contains("h194v13"))
+}
+
 test "every responsible district is shown, however many there are, and no other" {
   panels = insets_of(["aabbccddeeffggzz", "NSNSNSNSNSNSNNSS"], tolerance: 40)
   expect panels.map(lines => lines.filter(line => line.starts_with("K0 ") and line.size == 4))
@@ -61,8 +80,7 @@ test "blanks have a panel, if there are any" {
 }
 
 test "a bar is filled exactly, and one stray in thousands can be seen" {
-  parts = [9999, 1].map(count => Part { district: 0, segments: List<Size>.filled(count, 0) })
-  widths = bar_widths(parts)
+  widths = bar_widths([9999, 1])
   expect widths.sum() == inner_width and widths[1] >= 6
 }
 

@@ -1,7 +1,7 @@
 // Finds the nesting that almost holds, and decides which of it earns a dashed link.
 part proofs/near_misses
 
-import ./exceptions { Exception, Fault, Part }
+import ./exceptions { Exception, Fault }
 import ./hierarchy { Group, Hierarchy, Link, leads_to }
 import ./nesting { lies_within }
 import ./segments { Kind }
@@ -90,20 +90,28 @@ spec fn has_true_exceptions(miss: NearMiss, kinds: [Kind]) -> Bool {
 // or it has no larger district for any of the segments.
 spec fn takes_in(outer: Fault, inner: Fault) -> Bool {
   match inner {
-    :unplaced(segments) => outer is :unplaced(all)
-      and every segment in segments { all.has(segment) }
-    :split(parts) => outer is :split(cuts) and parts.size > 0 and any main in parts[0].segments {
-      every part in parts[1..] {
-        every stray in part.segments { are_parted(cuts, main, stray) }
-      }
+    :unplaced(segments) => every segment in segments { has_no_district(outer, segment) }
+    :split(parts, outside) => parts.size > 0 and any main in parts[0].segments {
+      (every part in parts[1..] {
+        every stray in part.segments { are_parted(outer, main, stray) }
+      }) and every stray in outside { are_parted(outer, main, stray) }
     }
   }
 }
 
-spec fn are_parted(parts: [Part], a: Size, b: Size) -> Bool {
-  any first in parts {
+spec fn has_no_district(fault: Fault, segment: Size) -> Bool {
+  match fault {
+    :unplaced(segments) => segments.has(segment)
+    :split(_, outside) => outside.has(segment)
+  }
+}
+
+// The first segment is in one part of a split, and the second is in another part or outside.
+spec fn are_parted(fault: Fault, a: Size, b: Size) -> Bool {
+  fault is :split(parts, outside) and any first in parts {
     first.segments.has(a)
-      and any second in parts { second.segments.has(b) and first.district != second.district }
+      and (outside.has(b)
+        or any second in parts { second.segments.has(b) and first.district != second.district })
   }
 }
 
@@ -119,49 +127,54 @@ spec fn follows_from_drawn(hidden: [Exception], misses: [NearMiss]) -> Bool {
   }
 }
 
+// Whether the strays share the main segment's smaller district, and are known not to share its
+// larger one.
+fn are_cut_off(smaller: Kind, larger: Kind, main: Size, strays: [Size]) -> Bool {
+  strays.all(stray => {
+    smaller.district_of[stray] == smaller.district_of[main]
+      and (larger.is_partial or larger.district_of[stray] is not none)
+      and larger.district_of[stray] != larger.district_of[main]
+  })
+}
+
 // Whether a near miss has an exception that takes in this one, which is from another near miss. It
 // has to part the same strays from the same main part, or else lack a district on the same
 // segments.
 fn NearMiss.explains(self, kinds: [Kind], exception: Exception) -> Bool {
   proved require has_true_exceptions(self, kinds)
-  proved require if exception.fault is :split(parts) {
-    parts.size >= 2 and parts[1].segments.size > 0
+  proved require if exception.fault is :split(parts, outside) {
+    (parts.size >= 1 and outside.size > 0) or (parts.size >= 2 and parts[1].segments.size > 0)
   }
 
   claim if result {
     any own in @exceptions { takes_in(own.fault, exception.fault) }
   }
 
-  smaller = kinds[@smaller_kind].district_of
-  larger = kinds[@larger_kind].district_of
+  smaller = kinds[@smaller_kind]
+  larger = kinds[@larger_kind]
   match exception.fault {
-    :unplaced(segments) => smaller[segments[0]] is some(district)
-      and @unplaced.has(district)
-      and segments.all(segment => smaller[segment] == district)
-    :split(parts) => {
+    :unplaced(segments) => smaller.district_of[segments[0]] is some(district)
+      and (larger.is_partial or @unplaced.has(district))
+      and segments.all(segment => {
+        smaller.district_of[segment] == district and larger.district_of[segment] is none
+      })
+    :split(parts, outside) => {
       main = parts[0].segments.first_where(segment => {
-        smaller[segment] is not none and larger[segment] is not none
+        smaller.district_of[segment] is not none and larger.district_of[segment] is not none
       }) else return false
 
-      prove every part in parts[1..] {
-        every stray in part.segments {
-          if is_cut(kinds[@smaller_kind], kinds[@larger_kind], main, stray) {
-            any own in @exceptions {
-              smaller[main] == own.district
-                and own.fault is :split(cuts)
-                and are_parted(cuts, main, stray)
-            }
+      prove every stray: Size {
+        if is_cut(smaller, larger, main, stray) {
+          any own in @exceptions {
+            smaller.district_of[main] == own.district and are_parted(own.fault, main, stray)
           }
         }
       } by {
         cut_is_listed(self, kinds, main, stray)
       }
 
-      parts[1..].all(part => part.segments.all(stray => {
-        smaller[stray] == smaller[main]
-          and larger[stray] is not none
-          and larger[stray] != larger[main]
-      }))
+      parts[1..].all(part => are_cut_off(smaller, larger, main, part.segments))
+        and are_cut_off(smaller, larger, main, outside)
     }
   }
 }

@@ -44,8 +44,22 @@ test "a split that a blank hides from the drawn near misses is drawn too" {
 }
 
 test "a district that lies in no larger one is drawn, unless the one around it lies in none" {
-  expect find_in(["1122334455", "AAAAAABBBB", "NNNN..SSSN"], tolerance: 40).has((0, 2, :drawn))
-  expect find_in(["11223344", "AAAABBCC", "NNNNNN.."], tolerance: 40).has((0, 2, :implied))
+  unknown = samples.lengthened(["1122334455", "AAAAAABBBB", "NNNN..SSSN"])
+  expect find_in(unknown, tolerance: 40).has((0, 2, :drawn))
+  for size in [0, 40] {
+    columns = samples.lengthened(["11223344", "AAAABBCC", "NNNNNN.."], size)
+    expect find_in(columns, tolerance: 40).has((0, 2, :implied))
+  }
+}
+
+test "segments outside a partial kind are implied by a drawn inset that shows them outside" {
+  cities = each("NNNN..SSSN", "N.N.NNSSSS")
+  misses = find_in(["1122334455", "AAAAAABBBB", cities], tolerance: 40)
+  expect misses.has((1, 2, :drawn)) and misses.has((0, 2, :implied))
+}
+
+test "a segment outside a partial kind is drawn if a blank hides it from the other insets" {
+  expect find_in(["1122334455", "A.AAAABBBB", "N.N.NNSSSS"], tolerance: 40).has((0, 2, :drawn))
 }
 
 test "a blank in the main part of a split doesn't keep it from being implied" {
@@ -59,7 +73,8 @@ test "a near miss is drawn after all if the only one that it follows from is imp
 }
 
 test "a chain of solid links that misleads gets a dashed link, whatever the tolerance" {
-  expect find_in(["111234", "A..ABC", "XYZXYY"], tolerance: 0) == [(0, 2, :contradicts)]
+  columns = samples.lengthened(["111234", "A..ABC", "XYZXYY"])
+  expect find_in(columns, tolerance: 0) == [(0, 2, :contradicts)]
 }
 
 test "the kind with the fewest blanks stands for its group" {
@@ -148,10 +163,12 @@ test "with blanks, a pair is listed once if it's within the tolerance or the sol
 fn takes_in(shown: Exception, hidden: Exception) -> Bool {
   match (shown.fault, hidden.fault) {
     (:unplaced(outer), :unplaced(inner)) => inner.all(segment => outer.has(segment))
-    (:split(outer), :split(inner)) => outer.any(home => {
-      elsewhere = outer.filter(part => part != home).flat_map(part => part.segments)
+    (:split(_, outside), :unplaced(inner)) => inner.all(segment => outside.has(segment))
+    (:split(outer, outside), :split(inner, inner_outside)) => outer.any(home => {
+      elsewhere = outer.filter(part => part != home).flat_map(part => part.segments) + outside
+      strays = inner[1..].flat_map(part => part.segments) + inner_outside
       inner[0].segments.any(segment => home.segments.has(segment))
-        and inner[1..].all(part => part.segments.all(stray => elsewhere.has(stray)))
+        and strays.all(stray => elsewhere.has(stray))
     })
     else => false
   }

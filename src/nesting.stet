@@ -20,11 +20,18 @@ pub spec fn all_are_placed(smaller: [Size?], larger: [Size?]) -> Bool {
   }
 }
 
-// Every smaller district lies within exactly one larger district: at most one, and at least one.
+// The larger kind has a district on each segment where the smaller one does.
+pub spec fn none_is_outside(smaller: [Size?], larger: [Size?]) -> Bool {
+  every i in 0..smaller.size { smaller[i] is none or larger[i] is not none }
+}
+
+// Every smaller district lies within exactly one larger district: at most one, and at least one,
+// with none of it outside a partial kind.
 pub spec fn lies_within(smaller: Kind, larger: Kind) -> Bool {
   smaller.district_of.size == larger.district_of.size
     and none_is_split(smaller.district_of, larger.district_of)
     and all_are_placed(smaller.district_of, larger.district_of)
+    and (not larger.is_partial or none_is_outside(smaller.district_of, larger.district_of))
 }
 
 pub fn nests(smaller: Kind, larger: Kind) -> Bool {
@@ -49,7 +56,11 @@ pub fn nests(smaller: Kind, larger: Kind) -> Bool {
     }
 
     district = assigned else continue
-    container = larger.district_of[segment] else continue
+    container = larger.district_of[segment] else {
+      if larger.is_partial { return false }
+      continue
+    }
+
     match example_of[district] {
       none => example_of[district] = segment
       some(example) => if larger.district_of[example] != container { return false }

@@ -15,11 +15,22 @@ test "a single exception prevents nesting, wherever it is" {
   expect not columns_nest("1".repeat(10_000), "A".repeat(before) + "B" + "A".repeat(9999 - before))
 }
 
-test "a blank doesn't split a district" { expect columns_nest("1122", ".AB.") }
+test "a blank that means unknown doesn't split a district" {
+  columns = samples.lengthened(["1122", ".AB."])
+  expect columns_nest(columns[0], columns[1])
+}
+
+test "a single segment outside a partial kind prevents nesting, unless the smaller kind lacks it too" {
+  expect not columns_nest("1122.", "AAB..")
+  expect columns_nest("112..", "AAB..")
+}
 
 test "blanks aren't a smaller district that could be split" { expect columns_nest("1..2", "AABB") }
 
-test "blanks aren't a larger district to lie in" { expect not columns_nest("1122", "AA..") }
+test "blanks aren't a larger district to lie in" {
+  columns = samples.lengthened(["1122", "AA.."], size: each(4, 40))
+  expect not columns_nest(columns[0], columns[1])
+}
 
 test "nesting agrees with the model" {
   for seed in 0..300 {

@@ -156,6 +156,12 @@ fn model_exception(columns: [Text], smaller: Int, district: u8, larger: Int) -> 
     if at > 0 { lines.append(first_three(addresses)) }
   }
 
+  outside = samples.model_outside(district, columns[smaller], columns[larger])
+  if not parts.is_empty() and not outside.is_empty() {
+    lines.push("{outside.size.with_noun("segment", "segments")} with no K{larger}")
+    lines.append(first_three(outside))
+  }
+
   lines
 }
 
@@ -233,7 +239,7 @@ test "the picture, read back from its shapes, is true of a random table" {
 
 test "the picture is true where blanks hide a split, mislead or form a cycle" {
   expect_true_picture(["11123344", "AA.ABBBB", "NNSNSSSN"], tolerance: 25)
-  expect_true_picture(["111234", "A..ABC", "XYZXYY"], tolerance: 0)
+  expect_true_picture(samples.lengthened(["111234", "A..ABC", "XYZXYY"]), tolerance: 0)
   expect_true_picture(["abc", "xyy", "12.", "zzz"], tolerance: 100)
 }
 

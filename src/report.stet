@@ -22,13 +22,18 @@ fn exception_lines(input: Table, miss: NearMiss, exception: Exception) -> List<T
       lines.push("  {name} has no {larger.name}")
       for segment in segments { lines.push("    {input.segments[segment].label()}") }
     }
-    :split(parts) => {
+    :split(parts, outside) => {
       lines.push("  {name} is split")
       for at, part in parts {
         count = part.segments.size.with_noun("segment", "segments")
         lines.push("    {count} in {larger.label(part.district)}")
         if at == 0 { continue }  // Only the strays need looking up.
         for segment in part.segments { lines.push("      {input.segments[segment].label()}") }
+      }
+
+      if not outside.is_empty() {
+        lines.push("    {outside.size.with_noun("segment", "segments")} with no {larger.name}")
+        for segment in outside { lines.push("      {input.segments[segment].label()}") }
       }
     }
   }

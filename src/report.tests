@@ -25,6 +25,12 @@ fn model_exception(columns: [Text], smaller: Int, district: u8, larger: Int) -> 
     if at > 0 { lines.append(addresses) }
   }
 
+  outside = samples.model_outside(district, columns[smaller], columns[larger])
+  if not outside.is_empty() {
+    lines.push("{outside.size.with_noun("segment", "segments")} with no K{larger}")
+    lines.append(outside)
+  }
+
   lines
 }
 
@@ -67,8 +73,9 @@ test "every blank is listed, and nothing else is" {
 }
 
 test "a chain of solid links that misleads is called out" {
-  expect section_of(report_of(["111234", "A..ABC", "XYZXYY"], tolerance: 0), "Near misses")[0]
-    == "1. K0 doesn't nest in K2. 1 of 4 districts doesn't fit, by 2 segments. "
+  columns = samples.lengthened(["111234", "A..ABC", "XYZXYY"])
+  expect section_of(report_of(columns, tolerance: 0), "Near misses")[0]
+    == "1. K0 doesn't nest in K2. 1 of 5 districts doesn't fit, by 2 segments. "
       + "Blanks hide this from the solid links."
 }
 

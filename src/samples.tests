@@ -89,22 +89,38 @@ pub fn touched(district: u8, smaller: Str, larger: Str) -> Set<u8> {
   found
 }
 
+// The addresses of a smaller district that are outside a partial larger kind.
+pub fn model_outside(district: u8, smaller: Str, larger: Str) -> List<Text> {
+  if not model_is_partial(larger) { return [] }
+  List
+    .filled_by(smaller.size, at => at)
+    .filter(at => smaller[at] == district and larger[at] == '.')
+    .map(at => address(at))
+}
+
+// "A district lies within one of a partial kind's districts only if every one of its segments is
+// assigned to that one."
+pub fn model_fits(district: u8, smaller: Str, larger: Str) -> Bool {
+  touched(district, smaller, larger).size == 1
+    and model_outside(district, smaller, larger).is_empty()
+}
+
 // "Every smaller district lies within exactly one larger district."
 pub fn model_nests(smaller: Str, larger: Str) -> Bool {
-  smaller.bytes.all(district => district == '.' or touched(district, smaller, larger).size == 1)
+  Set.of(smaller.bytes).all(district => district == '.' or model_fits(district, smaller, larger))
 }
 
 // The smaller districts that don't, with the worst first.
 pub fn model_responsible(smaller: Str, larger: Str) -> List<u8> {
   Set.of(smaller.bytes)
     .keys()
-    .filter(district => district != '.' and touched(district, smaller, larger).size != 1)
+    .filter(district => district != '.' and not model_fits(district, smaller, larger))
     .sorted_by(district => {
       parts = model_parts(district, smaller, larger)
       if parts.is_empty() {
         -addresses_with(smaller, district).size
       } else {
-        -parts[1..].sum(part => part.1.size)
+        -parts[1..].sum(part => part.1.size) - model_outside(district, smaller, larger).size
       }
     })
 }
@@ -137,7 +153,7 @@ pub fn model_strays(smaller: Str, larger: Str) -> Int {
 
     filled = cells.filter(cell => cell != '.')
     strays += match filled.map(cell => filled.count(other => other == cell)).max() {
-      some(most) => filled.size - most
+      some(most) => if model_is_partial(larger) { cells.size - most } else { filled.size - most }
       none => cells.size
     }
   }

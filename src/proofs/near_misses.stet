@@ -16,22 +16,20 @@ pub proof fn has_an_exception(miss: NearMiss, kinds: [Kind]) {
   }
 }
 
-// The two segments share a smaller district, and lie in different larger ones.
+// The two segments share a smaller district, and the second is in another larger one, or outside.
 spec fn is_cut(smaller: Kind, larger: Kind, a: Size, b: Size) -> Bool {
   smaller.district_of.get(a) is some(some(district))
     and exceptions.is_in(smaller, b, district)
     and larger.district_of.get(a) is some(some(first))
-    and larger.district_of.get(b) is some(some(second))
-    and first != second
+    and (exceptions.is_outside(larger, b)
+      or (larger.district_of.get(b) is some(some(second)) and first != second))
 }
 
 proof fn cut_is_listed(miss: NearMiss, kinds: [Kind], a: Size, b: Size) {
   require has_true_exceptions(miss, kinds)
   require is_cut(kinds[miss.smaller_kind], kinds[miss.larger_kind], a, b)
   claim any own in miss.exceptions {
-    kinds[miss.smaller_kind].district_of[a] == own.district
-      and own.fault is :split(cuts)
-      and are_parted(cuts, a, b)
+    kinds[miss.smaller_kind].district_of[a] == own.district and are_parted(own.fault, a, b)
   }
 }
 
