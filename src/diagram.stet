@@ -18,7 +18,8 @@ fn label(kinds: [Kind], group: Group) -> Block {
     block.write_centered(if at == 0 { kinds[kind].name } else { "= {kinds[kind].name}" }, :name)
   }
 
-  block.write_centered(kinds[group[0]].districts.size.with_noun("district", "districts"), :aside)
+  // A kind only shares a box with a partial one if it has the same blanks, and so is partial too.
+  block.write_centered(kinds[group[0]].district_summary(), :aside)
   for kind in group {
     count = kinds[kind].blanks().size
     if count == 0 { continue }

@@ -159,7 +159,13 @@ pub fn of_blanks(input: Table) -> Block? {
 
   var content = Block { width: inner_width }
   content.write("Blank assignments", :blank_heading)
-  content.write("A blank is no district. It can't split one, but it may hide a split.", :aside)
+  meaning = if input.kinds.any(kind => kind.is_partial) {
+    "A partial kind's blanks are outside it. Any other blank can't split a district"
+  } else {
+    "It can't split one"
+  }
+
+  content.write("A blank is no district. {meaning}, but it may hide a split.", :aside)
   content.append(list, gap: 0)
   panel(content, border: purple)
 }

@@ -6,7 +6,7 @@ import ./hierarchy { Hierarchy }
 import ./insets
 import ./layout { Point, Route }
 import ./near_misses { NearMiss }
-import ./segments { Table }
+import ./segments { Table, max_unknown_percent }
 
 const margin = 32
 const min_width = 900
@@ -68,6 +68,15 @@ pub fn draw(input: Table, found: Hierarchy, misses: [NearMiss]) -> Text {
 
   if diagram.unlinked(input.kinds, found, dashed, page.width) is some(shelves) {
     page.append(shelves, gap: 28)
+  }
+
+  if input.kinds.any(kind => kind.is_partial) {
+    page.height += 16
+    page.write_centered(
+      "Partial: blank on more than one segment and more than {max_unknown_percent}% of all segments, "
+        + "so taken to cover only part of the map. Its blanks mean “outside”.",
+      :aside,
+    )
   }
 
   var panels = insets.of_near_misses(input, dashed)

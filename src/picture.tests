@@ -51,6 +51,17 @@ test "kinds with no links are still shown" {
   expect svg.contains("Not linked") and svg.contains(">K0</text>") and svg.contains(">K1</text>")
 }
 
+test "the word partial is explained just when a box has it, even if there are no links" {
+  linked = draw_columns(["1122", "A..."])
+  unlinked = draw_columns(["11..", "..AA"])
+  for svg in [linked, unlinked] {
+    expect svg.contains(">1 district, partial<") and svg.contains(">Partial: ")
+    expect not svg.contains("split one,")
+  }
+
+  expect not draw_columns(["1122", "AAA."]).lower_ascii().contains("partial")
+}
+
 test "any table can be drawn, with a line for each link and a number on each dashed one" {
   set_time_limit(120s)
   for seed in 0..60 {
@@ -126,7 +137,8 @@ fn expect_true_counts(page: Page, columns: [Text]) {
   for box in page.cards.filter(card => not card.is_inset) {
     for kind in kinds_in(box) {
       districts = Set.of(columns[kind].replace(".", "").bytes).size
-      expect box.lines.any(line => line.text == districts.with_noun("district", "districts"))
+      mark = if samples.model_is_partial(columns[kind]) { ", partial" } else { "" }
+      expect box.lines.any(line => line.text == districts.with_noun("district", "districts") + mark)
 
       count = columns[kind].count(".")
       prefix = if kinds_in(box).size > 1 { "K{kind}: " } else { "" }

@@ -6,7 +6,7 @@ import ./near_misses { NearMiss }
 import ./segments { Table }
 
 fn kind_lines(input: Table) -> List<Text> {
-  input.kinds.map(kind => "{kind.name}: {kind.districts.size.with_noun("district", "districts")}")
+  input.kinds.map(kind => "{kind.name}: {kind.district_summary()}")
 }
 
 fn equivalent_lines(input: Table, found: Hierarchy) -> List<Text> {

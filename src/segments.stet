@@ -57,6 +57,12 @@ pub fn Problem.message(self) -> Text {
   }
 }
 
+// Says how many districts there are, as in "3 districts" or "3 districts, partial".
+pub fn Kind.district_summary(self) -> Text {
+  count = @districts.size.with_noun("district", "districts")
+  if @is_partial { "{count}, partial" } else { count }
+}
+
 // The segments that have no district of this kind.
 pub fn Kind.blanks(self) -> List<Size> {
   claim every segment, district in @district_of { result.has(segment) == (district is none) }
