@@ -176,6 +176,12 @@ fn fault_of(segments: [Size], larger: Kind) -> Fault? {
 
   var parts = segments_in.map((district, shared) => Part { district, segments: shared })
   parts.sort_by(part => -part.segments.size)
+  prove every smaller: Kind {
+    every district: Size {
+      if are_members(segments, smaller, district) { are_parts(parts, smaller, district, larger) }
+    }
+  }
+
   :split(parts, outside)
 }
 

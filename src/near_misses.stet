@@ -153,11 +153,16 @@ fn NearMiss.explains(self, kinds: [Kind], exception: Exception) -> Bool {
   smaller = kinds[@smaller_kind]
   larger = kinds[@larger_kind]
   match exception.fault {
-    :unplaced(segments) => smaller.district_of[segments[0]] is some(district)
-      and (larger.is_partial or @unplaced.has(district))
-      and segments.all(segment => {
-        smaller.district_of[segment] == district and larger.district_of[segment] is none
-      })
+    :unplaced(segments) => {
+      district = smaller.district_of[segments[0]] else return false
+      if not segments.all(segment => smaller.district_of[segment] == district) { return false }
+      if @unplaced.has(district) { return true }
+
+      are_outside =
+        larger.is_partial and segments.all(segment => larger.district_of[segment] is none)
+      proof if are_outside { outside_is_listed(self, kinds, district, segments) }
+      are_outside
+    }
     :split(parts, outside) => {
       main = parts[0].segments.first_where(segment => {
         smaller.district_of[segment] is not none and larger.district_of[segment] is not none

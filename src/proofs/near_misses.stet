@@ -33,6 +33,21 @@ proof fn cut_is_listed(miss: NearMiss, kinds: [Kind], a: Size, b: Size) {
   }
 }
 
+proof fn outside_is_listed(miss: NearMiss, kinds: [Kind], district: Size, segments: [Size]) {
+  require has_true_exceptions(miss, kinds), segments.size > 0
+  require every segment in segments {
+    exceptions.is_in(kinds[miss.smaller_kind], segment, district)
+      and exceptions.is_outside(kinds[miss.larger_kind], segment)
+  }
+
+  claim any own in miss.exceptions {
+    every segment in segments { has_no_district(own.fault, segment) }
+  }
+
+  prove exceptions.is_in(kinds[miss.smaller_kind], segments[0], district)
+  prove not exceptions.fits(kinds[miss.smaller_kind], district, kinds[miss.larger_kind])
+}
+
 // Only the standing differs, and one that contradicts the solid links still does.
 spec fn is_same_finding(now: NearMiss, was: NearMiss) -> Bool {
   now == NearMiss { ..was, standing: now.standing }
