@@ -1,26 +1,7 @@
 # Notes
 
 ## Open questions
-- **Does one blank cell prevent a solid link?** Here it doesn't. If a precinct's segments say
-  "Ward 2", "Ward 2" and nothing, it lies in one ward, since counting the blank against it would
-  treat the blank as a second ward. A precinct whose ward is blank on *every* segment lies in no
-  ward, so it does prevent the link. If a blank means "outside the city" and not "unknown", the
-  table should say so with a name.
-- **What about a kind that covers only part of the map?** The rule above serves it badly. Add a
-  lighting district on the example's first 3 segments, blank elsewhere, and the picture says that
-  County nests in Lighting, which nests in Polling place. It then takes 70 dashed links, in place of
-  2, to correct what those suggest. The alternative is that any blank in the larger kind prevents a
-  solid link. That ends all such chains, but one forgotten cell would turn a solid link dashed.
-- **How near is a near miss?** The spec gives no number. Here, reassigning at most 5% of the
-  segments would make the nesting hold, and the user can change the percentage. A district that
-  lies in no larger one counts all of its segments, though filling in one would be enough. So if one
-  of ten equal precincts has no ward, precincts and wards get no link at all. Counting one segment
-  would draw that link, and also many from kinds that are mostly blank.
-- **Should a column be taken as part of the address without asking?** Here it is, if its heading has
-  only address words. That includes `ST_HOUSE`, `Post` and `Unit`, which may be kinds of district.
-  The output names the address columns, and `--kind` corrects the guess.
-- **Should `--out` refuse every file that `nest` didn't write?** That would close the gap with pipes
-  in rule 7, but old files would have to be removed by hand. Here it replaces them.
+None.
 
 ## Rules that must always hold
 1. A solid link means that every smaller district lies within exactly one larger district. A single
@@ -34,6 +15,8 @@
 7. `--out` never overwrites the table, whether that's named, redirected or piped in unchanged. It
    can't know the file behind a pipe that changes the table, as in `sort t.csv | nest - -o t.csv`,
    and it can't stop the shell's own `> t.csv`.
+8. A kind nests in a partial kind only if none of its districts has a segment outside that kind.
+9. Which kinds nest, and which share a box, never depends on the tolerance.
 
 ## Other rules
 - A cell is blank if it's empty or only whitespace. "N/A", "-" and a zero-width space are names
@@ -49,10 +32,15 @@
 - A row with too few or too many cells is refused, as are two headings that differ only in case,
   spacing or invisible characters.
 - Rows are numbered as a spreadsheet numbers them.
-- Blanks can make two kinds nest in each other yet differ about a third. They then keep their own
-  boxes, with a solid link each way.
+- A segment where the smaller kind is blank prevents no nesting, whether or not that kind is partial.
+- Blanks that mean "unknown" can make two kinds nest in each other yet differ about a third. They
+  then keep their own boxes, with a solid link each way.
 - Every segment counts as one, however many addresses it has. The tolerance is a share of the
-  segments on which both kinds are filled in.
+  segments on which both kinds are filled in. A district that lies in no larger one counts all of its
+  segments as strays.
+- A district that's wholly outside a partial kind "has no City". One that's partly outside "is
+  split", and its last line is like "3 segments with no City". Those are strays and never its main
+  part, and its inset draws them hollow.
 - Unless the tolerance is 0, one stray segment is always a near miss, however small the table. The
   reverse of a nesting that holds gets no such grace.
 - Where blanks let a chain of solid links suggest a nesting that doesn't hold, it gets a dashed link
@@ -60,6 +48,7 @@
 - A near miss is left out of the picture only if solid links lead to and from a drawn one, whose
   insets have each of its exceptions inside one of theirs: the same strays parted from the same main
   part, or the same segments with no larger district. So one that blanks hide from the rest is drawn.
+  An inset's segments outside a partial kind count both as strays and as having no larger district.
 - Each kind in a merged box is compared by itself, starting with the one that has the fewest blanks.
   A later one's near miss is listed only if it adds an exception, so blanks can give two boxes
   several dashed links.

@@ -28,10 +28,16 @@ other column is a kind of district. The output names the address columns. To cor
   how it's split, and the first few stray segments. A single stray can earn one in a small table.
   So does any pair, however far off, that blanks make the solid links suggest.
 - **Blanks** are counted in their boxes, in an inset and on standard error. A blank is never a
-  district, so it can't split one, and a district that has only blanks lies in none.
+  district, and a district that has only blanks lies in none.
+- A kind is **partial** if it's blank on more than one segment and on more than 5% of all segments,
+  whatever the tolerance. Its blanks mean "outside", as a city's do. A district lies within one of its
+  districts only if every one of its segments does, and in a near miss those outside are strays. Any
+  other kind's blanks mean "unknown", and can't split a district.
 
-If a kind covers only part of the map, fill in the rest with a name such as "Outside", or `--ignore`
-it. Left blank, it can make a whole county seem to nest in one small district.
+A table can't say which of the two a blank means, so that rule has a limit. A city that covers 95% of
+the segments or more, or all but one, isn't partial, and its county can seem to nest in it or be the
+same. Fill in the rest with a name such as "Outside" to prevent that. And a kind with enough forgotten
+cells is taken as partial, so it loses solid links until they're filled in.
 
 `--text` writes a report instead. It lists every stray and blank segment, and also the near misses
 that the picture leaves out because they follow from others.
@@ -44,9 +50,11 @@ exception is shown, so scattered typos, mostly blank kinds or a high tolerance c
 ## How far it's checked
 **Proved,** for every table that's accepted:
 - A cell that's empty or only whitespace becomes no district, and any other becomes the district
-  that it names. A kind is left out as blank only if all of its cells are.
+  that it names. A kind is left out as blank only if all of its cells are, and is partial
+  exactly when the rule above says so.
 - The test for nesting says yes exactly when every smaller district lies within exactly one larger
-  district, with blanks counting as no district.
+  district, with blanks counting as no district. A kind nests in a partial kind only if none of its
+  districts has a segment outside that kind.
 - Every kind is in exactly one box. Two kinds share a box exactly when they nest in the same kinds
   and the same kinds nest in them. Then each nests in the other, and without blanks that's enough.
 - Every solid link holds, for each kind in the boxes at its two ends. None is implied by the others,
@@ -54,7 +62,7 @@ exception is shown, so scattered typos, mostly blank kinds or a high tolerance c
 - No nesting is lost or invented. One kind nests in another exactly when they share a box, or solid
   links lead from the first to the second and no dashed link does.
 - A near miss compares one kind from the box at each end. Its exceptions are all the districts that
-  don't fit, and no others, and each is split or blank in just the way that it says.
+  don't fit, and no others, and each is split, blank or outside in just the way that it says.
 - If a near miss is in the report but not the picture, each of its exceptions is part of one that's
   drawn.
 

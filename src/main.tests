@@ -483,3 +483,20 @@ test "partial kinds that cover the same segments can nest and share a box" with 
     expect run_command("- --text", input: input) == CommandResult { stdout: expected }
   })
 }
+
+test "the tolerance changes nothing but the near misses" with scenarios {
+  tolerance = each("0", "4", "6", "100")
+  with_tool(() => {
+    for input in [
+      town,
+      riverton_with_lighting(),
+      county_with_two_blanks(39),
+      county_with_two_blanks(40),
+    ] {
+      usual = run_command("- --text", input: input).stdout
+      report = run_command("- --text --tolerance {tolerance}", input: input).stdout
+      expect report.cut_text("Near misses").0 == usual.cut_text("Near misses").0
+      expect report.cut_text("Blank assignments").1 == usual.cut_text("Blank assignments").1
+    }
+  })
+}
