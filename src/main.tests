@@ -500,3 +500,47 @@ test "the tolerance changes nothing but the near misses" with scenarios {
     }
   })
 }
+
+test "a repeated row of headings is left out, and the other rows keep their numbers"
+    with scenarios {
+  input = """
+    Street,Precinct,Ward,County
+    Ash,1,A,M
+    Bay,2,A,M
+    \u{feff}Street,PRECINCT,Ward,County
+    Elm,3,B,M
+    Fir,4,B,M
+    Gum,,B,M
+    """
+  expected = """
+    Address columns
+      Street
+
+    Kinds of district
+      Precinct: 4 districts
+      Ward: 2 districts
+      County: 1 district
+
+    Equivalent kinds
+      none
+
+    Solid links
+      Precinct nests in Ward
+      Ward nests in County
+
+    Near misses
+      none
+
+    Blank assignments
+      Precinct is blank on 1 segment
+        Gum (row 7)
+
+    """
+  warning = "nest: row 4 repeats the headings, and is left out\n"
+  with_tool(() => {
+    expect run_command("- --text", input: input)
+      == CommandResult { stdout: expected, stderr: warning }
+    expect run_command("- -o town.svg", input: input)
+      == CommandResult { stderr: warning + "nest: Precinct is blank on 1 segment\n" }
+  })
+}
