@@ -114,3 +114,45 @@ test "headings that look alike are refused" {
   gap = each("  ", "\u{a0}", " \u{200b}")
   expect parse("School zone,School{gap}zone\n1,2\n") fails :repeated_heading(_)
 }
+
+const joined_headings: List<Text> = ["Street", "", "School zone", "Peña ward", "Notes"]
+
+// The ways that another town's file may write the same heading.
+fn respellings(heading: Str) -> List<Text> {
+  [
+    heading,
+    heading.upper_ascii().replace("ñ", "Ñ"),
+    heading.replace("ñ", "n\u{303}"),
+    heading.replace(" ", ""),
+    " {heading.replace(" ", "  ")}\t",
+    heading.replace(" ", "\u{a0}"),
+    "\u{200b}{heading.replace("e", "e\u{ad}")}\u{1a}",
+    "\"{heading}\"",
+    "\"{heading.replace(" ", "\n")}\"",
+  ]
+}
+
+// Three towns' files, with this row before the second and the third.
+fn joined(row: Str, separator: Str) -> Table {
+  first = joined_headings.join(",")
+  text = "{first}\r\nAsh,,N,1,\r\n{row}\r\nElm,,N,2,\r\nFir,,,3,\r\n{row}\r\nGum,,S,4,\r\n"
+  parse(text.replace(",", separator), [columns.Choice { heading: "Notes", role: :ignored }])
+}
+
+test "joined files read as if their later headings were empty rows, however those are written" {
+  separator = each(",", ";")
+  mark = each("", "\u{feff}")
+  (first, rest) = (each(0..9), each(0..9))
+  cells = [respellings(joined_headings[0])[first]]
+    + joined_headings[1..].map(heading => respellings(heading)[rest])
+  (found, expected) = (joined(mark + cells.join(","), separator), joined("", separator))
+  expect (found.segments, found.kinds) == (expected.segments, expected.kinds)
+  expect found.unheaded_columns == []
+}
+
+test "a row that differs from the headings in any one cell is a segment" {
+  at = each(0..5)
+  var cells = copy joined_headings
+  cells[at] = each("{cells[at]} 2", "{cells[at]}.", if cells[at].is_empty() { "x" } else { "" })
+  expect joined(cells.join(","), ",").segments.map(segment => segment.row) == [2, 3, 4, 5, 6, 7]
+}
