@@ -31,7 +31,9 @@ None.
   have anything in them. `--ignore ""` silences it.
 - A row with too few or too many cells is refused, as are two headings that differ only in case,
   spacing or invisible characters.
-- Rows are numbered as a spreadsheet numbers them.
+- A row repeats the headings only if every cell does, even in ignored columns. "SchoolZone" repeats
+  "School zone". It's no segment, so it doesn't count toward making a kind partial.
+- Rows are numbered as a spreadsheet numbers them, counting those that are left out.
 - A segment where the smaller kind is blank prevents no nesting, whether or not that kind is partial.
 - Blanks that mean "unknown" can make two kinds nest in each other yet differ about a third. They
   then keep their own boxes, with a solid link each way.

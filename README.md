@@ -19,6 +19,9 @@ Columns with headings such as Street, From, To, Side or Segment ID make up the a
 other column is a kind of district. The output names the address columns. To correct that guess, use
 `--kind COLUMN`, `--address COLUMN` or `--ignore COLUMN`, as often as you need.
 
+Files with the same columns can be joined end to end. A row in which every cell repeats its heading,
+apart from case, spacing and invisible characters, is left out with a warning on standard error.
+
 ## The picture
 - A **box** is a kind of district. Equivalent kinds share one. The longest chain runs down the middle.
 - A **solid link** means that every smaller district lies within exactly one larger district. A
@@ -70,8 +73,8 @@ The proofs start from the cells that the CSV reader gives, and stop at what's fo
 out or written. They rely on the claims of Stet's libraries, and don't rule out a panic.
 
 **Only tested:**
-- Reading: splitting the file into rows and cells, which tables are accepted, which columns are
-  kinds, and the tidying of spaces and accents in names.
+- Reading: splitting the file into rows and cells, which tables are accepted, which rows repeat
+  the headings, which columns are kinds, and the tidying of spaces and accents in names.
 - That every near miss is found, for each kind in a merged box too. Also the tolerance, the counts of
   segments, which part of a split is its main one, and that a near miss which follows from another
   does get left out. These are compared with a slow model on random tables.

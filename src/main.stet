@@ -105,6 +105,10 @@ fn main() -> u8 {
     Log.line("nest: column {at + 1} has no heading, and is left out")
   }
 
+  for row in input.repeated_heading_rows {
+    Log.line("nest: row {row} repeats the headings, and is left out")
+  }
+
   if not options.text { warn_of_blanks(input) }
   found = hierarchy.discover(input.kinds)
   misses = near_misses.find(input.kinds, found, options.tolerance)

@@ -12,6 +12,27 @@ pub fn appearance(name: Str) -> Text {
   unicode.words(visible).join(" ")
 }
 
+// The same for two names that differ only in case, spacing and invisible characters.
+pub fn loose_key(name: Str) -> Text {
+  var printed = ""
+  for char in name.chars {
+    if char.is_space() or char.is_unsafe_to_print() or unicode.is_default_ignorable(char) {
+      continue
+    }
+
+    printed.push_char(char)
+  }
+
+  unicode.name_key(printed)
+}
+
+// A quick way to tell that most names don't have this loose key. It only judges plain ASCII.
+pub fn starts_unlike(name: Str, key: Str) -> Bool {
+  name.get(0) is some('!'..='~')
+    and key.get(0) is some('!'..='~')
+    and name[0].lower_ascii() != key[0]
+}
+
 // Puts a name in quotes, and spells out what couldn't be seen, as in "Oak<U+00A0>Hill".
 pub fn quoted(name: Str) -> Text {
   var text = "\""
@@ -45,3 +66,8 @@ pub fn has_lookalikes(kind: Str, districts: [Text]) -> Bool {
 
 expect quoted("Oak  Hill\u{a0}Peña") == "\"Oak <U+0020>Hill<U+00A0>Peña\""
 expect not has_lookalikes("Ward", ["3", "Ward 4", "Oak Hill", "OakHill", "oak hill"])
+
+test "no name starts unlike its own key" (rest: Text) {
+  first = each("", " ", "\u{feff}", "W", "7", "N\u{303}", "İ", "\u{212a}", "<\u{338}")
+  expect not starts_unlike(first + rest, loose_key(first + rest))
+}

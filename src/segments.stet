@@ -27,6 +27,7 @@ pub data Table {
   empty_kinds: List<Text>,  // the names of those that are blank on every segment
   address_columns: List<Text>,
   unheaded_columns: List<Size>,  // those that are left out for lack of a heading, and aren't empty
+  repeated_heading_rows: List<Size>,  // the numbers of the rows that are left out for that
   headings: ProofOnly<Row>,
   rows: ProofOnly<List<Row>>,  // each segment's cells, as the CSV reader gave them
 }
@@ -181,6 +182,36 @@ fn read_headings(edit reader: csv.Reader) -> List<Text> {
   headings
 }
 
+fn repeats_headings(cells: [Text], heading_keys: [Text]) -> Bool {
+  if cells.size != heading_keys.size { return false }
+  for at, cell in cells {
+    if names.starts_unlike(cell, heading_keys[at]) { return false }
+  }
+
+  cells.map(cell => names.loose_key(cell)) == heading_keys
+}
+
+// The CSV reader refuses a quote that follows a byte order mark, except at the very start. If
+// joined files have any such, this gives their text without the marks that begin repeated headings.
+fn without_later_marks(text: Str, separator: csv.Separator) -> Text? {
+  if not text.contains("\n\u{feff}\"") { return none }
+
+  var first = csv.reader(text, separator), joined = ""
+  heading_keys = read_headings(edit first).map(heading => names.loose_key(heading))
+  for at, file in text.split_text("\n\u{feff}") {
+    if at > 0 {
+      // If the row can't be read, it's reported later, with its line in the whole table.
+      var reader = csv.reader(file, separator)
+      is_repeat = (reader.next() catch _ { false }) and repeats_headings(reader.row, heading_keys)
+      joined.add(if is_repeat { "\n" } else { "\n\u{feff}" })
+    }
+
+    joined.add(file)
+  }
+
+  joined
+}
+
 fn check_choices(choices: [columns.Choice], headings: [Text]) {
   for choice in choices {
     if not headings.any(heading => choice.names(heading)) {
@@ -256,8 +287,11 @@ pub fn parse(bytes: [u8], choices: [columns.Choice] = []) -> Table {
   }
 
   text = bytes.utf8() else fail Problem.not_utf8
-  var reader = csv.reader(text, csv.guess_separator(text))
+  separator = csv.guess_separator(text)
+  unmarked = without_later_marks(text, separator)
+  var reader = csv.reader(unmarked else text, separator)
   headings = read_headings(edit reader)
+  heading_keys = headings.map(heading => names.loose_key(heading))
   check_choices(choices, headings)
 
   var kind_columns = List<KindColumn>(), address_columns = List<AddressColumn>()
@@ -271,12 +305,18 @@ pub fn parse(bytes: [u8], choices: [columns.Choice] = []) -> Table {
   }
 
   var segments = List<Segment>(), is_filled = List.filled(headings.size, false)
+  var repeated_heading_rows = List<Size>()
   var rows: ProofOnly<List<Row>> = proof_only([])
   while next_row(edit reader) {
     invariant every column in kind_columns { column.has_read(rows) }
 
     if reader.row.size != headings.size {
       fail Problem.wrong_cell_count(reader.row_number, reader.row.size, headings.size)
+    }
+
+    if repeats_headings(reader.row, heading_keys) {
+      repeated_heading_rows.push(reader.row_number)
+      continue
     }
 
     for at, edit filled in is_filled { filled = filled or not is_blank(reader.row[at]) }
@@ -322,6 +362,7 @@ pub fn parse(bytes: [u8], choices: [columns.Choice] = []) -> Table {
     unheaded_columns: List<Size>.filled_by(headings.size, at => at).filter(at => {
       is_filled[at] and headings[at].is_empty() and not choices.any(choice => choice.names(""))
     }),
+    repeated_heading_rows,
     headings: proof_only(Row { cells: headings }),
     rows,
   }

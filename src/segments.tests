@@ -147,7 +147,7 @@ test "joined files read as if their later headings were empty rows, however thos
     + joined_headings[1..].map(heading => respellings(heading)[rest])
   (found, expected) = (joined(mark + cells.join(","), separator), joined("", separator))
   expect (found.segments, found.kinds) == (expected.segments, expected.kinds)
-  expect found.unheaded_columns == []
+  expect found.unheaded_columns == [] and found.repeated_heading_rows == [3, 6]
 }
 
 test "a row that differs from the headings in any one cell is a segment" {
@@ -156,3 +156,10 @@ test "a row that differs from the headings in any one cell is a segment" {
   cells[at] = each("{cells[at]} 2", "{cells[at]}.", if cells[at].is_empty() { "x" } else { "" })
   expect joined(cells.join(","), ",").segments.map(segment => segment.row) == [2, 3, 4, 5, 6, 7]
 }
+
+test "a byte order mark before a quote is only forgiven in a repeated row of headings" {
+  expect parse("Street,Ward\nAsh,1\n\u{feff}\"Street\",\"Zone\"\nElm,N\n") fails :not_csv(_)
+  expect parse("Ward\n\"1\n\u{feff}\"\n").kinds[0].districts == ["1\n\u{feff}"]
+}
+
+expect parse("Street,Ward\nstreet,ward\n") fails :no_segments
