@@ -544,3 +544,38 @@ test "a repeated row of headings is left out, and the other rows keep their numb
       == CommandResult { stderr: warning + "nest: Precinct is blank on 1 segment\n" }
   })
 }
+
+test "ST_HOUSE is the state house, and no part of the address" with scenarios {
+  input = """
+    Street,Precinct,ST_HOUSE,ST_SENATE
+    Ash,1,41,14
+    Bay,2,41,14
+    Elm,3,42,14
+    """
+  expected = """
+    Address columns
+      Street
+
+    Kinds of district
+      Precinct: 3 districts
+      ST_HOUSE: 2 districts
+      ST_SENATE: 1 district
+
+    Equivalent kinds
+      none
+
+    Solid links
+      Precinct nests in ST_HOUSE
+      ST_HOUSE nests in ST_SENATE
+
+    Near misses
+      none
+
+    Blank assignments
+      none
+
+    """
+  with_tool(() => {
+    expect run_command("- --text", input: input) == CommandResult { stdout: expected }
+  })
+}
