@@ -59,5 +59,21 @@ test "any other heading is a kind of district" {
   expect guess_role(heading) == :kind
 }
 
+test "of the headings made of address words, just the state house's are kinds, however written" {
+  gap = each(" ", "_", "-", ". ", "")
+  words = (range_end_words + other_address_words).map(word => word[..1].upper_ascii() + word[1..])
+  var headings = copy words
+  for first in words {
+    for second in words { headings.push("{first}{gap}{second}") }
+    headings.append(["{first}{gap}St{gap}House", "St{gap}House{gap}{first}"])
+  }
+
+  kinds = headings.filter(heading => guess_role(heading) == :kind)
+  expect kinds.sorted() == ["House", "St{gap}House"]
+  for kind in kinds {
+    expect guess_role(kind.upper_ascii()) == :kind and guess_role(kind.lower_ascii()) == :kind
+  }
+}
+
 expect guess_role("") == :ignored
 expect ends_range("ToAddr") and not ends_range("From")
