@@ -17,7 +17,8 @@ It's a UTF-8 CSV file, or `-` for standard input. Semicolons, tabs or bars may r
 
 Columns with headings such as Street, From, To, Side or Segment ID make up the address, and every
 other column is a kind of district. The output names the address columns. To correct that guess, use
-`--kind COLUMN`, `--address COLUMN` or `--ignore COLUMN`, as often as you need.
+`--kind COLUMN`, `--address COLUMN` or `--ignore COLUMN`, as often as you need. "House" and "ST_HOUSE"
+are kinds, but "Post" and "Unit" are taken for part of the address, so they need `--kind`.
 
 Files with the same columns can be joined end to end. A row in which every cell repeats its heading,
 apart from case, spacing and invisible characters, is left out with a warning on standard error.

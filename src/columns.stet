@@ -34,8 +34,8 @@ fn guess_role(heading: Str) -> Role {
   is_address = not words.is_empty()
     and words.all(word => range_end_words.has(word) or other_address_words.has(word))
 
-  // "House number" is part of an address, but "House" alone is the state house.
-  if is_address and words != ["house"] { :address } else { :kind }
+  // "House number" is part of an address, but "House" or "St House" alone is the state house.
+  if is_address and words != ["house"] and words != ["st", "house"] { :address } else { :kind }
 }
 
 pub fn Choice.names(self, heading: Str) -> Bool {
