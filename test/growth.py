@@ -19,6 +19,12 @@ SHAPES = {
         [n, n] + [n // 100 if n % 2 and n != gap else "" for gap in (1, 3)]
     ),
     "a kind that covers a corner of the map": lambda n: [n, n // 2, 0, 1 if n < 10 else ""],
+    "many districts that are partly outside a partial kind": lambda n: (
+        [n, n // 2, n // 4] + [n // size if n % 4 else "" for size in (100, 1000)]
+    ),
+    "a record number, and as many unknown districts as can be": lambda n: (
+        [n] + [n // size if n % 20 else "" for size in (100, 1000, 10_000)]
+    ),
 }
 
 
