@@ -174,8 +174,6 @@ fn NearMiss.explains(self, kinds: [Kind], exception: Exception) -> Bool {
             smaller.district_of[main] == own.district and are_parted(own.fault, main, stray)
           }
         }
-      } by {
-        cut_is_listed(self, kinds, main, stray)
       }
 
       parts[1..].all(part => are_cut_off(smaller, larger, main, part.segments))

@@ -25,14 +25,6 @@ spec fn is_cut(smaller: Kind, larger: Kind, a: Size, b: Size) -> Bool {
       or (larger.district_of.get(b) is some(some(second)) and first != second))
 }
 
-proof fn cut_is_listed(miss: NearMiss, kinds: [Kind], a: Size, b: Size) {
-  require has_true_exceptions(miss, kinds)
-  require is_cut(kinds[miss.smaller_kind], kinds[miss.larger_kind], a, b)
-  claim any own in miss.exceptions {
-    kinds[miss.smaller_kind].district_of[a] == own.district and are_parted(own.fault, a, b)
-  }
-}
-
 proof fn outside_is_listed(miss: NearMiss, kinds: [Kind], district: Size, segments: [Size]) {
   require has_true_exceptions(miss, kinds), segments.size > 0
   require every segment in segments {
@@ -43,9 +35,6 @@ proof fn outside_is_listed(miss: NearMiss, kinds: [Kind], district: Size, segmen
   claim any own in miss.exceptions {
     every segment in segments { has_no_district(own.fault, segment) }
   }
-
-  prove exceptions.is_in(kinds[miss.smaller_kind], segments[0], district)
-  prove not exceptions.fits(kinds[miss.smaller_kind], district, kinds[miss.larger_kind])
 }
 
 // Only the standing differs, and one that contradicts the solid links still does.
