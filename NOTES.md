@@ -31,15 +31,15 @@ None.
   have anything in them. `--ignore ""` silences it.
 - A row with too few or too many cells is refused, as are two headings that differ only in case,
   spacing or invisible characters.
-- A row repeats the headings only if every cell does, even in ignored columns. "SchoolZone" repeats
-  "School zone". It's no segment, so it doesn't count toward making a kind partial.
+- A row repeats the headings only if every cell does, even in ignored columns, and "SchoolZone"
+  repeats "School zone". Such a row is no segment, so it has no bearing on which kinds are partial.
 - Rows are numbered as a spreadsheet numbers them, counting those that are left out.
-- A segment where the smaller kind is blank prevents no nesting, whether or not that kind is partial.
+- A segment where the smaller kind is blank prevents no nesting, even if that kind is partial.
 - Blanks that mean "unknown" can make two kinds nest in each other yet differ about a third. They
   then keep their own boxes, with a solid link each way.
 - Every segment counts as one, however many addresses it has. The tolerance is a share of the
-  segments on which both kinds are filled in. A district that lies in no larger one counts all of its
-  segments as strays.
+  segments on which both kinds are filled in. A district that lies in no larger one counts all of
+  its segments as strays.
 - A district that's wholly outside a partial kind "has no City". One that's partly outside "is
   split", and its last line is like "3 segments with no City". Those are strays and never its main
   part, and its inset draws them hollow.

@@ -17,8 +17,8 @@ It's a UTF-8 CSV file, or `-` for standard input. Semicolons, tabs or bars may r
 
 Columns with headings such as Street, From, To, Side or Segment ID make up the address, and every
 other column is a kind of district. The output names the address columns. To correct that guess, use
-`--kind COLUMN`, `--address COLUMN` or `--ignore COLUMN`, as often as you need. "House" and "ST_HOUSE"
-are kinds, but "Post" and "Unit" are taken for part of the address, so they need `--kind`.
+`--kind COLUMN`, `--address COLUMN` or `--ignore COLUMN`, as often as you need. "House" and
+"ST_HOUSE" are kinds, but "Post" and "Unit" are taken for part of the address, and need `--kind`.
 
 Files with the same columns can be joined end to end. A row in which every cell repeats its heading,
 apart from case, spacing and invisible characters, is left out with a warning on standard error.
@@ -34,14 +34,14 @@ apart from case, spacing and invisible characters, is left out with a warning on
 - **Blanks** are counted in their boxes, in an inset and on standard error. A blank is never a
   district, and a district that has only blanks lies in none.
 - A kind is **partial** if it's blank on more than one segment and on more than 5% of all segments,
-  whatever the tolerance. Its blanks mean "outside", as a city's do. A district lies within one of its
-  districts only if every one of its segments does, and in a near miss those outside are strays. Any
-  other kind's blanks mean "unknown", and can't split a district.
+  whatever the tolerance. Its blanks mean "outside", as a city's do. So a ward lies within a city
+  only if all of its segments are assigned to that city, and in a near miss those outside are
+  strays. Any other kind's blanks mean "unknown", and can't split a district.
 
-A table can't say which of the two a blank means, so that rule has a limit. A city that covers 95% of
-the segments or more, or all but one, isn't partial, and its county can seem to nest in it or be the
-same. Fill in the rest with a name such as "Outside" to prevent that. And a kind with enough forgotten
-cells is taken as partial, so it loses solid links until they're filled in.
+A table can't say which of the two a blank means, so that rule has a limit. A city that covers at
+least 95% of the segments, or all but one, isn't partial, and its county can seem to nest in it or
+share its box. Fill in the rest with a name such as "Outside" to prevent that. And a kind with more
+forgotten cells than that is taken as partial, so it can lose solid links until they're filled in.
 
 `--text` writes a report instead. It lists every stray and blank segment, and also the near misses
 that the picture leaves out because they follow from others.
@@ -79,6 +79,7 @@ out or written. They rely on the claims of Stet's libraries, and don't rule out 
 - That every near miss is found, for each kind in a merged box too. Also the tolerance, the counts of
   segments, which part of a split is its main one, and that a near miss which follows from another
   does get left out. These are compared with a slow model on random tables.
+- That the tolerance changes only the near misses, and that a box's kinds are all partial or none.
 - That spaces and invisible characters can't make two districts look alike.
 - The layout, and that the picture and the report show what was found, including every blank. Pictures
   of random tables are read back from their shapes, and compared with that model.
