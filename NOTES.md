@@ -1,7 +1,9 @@
 # Notes
 
 ## Open questions
-None.
+- Is "a pair that has no near miss of today's sort" a pair of kinds, or of boxes? They differ only
+  where blanks make the kinds in a box disagree. It's taken as kinds, so that sharing a box hides no
+  crossing: a kind's local near miss is listed if it adds an exception to those of its two boxes.
 
 ## Rules that must always hold
 1. A solid link means that every smaller district lies within exactly one larger district. A single
@@ -11,22 +13,38 @@ None.
    when they share a box, or solid links lead from the first to the second and no dashed link does.
 4. Every blank assignment is reported, and a blank is never a district.
 5. The insets of a dashed link show every district that is responsible, and no others.
-6. The trunk is straight and central, no boxes overlap, and no link passes through a box.
+6. The trunk is straight and central, no boxes overlap, and no link passes through a box,
+   whether it's solid, dotted or dashed.
 7. `--out` never overwrites the table, whether that's named, redirected or piped in unchanged. It
    can't know the file behind a pipe that changes the table, as in `sort t.csv | nest - -o t.csv`,
    and it can't stop the shell's own `> t.csv`.
 8. A kind nests in a partial kind only if none of its districts has a segment outside that kind.
 9. Which kinds nest, and which share a box, never depends on the tolerance.
+10. A local link means that no smaller district crosses a boundary of the larger kind, its outer edge
+    included, for each kind in both its boxes. A single exception prevents it, whatever the tolerance.
+11. A local link is left out of the picture only if solid links lead from its smaller box to another
+    that has a dotted link to the same larger box.
+12. With `--per Ward=City`, segments in different cities never share a ward, and likewise for any
+    parent.
+13. Local links and local near misses only add to what's found. They change no box, solid link, blank
+    or other near miss, nor its number.
 
 ## Other rules
 - A cell is blank if it's empty or only whitespace. "N/A", "-" and a zero-width space are names
   like any other.
 - Whitespace around a name is dropped, and it doesn't matter how an accent was typed. Otherwise names
-  are compared exactly, so "1", "01" and "1a" are three districts, and two towns' "Ward 1" are one.
+  are compared exactly, so "1", "01" and "1a" are three districts. Two towns' "Ward 1" are one,
+  unless `--per` says that each town names its own.
+- Under `--per`, a parent's blank means "outside" or "unknown" by the blanks that it has once its own
+  parent is applied. A kind's line names the parent that was given, even one that's left out as blank.
+  Giving the same parent twice is fine. If the kinds in a box have different parents, it says whose is
+  which.
 - If two of a kind's districts would look the same, as "3" and "Ward 3" do, or one would look
   nameless, that kind's names are shown in quotes. What can't be seen is spelled out, as `<U+00A0>`.
+  Under `--per` it's the whole names that are compared, as in "Ward 3 of City Avon".
 - `--out` is refused if it holds an exact copy of the table, since a pipe may have come from it.
 - A kind that is blank on every segment is reported and left out, since it would nest in everything.
+  So is one that's only filled in where its parent is unknown.
 - Empty rows are skipped. So are columns with no heading, with a warning on standard error if they
   have anything in them. `--ignore ""` silences it.
 - A row with too few or too many cells is refused, as are two headings that differ only in case,
@@ -43,8 +61,13 @@ None.
 - A district that's wholly outside a partial kind "has no City". One that's partly outside "is
   split", and its last line is like "3 segments with no City". Those are strays and never its main
   part, and its inset draws them hollow.
+- In a local near miss, a district that's wholly outside is no exception. A district's outside
+  segments are its main part if they outnumber each other part: their line then comes first, and they
+  aren't listed. Some district's main part must be inside, though it may be one that fits.
+- Local near misses are numbered after the other drawn ones, and only imply each other. For that, a
+  district's outside segments count as one more part.
 - Unless the tolerance is 0, one stray segment is always a near miss, however small the table. The
-  reverse of a nesting that holds gets no such grace.
+  reverse of a nesting that holds gets no such grace, though the reverse of a local link does.
 - Where blanks let a chain of solid links suggest a nesting that doesn't hold, it gets a dashed link
   whatever the tolerance.
 - A near miss is left out of the picture only if solid links lead to and from a drawn one, whose
@@ -55,5 +78,6 @@ None.
   A later one's near miss is listed only if it adds an exception, so blanks can give two boxes
   several dashed links.
 - If a district is split evenly, the part that comes first in the table counts as its main part.
-- The trunk is the chain with the most solid links, and dashed links may extend it. Larger kinds are
-  above smaller ones, except in a cycle, where the arrowheads tell which is which.
+- The trunk is the chain with the most solid links, and dotted or dashed links may extend it. Larger
+  kinds are above smaller ones, except in a cycle, where the arrowheads tell which is which. There a
+  solid link has the first claim to point upward, and then a dotted one.
