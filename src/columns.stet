@@ -38,9 +38,12 @@ fn guess_role(heading: Str) -> Role {
   if is_address and words != ["house"] and words != ["st", "house"] { :address } else { :kind }
 }
 
-pub fn Choice.names(self, heading: Str) -> Bool {
-  unicode.name_key(@heading) == unicode.name_key(heading)
+// Whether what the user typed names the column with this heading.
+pub fn is_same_heading(typed: Str, heading: Str) -> Bool {
+  unicode.name_key(typed) == unicode.name_key(heading)
 }
+
+pub fn Choice.names(self, heading: Str) -> Bool { is_same_heading(@heading, heading) }
 
 pub fn role_of(heading: Str, choices: [Choice]) -> Role {
   choices.first_where(choice => choice.names(heading))?.role else guess_role(heading)

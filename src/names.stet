@@ -54,11 +54,19 @@ pub fn with_kind(kind: Str, district: Str) -> Text {
   if district.starts_with("{kind} ") { district } else { "{kind} {district}" }
 }
 
-// Whether `with_kind` would make two districts look the same, or one look as if it had no name.
-pub fn has_lookalikes(kind: Str, districts: [Text]) -> Bool {
-  var seen = Set.of([appearance(kind)])
-  for district in districts {
-    if not seen.add(appearance(with_kind(kind, district))) { return true }
+// Adds the district that it's named within, as in "Ward 3 of City Avon".
+pub fn with_home(district: Str, home: Str) -> Text { "{district} of {home}" }
+
+// Whether `with_kind` would make two districts look the same, or one look as if it had no name. A
+// district that has a home is shown with it.
+pub fn has_lookalikes(kind: Str, districts: [Text], homes: [Text?] = []) -> Bool {
+  nameless = appearance(kind)
+  var seen = Set<Text>()
+  for at, district in districts {
+    var shown = appearance(with_kind(kind, district))
+    if shown == nameless { return true }
+    if homes.get(at) is some(some(home)) { shown = with_home(shown, appearance(home)) }
+    if not seen.add(shown) { return true }
   }
 
   false

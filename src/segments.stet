@@ -14,6 +14,21 @@ pub data Kind {
   district_of: List<Size?>,  // for each segment, or none where the cell is blank
   has_lookalikes: Bool = false,
   is_partial: Bool = false,  // its blanks mean "outside", where any other kind's mean "unknown"
+  parent: Text? = none,      // the kind in each of whose districts this one's names start again
+  homes: List<Text?> = [],   // if it has one, the label of what each district is named within
+}
+
+pub fn Kind.new(
+  name: Str,
+  take districts: List<Text>,
+  take district_of: List<Size?>,
+  take parent: Text? = none,
+  take homes: List<Text?> = [],
+) -> Kind {
+  has_lookalikes = names.has_lookalikes(name, districts, homes)
+  blank_count = district_of.count(district => district is none)
+  is_partial = blank_count > 1 and 100 * blank_count > max_unknown_percent * district_of.size
+  Kind { name, districts, district_of, has_lookalikes, is_partial, parent, homes }
 }
 
 // `row` is the number that a spreadsheet shows.
@@ -28,7 +43,7 @@ pub data Table {
   address_columns: List<Text>,
   unheaded_columns: List<Size>,  // those that are left out for lack of a heading, and aren't empty
   repeated_heading_rows: List<Size>,  // the numbers of the rows that are left out for that
-  headings: ProofOnly<Row>,
+  headings: Row,
   rows: ProofOnly<List<Row>>,  // each segment's cells, as the CSV reader gave them
 }
 
@@ -40,6 +55,9 @@ pub type Problem =
   | repeated_heading(Text)
   | no_such_column(Text)
   | two_roles(Text)
+  | not_a_kind(Text)
+  | two_parents(Text)
+  | own_ancestor(Text)
   | wrong_cell_count(row: Size, found: Size, expected: Size)
 
 pub fn Problem.message(self) -> Text {
@@ -52,16 +70,21 @@ pub fn Problem.message(self) -> Text {
     :no_such_column(heading) => "no column has the heading \"{heading}\""
     :two_roles(heading) =>
       "\"{heading}\" was given to more than one of --kind, --address and --ignore"
+    :not_a_kind(heading) => "\"{heading}\" was given to --per, but isn't a kind of district"
+    :two_parents(heading) => "--per gives \"{heading}\" two different parents"
+    :own_ancestor(heading) => "--per makes \"{heading}\" its own ancestor"
     :wrong_cell_count(row, found, expected) => {
       "row {row} has {found.with_noun("cell", "cells")}, but the row of headings has {expected}"
     }
   }
 }
 
-// Says how many districts there are, as in "3 districts" or "3 districts, partial".
+// Says how many districts there are, as in "3 districts" or "3 districts, per City, partial".
 pub fn Kind.district_summary(self) -> Text {
-  count = @districts.size.with_noun("district", "districts")
-  if @is_partial { "{count}, partial" } else { count }
+  var summary = @districts.size.with_noun("district", "districts")
+  if @parent is some(parent) { summary.add(", per {parent}") }
+  if @is_partial { summary.add(", partial") }
+  summary
 }
 
 // The segments that have no district of this kind.
@@ -93,7 +116,8 @@ pub fn Table.empty_kind_summaries(self) -> List<Text> {
 // Names a district with its kind, in quotes if the plain way would make two of them look alike.
 pub fn Kind.label(self, district: Size) -> Text {
   name = @districts[district]
-  if @has_lookalikes { "{@name} {names.quoted(name)}" } else { names.with_kind(@name, name) }
+  own = if @has_lookalikes { "{@name} {names.quoted(name)}" } else { names.with_kind(@name, name) }
+  if @homes.get(district) is some(some(home)) { names.with_home(own, home) } else { own }
 }
 
 pub fn Segment.label(self) -> Text {
@@ -338,17 +362,7 @@ pub fn parse(bytes: [u8], choices: [columns.Choice] = []) -> Table {
     if column.numbers.is_empty() {
       empty_kinds.push(name)
     } else {
-      districts = column.numbers.keys()
-      has_lookalikes = names.has_lookalikes(name, districts)
-      blank_count = column.district_of.count(district => district is none)
-      is_partial = blank_count > 1 and 100 * blank_count > max_unknown_percent * segments.size
-      kinds.push(Kind {
-        name,
-        districts,
-        district_of: column.district_of,
-        has_lookalikes,
-        is_partial,
-      })
+      kinds.push(Kind.new(name, column.numbers.keys(), column.district_of))
     }
   }
 
@@ -363,7 +377,7 @@ pub fn parse(bytes: [u8], choices: [columns.Choice] = []) -> Table {
       is_filled[at] and headings[at].is_empty() and not choices.any(choice => choice.names(""))
     }),
     repeated_heading_rows,
-    headings: proof_only(Row { cells: headings }),
+    headings: Row { cells: headings },
     rows,
   }
 }
