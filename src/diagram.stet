@@ -19,7 +19,14 @@ fn label(kinds: [Kind], group: Group) -> Block {
   }
 
   // A kind only shares a box with a partial one if it has the same blanks, and so is partial too.
-  block.write_centered(kinds[group[0]].district_summary(), :aside)
+  share_parent = group.all(kind => kinds[kind].parent == kinds[group[0]].parent)
+  block.write_centered(kinds[group[0]].district_summary(with_parent: share_parent), :aside)
+  for kind in group {
+    if not share_parent and kinds[kind].parent is some(parent) {
+      block.write_centered("{kinds[kind].name}: per {parent}", :aside)
+    }
+  }
+
   for kind in group {
     count = kinds[kind].blanks().size
     if count == 0 { continue }

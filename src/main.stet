@@ -5,6 +5,7 @@ import system
 import ./columns { Choice }
 import ./hierarchy
 import ./near_misses
+import ./parents { Per }
 import ./picture
 import ./report
 import ./segments
@@ -27,7 +28,10 @@ data Options {
   kind: List<Text>,  // treat this column as a kind of district
   address: List<Text>,  // treat this column as part of the address
   ignore: List<Text>,  // leave this column out
+  per: List<KindAndParent>,  // as in Ward=City, if each city names its own wards
 }
+
+type KindAndParent = Text where it.has('='), "has to be like Ward=City"
 
 Options is cli.Cli {
   file as "TABLE",
@@ -35,13 +39,21 @@ Options is cli.Cli {
   tolerance as "--tolerance PERCENT",
   kind as "--kind COLUMN",
   address as "--address COLUMN",
-  ignore as "--ignore COLUMN"
+  ignore as "--ignore COLUMN",
+  per as "--per KIND=PARENT"
 }
 
 fn Options.column_choices(self) -> List<Choice> {
   @kind.map(heading => Choice { heading, role: :kind })
     + @address.map(heading => Choice { heading, role: :address })
     + @ignore.map(heading => Choice { heading, role: :ignored })
+}
+
+fn Options.pers(self) -> List<Per> {
+  @per.map(value => {
+    (kind, some(parent)) = value.cut('=') else panic("its type has an equals sign")
+    Per { kind, parent }
+  })
 }
 
 fn report_error(exit_code: u8, message: Str) -> u8 {
@@ -89,7 +101,10 @@ fn main() -> u8 {
     }
   }
 
-  input = segments.parse(bytes, options.column_choices()) catch problem {
+  input = parents.apply(
+    segments.parse(bytes, options.column_choices()),
+    options.pers(),
+  ) catch problem {
     return report_error(1, problem.message())
   }
 

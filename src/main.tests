@@ -579,3 +579,81 @@ test "ST_HOUSE is the state house, and no part of the address" with scenarios {
     expect run_command("- --text", input: input) == CommandResult { stdout: expected }
   })
 }
+
+test "a ward is blank where its town is unknown" with scenarios {
+  input = """
+    Street,Ward,Town
+    Ash,1,Avon
+    Bay,1,Avon
+    Cedar,1,
+    Dell,2,Avon
+    Elm,2,Avon
+    Fir,1,Bexley
+    Gum,1,Bexley
+    """
+  expected = """
+    Address columns
+      Street
+
+    Kinds of district
+      Ward: 3 districts, per Town
+      Town: 2 districts
+
+    Equivalent kinds
+      none
+
+    Solid links
+      Ward nests in Town
+
+    Near misses
+      none
+
+    Blank assignments
+      Ward is blank on 1 segment
+        Cedar (row 4)
+      Town is blank on 1 segment
+        Cedar (row 4)
+
+    """
+  with_tool(() => {
+    expect run_command("- --text --per ward=TOWN", input: input)
+      == CommandResult { stdout: expected }
+  })
+}
+
+const two_cities = """
+  Street,Precinct,Ward,City,County
+  Ash,101,1,Avon,M
+  Bay,101,1,Avon,M
+  Cedar,102,1,Avon,M
+  Dell,102,1,Avon,M
+  Elm,103,2,Avon,M
+  Fir,103,2,Avon,M
+  Gum,104,1,Bexley,M
+  Hill,104,1,Bexley,M
+  Ivy,105,2,Bexley,M
+  Jay,105,2,Bexley,M
+  Key,106,,,M
+  Lime,106,,,M
+  """
+
+test "a --per with no equals sign exits with 2" with scenarios {
+  with_tool(() => {
+    result = run_command("- --text --per Ward", input: two_cities)
+    expect result.exit_code == 2 and result.stdout == "" and result.stderr.contains("--per")
+  })
+}
+
+test "a --per that doesn't suit the table exits with 1, and names the column" with scenarios {
+  (options, message) = each(
+    ("--per Ward=City --per City=Ward", "--per makes \"City\" its own ancestor"),
+    ("--per Ward=City --per Ward=County", "--per gives \"Ward\" two different parents"),
+    ("--per Ward=City --ignore City", "\"City\" was given to --per, but isn't a kind of district"),
+    ("--per Ward=City=County", "no column has the heading \"City=County\""),
+    ("--per Ward=", "no column has the heading \"\""),
+  )
+  with_tool(() => {
+    expect run_command("- --text {options}", input: two_cities)
+      == CommandResult { exit_code: 1, stderr: "nest: {message}\n" }
+  })
+}

@@ -1,3 +1,4 @@
+import ./parents { Per }
 import ./samples
 import ./svg_reader { Arrow, Card, Page, Spot }
 
@@ -60,6 +61,23 @@ test "the word partial is explained just when a box has it, even if there are no
   }
 
   expect not draw_columns(["1122", "AAA."]).lower_ascii().contains("partial")
+}
+
+// The text of each box, where K0 and K1 may be per K2.
+fn boxes_with_parent(children: [Text]) -> List<Text> {
+  pers = children.map(kind => Per { kind, parent: "K2" })
+  input = parents.apply(samples.table_of(["1212..", "abcd..", "AABB.."]), pers)
+  page = svg_reader.read_page(draw(input, hierarchy.discover(input.kinds), []))
+  page.cards
+    .filter(card => not card.is_inset)
+    .map(box => box.lines.map(line => line.text).join(" "))
+}
+
+test "a box names its kinds' parent, and says whose it is if they differ" {
+  blanks = "K0: 2 blanks K1: 2 blanks"
+  expect boxes_with_parent(["K0", "K1"])[0] == "K0 = K1 4 districts, per K2, partial {blanks}"
+  expect boxes_with_parent(["K0"])[0] == "K0 = K1 4 districts, partial K0: per K2 {blanks}"
+  expect boxes_with_parent(["K1"])[1] == "K1 4 districts, per K2, partial 2 blanks"
 }
 
 test "any table can be drawn, with a line for each link and a number on each dashed one" {

@@ -80,9 +80,9 @@ pub fn Problem.message(self) -> Text {
 }
 
 // Says how many districts there are, as in "3 districts" or "3 districts, per City, partial".
-pub fn Kind.district_summary(self) -> Text {
+pub fn Kind.district_summary(self, with_parent: Bool = true) -> Text {
   var summary = @districts.size.with_noun("district", "districts")
-  if @parent is some(parent) { summary.add(", per {parent}") }
+  if with_parent and @parent is some(parent) { summary.add(", per {parent}") }
   if @is_partial { summary.add(", partial") }
   summary
 }
