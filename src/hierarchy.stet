@@ -4,6 +4,7 @@
 // just where its ward is blank, though precincts nest in wards and wards in council districts. So
 // nothing here infers nesting, and links may even form a cycle.
 import graph
+import ./local_links
 import ./nesting { lies_within }
 import ./segments { Kind }
 
@@ -23,10 +24,15 @@ pub data Hierarchy {
   groups: List<Group>,
   links: List<Link>,
   nests: List<List<Bool>>,  // whether one group nests in another, linked or not
+  local_links: List<Link>,  // all of them, however many others they follow from
 }
 
 pub fn Hierarchy.describe(self, kinds: [Kind], link: Link) -> Text {
   "{name_of(kinds, @groups[link.smaller])} nests in {name_of(kinds, @groups[link.larger])}"
+}
+
+pub fn Hierarchy.describe_local(self, kinds: [Kind], link: Link) -> Text {
+  "{@describe(kinds, link)} where there is one"
 }
 
 fn nesting_matrix(kinds: [Kind]) -> List<List<Bool>> {
@@ -299,8 +305,13 @@ pub fn discover(kinds: [Kind]) -> Hierarchy {
     result.nests[link.larger][link.smaller] or not is_spare(link, result.links)
   }
 
+  // Two boxes have a local link exactly when each kind in one nests locally in each in the other.
+  claim local_links.are_all_local(result.local_links, kinds, result.groups)
+
   kinds_nest = nesting_matrix(kinds)
   groups = merge_equivalent(kinds_nest)
   nests = groups.map(smaller => groups.map(larger => kinds_nest[smaller[0]][larger[0]]))
-  Hierarchy { groups, links: without_implied(groups.size, every_link(nests)), nests }
+  links = without_implied(groups.size, every_link(nests))
+  local = local_links.find(kinds, groups)
+  Hierarchy { groups, links, nests, local_links: local }
 }

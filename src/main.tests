@@ -489,6 +489,7 @@ test "the tolerance changes nothing but the near misses" with scenarios {
   with_tool(() => {
     for input in [
       town,
+      two_cities,
       riverton_with_lighting(),
       county_with_two_blanks(39),
       county_with_two_blanks(40),
@@ -655,5 +656,95 @@ test "a --per that doesn't suit the table exits with 1, and names the column" wi
   with_tool(() => {
     expect run_command("- --text {options}", input: two_cities)
       == CommandResult { exit_code: 1, stderr: "nest: {message}\n" }
+  })
+}
+
+test "each city has its own wards, and precincts nest in them where there are any" with scenarios {
+  expected = """
+    Address columns
+      Street
+
+    Kinds of district
+      Precinct: 6 districts
+      Ward: 4 districts, per City, partial
+      City: 2 districts, partial
+      County: 1 district
+
+    Equivalent kinds
+      none
+
+    Solid links
+      Precinct nests in County
+      Ward nests in City
+      City nests in County
+
+    Local links
+      Precinct nests in Ward where there is one
+      Precinct nests in City where there is one
+
+    Near misses
+      none
+
+    Blank assignments
+      Ward is blank on 2 segments
+        Key (row 12)
+        Lime (row 13)
+      City is blank on 2 segments
+        Key (row 12)
+        Lime (row 13)
+
+    """
+  with_tool(() => {
+    expect run_command("- --text --per Ward=City", input: two_cities)
+      == CommandResult { stdout: expected }
+  })
+}
+
+test "a pair can have both a local link and a near miss" with scenarios {
+  input = """
+    Street,Precinct,City
+    Ash,1,Avon
+    Bay,1,Avon
+    Cedar,1,Avon
+    Dell,2,Avon
+    Elm,2,Avon
+    Fir,2,Avon
+    Gum,3,Bexley
+    Hill,3,Bexley
+    Ivy,4,
+    Jay,4,
+    """
+  expected = """
+    Address columns
+      Street
+
+    Kinds of district
+      Precinct: 4 districts
+      City: 2 districts, partial
+
+    Equivalent kinds
+      none
+
+    Solid links
+      none
+
+    Local links
+      Precinct nests in City where there is one
+
+    Near misses
+      1. Precinct almost nests in City. 1 of 4 districts doesn't fit, by 2 segments.
+        Precinct 4 has no City
+          Ivy (row 10)
+          Jay (row 11)
+
+    Blank assignments
+      City is blank on 2 segments
+        Ivy (row 10)
+        Jay (row 11)
+
+    """
+  with_tool(() => {
+    expect run_command("- --text --tolerance 25", input: input)
+      == CommandResult { stdout: expected }
   })
 }

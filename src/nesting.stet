@@ -71,3 +71,46 @@ pub fn nests(smaller: Kind, larger: Kind) -> Bool {
     assigned => assigned is not some(district) or example_of[district] is not none
   )
 }
+
+// Segments that share a smaller district share a larger one too, or else both have none.
+pub spec fn none_crosses(smaller: [Size?], larger: [Size?]) -> Bool {
+  every i in 0..smaller.size {
+    every j in 0..smaller.size {
+      if smaller[i] is not none and smaller[i] == smaller[j] { larger[i] == larger[j] }
+    }
+  }
+}
+
+// It doesn't nest in this partial kind, yet each of its districts lies within one of that kind's or
+// wholly outside them all, and at least one lies within.
+pub spec fn lies_locally(smaller: Kind, larger: Kind) -> Bool {
+  smaller.district_of.size == larger.district_of.size
+    and larger.is_partial
+    and not lies_within(smaller, larger)
+    and none_crosses(smaller.district_of, larger.district_of)
+    and any i in 0..smaller.district_of.size {
+      smaller.district_of[i] is not none and larger.district_of[i] is not none
+    }
+}
+
+pub fn nests_locally(smaller: Kind, larger: Kind) -> Bool {
+  require smaller.district_of.size == larger.district_of.size
+  claim result == lies_locally(smaller, larger)
+
+  if not larger.is_partial { return false }
+
+  // For each smaller district, a segment that shows which larger district it's in, if any.
+  var example_of = List<Size?>.filled(smaller.districts.size, none)
+  var has_inside = false, has_outside = false
+  for segment, assigned in smaller.district_of {
+    district = assigned else continue
+    container = larger.district_of[segment]
+    if container is none { has_outside = true } else { has_inside = true }
+    match example_of[district] {
+      none => example_of[district] = segment
+      some(example) => if larger.district_of[example] != container { return false }
+    }
+  }
+
+  has_inside and has_outside
+}

@@ -42,3 +42,20 @@ test "nesting agrees with the model" {
     }
   }
 }
+
+fn columns_nest_locally(smaller: Text, larger: Text) -> Bool {
+  kinds = samples.table_of([smaller, larger]).kinds
+  nests_locally(kinds[0], kinds[1])
+}
+
+test "a kind nests locally if some districts are inside a partial kind, and the rest outside" {
+  expect columns_nest_locally("112233", "AABB..")
+  expect not columns_nest_locally("1122..", "AABB..")
+  expect not columns_nest_locally("....33", "AABB..")
+  expect not columns_nest_locally("11223", "AABB.")
+}
+
+test "a single crossing prevents local nesting, even of the outer edge" {
+  larger = each("BAAA....", "AAAB....", ".AAA....", "AAA.....", "AAAAA...", "AAAA...A")
+  expect not columns_nest_locally("11112222", larger)
+}

@@ -72,14 +72,16 @@ fn section(heading: Str, lines: [Text]) -> Text {
 }
 
 pub fn write(input: Table, found: Hierarchy, misses: [NearMiss]) -> Text {
-  sections = [
+  var sections: List<Text> = [
     section("Address columns", input.address_columns),
     section("Kinds of district", kind_lines(input)),
     section("Equivalent kinds", equivalent_lines(input, found)),
     section("Solid links", found.links.map(link => found.describe(input.kinds, link))),
-    section("Near misses", near_miss_lines(input, misses)),
-    section("Blank assignments", blank_lines(input)),
   ]
 
+  local_lines = found.local_links.map(link => found.describe_local(input.kinds, link))
+  if not local_lines.is_empty() { sections.push(section("Local links", local_lines)) }
+  sections.push(section("Near misses", near_miss_lines(input, misses)))
+  sections.push(section("Blank assignments", blank_lines(input)))
   sections.join("\n")
 }

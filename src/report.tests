@@ -109,3 +109,9 @@ test "two districts whose names differ only by the kind's are told apart" {
   expect section_of(report, "Near misses")[1..]
     == ["Precinct 1 is split", "2 segments in Ward \"3\"", "1 segment in Ward \"Ward 3\"", "row 4"]
 }
+
+test "local links are named by their boxes, and have no section if there are none" {
+  report = report_of(["112233", "aabbcc", "AAAA..", "XXXX.."])
+  expect section_of(report, "Local links") == ["K0 = K1 nests in K2 = K3 where there is one"]
+  expect not report_of(["1122..", "AAAA.."]).contains("Local")
+}

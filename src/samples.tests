@@ -110,7 +110,19 @@ pub fn model_nests(smaller: Str, larger: Str) -> Bool {
   Set.of(smaller.bytes).all(district => district == '.' or model_fits(district, smaller, larger))
 }
 
-// The smaller districts that don't, with the worst first.
+// It "doesn't nest in it, yet each of its districts lies within one of that kind's districts or
+// wholly outside them all, and at least one lies within".
+pub fn model_nests_locally(smaller: Str, larger: Str) -> Bool {
+  districts = Set.of(smaller.replace(".", "").bytes)
+  model_is_partial(larger)
+    and not model_nests(smaller, larger)
+    and districts.all(each => {
+      model_fits(each, smaller, larger) or touched(each, smaller, larger).is_empty()
+    })
+    and districts.any(each => model_fits(each, smaller, larger))
+}
+
+// The smaller districts that don't fit, with the worst first.
 pub fn model_responsible(smaller: Str, larger: Str) -> List<u8> {
   Set.of(smaller.bytes)
     .keys()

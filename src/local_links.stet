@@ -1,0 +1,51 @@
+// Links the groups that nest in a partial kind wherever there is one.
+import ./hierarchy { Group, Link }
+import ./nesting { lies_locally }
+import ./segments { Kind }
+
+// Each kind of the one group nests locally in each kind of the other.
+pub spec fn holds_locally(kinds: [Kind], lower: Group, upper: Group) -> Bool {
+  every a in lower {
+    every b in upper {
+      kinds.get(a) is some(smaller)
+        and kinds.get(b) is some(larger)
+        and lies_locally(smaller, larger)
+    }
+  }
+}
+
+// One kind can't stand for its group here, since its blanks may hide another's crossing.
+fn group_nests_locally(kinds: [Kind], lower: Group, upper: Group) -> Bool {
+  claim result == holds_locally(kinds, lower, upper)
+
+  lower.all(a => upper.all(b => nesting.nests_locally(kinds[a], kinds[b])))
+}
+
+// The links join just the groups that nest locally.
+pub spec fn are_all_local(links: [Link], kinds: [Kind], groups: [Group]) -> Bool {
+  (every link in links {
+    groups.get(link.smaller) is some(lower)
+      and groups.get(link.larger) is some(upper)
+      and holds_locally(kinds, lower, upper)
+  })
+    and every i, lower in groups {
+      every j, upper in groups {
+        if holds_locally(kinds, lower, upper) {
+          any link in links { link.smaller == i and link.larger == j }
+        }
+      }
+    }
+}
+
+pub fn find(kinds: [Kind], groups: [Group]) -> List<Link> {
+  claim are_all_local(result, kinds, groups)
+
+  var links = List<Link>()
+  for smaller, lower in groups {
+    for larger, upper in groups {
+      if group_nests_locally(kinds, lower, upper) { links.push(Link { smaller, larger }) }
+    }
+  }
+
+  links
+}
