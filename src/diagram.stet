@@ -1,12 +1,13 @@
 // Draws the hierarchy's boxes and links.
 import markup
 import ./badges
-import ./drawing { Block, navy, orange, slate }
+import ./drawing { Block, green, navy, orange, slate }
 import ./hierarchy { Group, Hierarchy, Link }
 import ./lanes { box_width }
 import ./layout { Node, Point, Route }
+import ./local_links
 import ./near_misses { NearMiss }
-import ./ranks { Edge }
+import ./ranks { Edge, Stroke }
 import ./segments { Kind }
 
 const padding = 10
@@ -65,45 +66,65 @@ fn path_through(points: [Point]) -> Text {
 }
 
 // A line with an arrowhead at the larger kind. The title shows when a pointer rests on it.
-pub fn arrow(route: Route, is_solid: Bool, title: Str) -> Html {
+pub fn arrow(route: Route, stroke: Stroke, title: Str) -> Html {
   var points = if route.larger_is_above { route.points.reversed() } else { copy route.points }
   tip = points[points.size - 1]
   base_y = tip.y + if route.larger_is_above { 10 } else { -10 }
   points[points.size - 1].y = base_y
 
-  (class, dashes) = if is_solid { ("solid", "none") } else { ("dashed", "7 5") }
-  (color, weight) = if not is_solid {
-    (orange, 2)
-  } else if route.is_on_trunk {
-    (navy, 4)
+  (color, weight, dashes) = match stroke {
+    :solid if route.is_on_trunk => (navy, 4, "none")
+    :solid => (slate, 2, "none")
+    :dotted => (green, 3, "0.1 6")
+    :dashed => (orange, 2, "7 5")
+  }
+
+  // Round caps turn the shortest of dashes into dots.
+  path = path_through(points)
+  shaft: Html = if stroke == :dotted {
+    """
+      <path d="{path}" fill="none" stroke="{color}" stroke-width="{weight}" stroke-dasharray="{dashes}" stroke-linecap="round"/>
+      """
   } else {
-    (slate, 2)
+    """
+      <path d="{path}" fill="none" stroke="{color}" stroke-width="{weight}" stroke-dasharray="{dashes}"/>
+      """
   }
 
   head = "M{tip.x} {tip.y}L{tip.x - 3 - weight} {base_y}H{tip.x + 3 + weight}Z"
   """
-    <g class="{class}"><title>{title}</title><path d="{path_through(points)}" fill="none" stroke="{color}" stroke-width="{weight}" stroke-dasharray="{dashes}"/><path d="{head}" fill="{color}"/></g>
+    <g class="{stroke.name}"><title>{title}</title>{shaft}<path d="{head}" fill="{color}"/></g>
 
     """
 }
 
-// The solid links, and then the dashed ones.
+// The solid links, then the dotted ones, and then the dashed ones.
 fn edges_of(found: Hierarchy, dashed: [NearMiss]) -> List<Edge> {
-  found.links.map(link => Edge { link, is_solid: true })
-    + dashed.map(miss => Edge { link: miss.link, is_solid: false })
+  found.links.map(link => Edge { link, stroke: :solid })
+    + local_links.dotted(found).map(link => Edge { link, stroke: :dotted })
+    + dashed.map(miss => Edge { link: miss.link, stroke: :dashed })
 }
 
-fn arrows(kinds: [Kind], found: Hierarchy, dashed: [NearMiss], routes: [Route]) -> List<Html> {
+fn arrows(
+  kinds: [Kind],
+  found: Hierarchy,
+  dashed: [NearMiss],
+  edges: [Edge],
+  routes: [Route],
+) -> List<Html> {
+  first_dashed = edges.size - dashed.size
   var marks = List<Html>()
-  for at, link in found.links {
-    marks.push(arrow(routes[at], is_solid: true, title: found.describe(kinds, link)))
+  for at, edge in edges {
+    title = match edge.stroke {
+      :solid => found.describe(kinds, edge.link)
+      :dotted => found.describe_local(kinds, edge.link)
+      :dashed => dashed[at - first_dashed].title(kinds)
+    }
+
+    marks.push(arrow(routes[at], edge.stroke, title))
   }
 
-  for at, miss in dashed {
-    marks.push(arrow(routes[found.links.size + at], is_solid: false, title: miss.title(kinds)))
-  }
-
-  for at, spot in badges.place(routes, first_dashed: found.links.size) {
+  for at, spot in badges.place(routes, first_dashed) {
     marks.push(drawing.badge(at + 1, spot.x, spot.y))
   }
 
@@ -122,7 +143,7 @@ pub fn linked(kinds: [Kind], found: Hierarchy, dashed: [NearMiss]) -> Block {
 
   laid = layout.arrange(nodes, edges.map(edge => renumbered(edge, shown)))
 
-  var centered = Block { width: 0, marks: arrows(kinds, found, dashed, laid.routes) }
+  var centered = Block { width: 0, marks: arrows(kinds, found, dashed, edges, laid.routes) }
   for at, frame in laid.frames {
     centered.place(
       box(labels[at], frame.height, frame.is_on_trunk),

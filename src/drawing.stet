@@ -8,6 +8,7 @@ pub const ink = "#1c2b3a"
 pub const slate = "#566676"
 pub const navy = "#1f4e79"
 pub const orange = "#b84a00"
+pub const green = "#1b7a4b"
 pub const purple = "#6d3fa3"
 
 pub const badge_radius = 10

@@ -1,5 +1,5 @@
 // Links the groups that nest in a partial kind wherever there is one.
-import ./hierarchy { Group, Link }
+import ./hierarchy { Group, Hierarchy, Link, leads_to }
 import ./nesting { lies_locally }
 import ./segments { Kind }
 
@@ -48,4 +48,27 @@ pub fn find(kinds: [Kind], groups: [Group]) -> List<Link> {
   }
 
   links
+}
+
+// Solid links lead from the link's smaller group to one with a dotted link to the same larger one.
+spec fn is_shown_by(link: Link, dotted: [Link], solid: [Link]) -> Bool {
+  any other in dotted {
+    other.larger == link.larger and leads_to(solid, link.smaller, other.smaller)
+  }
+}
+
+// The local links that the picture draws. They go one at a time, since in a cycle two of them may
+// each follow from the other.
+pub fn dotted(found: Hierarchy) -> List<Link> {
+  claim every link in result { found.local_links.has(link) }
+  claim every link in found.local_links { is_shown_by(link, result, found.links) }
+
+  var kept = copy found.local_links
+  for link in found.local_links {
+    leads = hierarchy.reached(found.groups.size, found.links, link.smaller)
+    others = kept.filter(other => other != link)
+    if others.any(other => other.larger == link.larger and leads[other.smaller]) { kept = others }
+  }
+
+  kept
 }

@@ -35,3 +35,19 @@ test "the local links are those that hold for each kind in both boxes, in order"
 
   expect count > 200
 }
+
+test "a local link isn't drawn if it follows from a dotted one of a box that it nests in" {
+  found = discover_in(["123456", "aabbcc", "AAAA.."])
+  expect pairs(found.local_links) == [(0, 2), (1, 2)]
+  expect pairs(dotted(found)) == [(1, 2)]
+}
+
+test "a local link is drawn even if the larger box of another nests in its own" {
+  expect pairs(dotted(discover_in(["11223344", "aaaabb..", "AAAAAA.."]))) == [(0, 1), (0, 2)]
+}
+
+test "of two boxes that nest in each other, one keeps its dotted link" {
+  found = discover_in(["aabbcc", "x.yyzz", "123344", "AAAA.."])
+  expect pairs(found.local_links) == [(0, 3), (1, 3), (2, 3)]
+  expect dotted(found).size == 1
+}

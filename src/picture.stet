@@ -6,6 +6,7 @@ import ./hierarchy { Hierarchy }
 import ./insets
 import ./layout { Point, Route }
 import ./near_misses { NearMiss }
+import ./ranks { Stroke }
 import ./segments { Table, max_unknown_percent }
 
 const margin = 32
@@ -27,43 +28,46 @@ fn heading(input: Table, width: Int) -> Block {
   block
 }
 
-fn key_entry(is_solid: Bool, meaning: Str) -> Block {
+table meaning_of(stroke: Stroke) -> Str {
+  :solid  => "Nests: every district lies within exactly one district of the kind that it points to."
+  :dotted => "Nests where there is one: every district lies within one district of the kind that it points to, or wholly outside them all."
+  :dashed => "Doesn't quite nest: the inset with its number shows the districts responsible."
+}
+
+fn key_entry(stroke: Stroke) -> Block {
   sample = Route {
     points: [Point { x: 8, y: 0 }, Point { x: 8, y: 32 }],
     larger_is_above: true,
     is_on_trunk: false,
   }
 
-  var block = Block { width: key_width, marks: [diagram.arrow(sample, is_solid, title: "Example")] }
-  block.write(meaning, :aside, indent: 24)
+  var block = Block { width: key_width, marks: [diagram.arrow(sample, stroke, title: "Example")] }
+  block.write(meaning_of(stroke), :aside, indent: 24)
   block
 }
 
-fn key(has_dashed: Bool) -> Block {
-  solid = key_entry(
-    true,
-    "Nests: every district lies within exactly one district of the kind that it points to.",
-  )
-  if not has_dashed { return solid }
+fn key(has_dotted: Bool, has_dashed: Bool) -> Block {
+  var strokes: List<Stroke> = [:solid]
+  if has_dotted { strokes.push(:dotted) }
+  if has_dashed { strokes.push(:dashed) }
 
-  dashed = key_entry(
-    false,
-    "Doesn't quite nest: the inset with its number shows the districts responsible.",
-  )
-  var block = Block { width: 2 * key_width + margin }
-  block.place(solid, 0, 0)
-  block.place(dashed, key_width + margin, 0)
+  if strokes.size == 1 { return key_entry(:solid) }
+
+  pitch = key_width + margin
+  var block = Block { width: strokes.size * pitch - margin }
+  for at, stroke in strokes { block.place(key_entry(stroke), at * pitch, 0) }
   block
 }
 
 pub fn draw(input: Table, found: Hierarchy, misses: [NearMiss]) -> Text {
   dashed = misses.filter(miss => miss.is_drawn())
   linked = diagram.linked(input.kinds, found, dashed)
-  var page = Block { width: max(linked.width, min_width) }
+  legend = key(has_dotted: not found.local_links.is_empty(), has_dashed: not dashed.is_empty())
+  var page = Block { width: max(max(linked.width, legend.width), min_width) }
   page.append(heading(input, page.width), gap: 0)
   if linked.height > 0 {
     page.append(linked, gap: 28)
-    page.append(key(has_dashed: not dashed.is_empty()), gap: 28)
+    page.append(legend, gap: 28)
   }
 
   if diagram.unlinked(input.kinds, found, dashed, page.width) is some(shelves) {

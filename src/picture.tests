@@ -1,3 +1,4 @@
+import ./local_links
 import ./parents { Per }
 import ./samples
 import ./svg_reader { Arrow, Card, Page, Spot }
@@ -40,10 +41,18 @@ test "a single exception makes a link dashed, and an implied near miss isn't dra
 test "an arrowhead is at the larger kind" {
   points: List<Point> = [Point { x: 0, y: 0 }, Point { x: 0, y: 50 }]
   route = Route { points, larger_is_above: true, is_on_trunk: false }
-  expect diagram.arrow(route, true, "").text().contains("d=\"M0 0L-5 10H5Z\"")
-  expect diagram.arrow(Route { ..route, larger_is_above: false }, true, "")
+  expect diagram.arrow(route, :solid, "").text().contains("d=\"M0 0L-5 10H5Z\"")
+  expect diagram.arrow(Route { ..route, larger_is_above: false }, :solid, "")
     .text()
     .contains("d=\"M0 50L-5 40H5Z\"")
+}
+
+test "a local link is dotted, and the key explains it just when there is one" {
+  svg = draw_columns(["11223344", "AAAABB.."], tolerance: 50)
+  expect links(svg, "dotted") == ["K0 nests in K1 where there is one"]
+  expect links(svg, "dashed").has("K0 almost nests in K1")
+  expect svg.contains(">Nests where there is one: ") and not svg.contains("Not linked")
+  expect not draw_columns(["1122..", "AAAA.."]).contains("dotted")
 }
 
 test "kinds with no links are still shown" {
@@ -89,6 +98,7 @@ test "any table can be drawn, with a line for each link and a number on each das
     svg = draw(input, found, misses)
     dashed = misses.filter(miss => miss.is_drawn())
     expect links(svg, "solid").size == found.links.size
+    expect links(svg, "dotted").size == local_links.dotted(found).size
     expect links(svg, "dashed").size == dashed.size
     expect svg.contains(">{misses.size - dashed.size} more near miss")
       == (misses.size > dashed.size)
@@ -122,13 +132,14 @@ fn overlaps(card: Card, a: Spot, b: Spot) -> Bool {
     and min(a.y, b.y) < card.bottom
 }
 
-// Rules 1 to 3 of NOTES.md.
+// Rules 1 to 3, 10 and 11 of NOTES.md.
 fn expect_true_links(page: Page, columns: [Text]) {
   boxes = page.cards.filter(card => not card.is_inset)
   expect boxes.flat_map(box => kinds_in(box)).sorted() == List.filled_by(columns.size, at => at)
 
-  solid = page.arrows.filter(arrow => arrow.is_solid).map(arrow => ends_of(arrow, boxes))
-  dashed = page.arrows.filter(arrow => not arrow.is_solid).map(arrow => ends_of(arrow, boxes))
+  solid = page.arrows.filter(arrow => arrow.pattern == :solid).map(arrow => ends_of(arrow, boxes))
+  dashed = page.arrows.filter(arrow => arrow.pattern == :dashed).map(arrow => ends_of(arrow, boxes))
+  dotted = page.arrows.filter(arrow => arrow.pattern == :dotted).map(arrow => ends_of(arrow, boxes))
   expect not solid.any(ends => dashed.has(ends))
   for a, lower in boxes {
     var above = Set.of([a])
@@ -145,6 +156,13 @@ fn expect_true_links(page: Page, columns: [Text]) {
           expect looks_nested == samples.model_nests(columns[smaller], columns[larger])
         }
       }
+
+      is_local = kinds_in(lower).all(smaller => kinds_in(upper).all(larger => {
+        samples.model_nests_locally(columns[smaller], columns[larger])
+      }))
+
+      follows = dotted.any(((tail, tip)) => tail != a and above.has(tail) and tip == b)
+      expect dotted.count(ends => ends == (a, b)) == Int(is_local and not follows)
     }
   }
 }
@@ -204,7 +222,7 @@ fn body_of(inset: Card) -> List<Text> {
 // Rule 5. It finds a link's insets as a reader would, by the number that's on the link.
 fn expect_true_insets(page: Page, columns: [Text]) {
   boxes = page.cards.filter(card => not card.is_inset)
-  dashed = page.arrows.filter(arrow => not arrow.is_solid)
+  dashed = page.arrows.filter(arrow => arrow.pattern == :dashed)
   expect page.badges.size == dashed.size
   expect Set.of(page.badges.map(badge => badge.0))
     == Set.of(page.cards.filter_map(card => card.number))
@@ -244,7 +262,8 @@ fn expect_clear_layout(page: Page) {
   }
 
   expect page.cards.any(card => card.is_highlighted) == not page.arrows.is_empty()
-  expect page.arrows.any(arrow => arrow.is_thick) == page.arrows.any(arrow => arrow.is_solid)
+  expect page.arrows.any(arrow => arrow.is_thick)
+    == page.arrows.any(arrow => arrow.pattern == :solid)
   for arrow in page.arrows {
     expect not arrow.is_thick or arrow.points.all(point => 2 * point.x == page.width)
     for step in 1..arrow.points.size {
@@ -271,6 +290,13 @@ test "the picture is true where blanks hide a split, mislead or form a cycle" {
   expect_true_picture(["11123344", "AA.ABBBB", "NNSNSSSN"], tolerance: 25)
   expect_true_picture(samples.lengthened(["111234", "A..ABC", "XYZXYY"]), tolerance: 0)
   expect_true_picture(["abc", "xyy", "12.", "zzz"], tolerance: 100)
+}
+
+test "the picture is true where local links follow from others, or form a cycle" {
+  expect_true_picture(["12345678", "aabbccdd", "xxxxyy..", "AAAAAA.."], tolerance: 40)
+  expect_true_picture(["aabbcc", "x.yyzz", "123344", "AAAA.."], tolerance: 0)
+  expect_true_picture(["1122..", "..AABB"], tolerance: 0)
+  expect_true_picture(["112233", "AABB.."], tolerance: 0)
 }
 
 test "the picture is true where the kinds in a box have exceptions of their own" {

@@ -2,7 +2,10 @@
 import graph
 import ./hierarchy { Link }
 
-pub data Edge { link: Link, is_solid: Bool }
+// How a link is drawn, from the one that says the most to the one that says the least.
+pub type Stroke = solid | dotted | dashed
+
+pub data Edge { link: Link, stroke: Stroke }
 
 // An edge as it's drawn. Its larger kind is the upper box, unless that would close a cycle.
 pub data Span { upper: Size, lower: Size }
@@ -19,12 +22,12 @@ pub fn Ranks.is_on_trunk(self, box: Size) -> Bool {
   @trunk.any(edge => @spans[edge].upper == box or @spans[edge].lower == box)
 }
 
-// Where edges disagree about which box is above, solid ones win, and then those that lead to a kind
-// with fewer districts.
+// Where edges disagree about which box is above, solid ones win, then dotted ones, and then those
+// that lead to a kind with fewer districts.
 fn orient(district_counts: [Int], edges: [Edge]) -> List<Span> {
   by_priority = List.filled_by(edges.size, at => at).sorted_by(at => {
     link = edges[at].link
-    (not edges[at].is_solid, district_counts[link.smaller] < district_counts[link.larger])
+    (Int(edges[at].stroke), district_counts[link.smaller] < district_counts[link.larger])
   })
 
   var upward = List<Link>(), spans = List.filled(edges.size, Span { upper: 0, lower: 0 })
@@ -70,7 +73,7 @@ type Chain { edges: List<Size> = [], solid_count: Int = 0, degree: Int = 0 }
 
 fn Chain.merit(self) -> (Int, Int, Int) { (@solid_count, @edges.size, @degree) }
 
-// The chain with the most solid edges, which dashed ones may extend. A tie goes to the chain whose
+// The chain with the most solid edges, which others may extend. A tie goes to the chain whose
 // boxes have the most edges, since those are best reached from both sides.
 fn choose_trunk(from_the_top: [Size], edges: [Edge], spans: [Span]) -> List<Size> {
   var chain_above = List.filled(from_the_top.size, Chain {}), best = Chain {}
@@ -80,7 +83,7 @@ fn choose_trunk(from_the_top: [Size], edges: [Edge], spans: [Span]) -> List<Size
       if span.lower != box or edges[at].link.smaller != box { continue }
       above = chain_above[span.upper]
       var longer = Chain { ..above, edges: [at] + above.edges }
-      if edges[at].is_solid { longer.solid_count += 1 }
+      if edges[at].stroke == :solid { longer.solid_count += 1 }
       if longer.merit() > chain.merit() { chain = longer }
     }
 

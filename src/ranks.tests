@@ -1,4 +1,4 @@
-import ./samples { dashed, solid }
+import ./samples { dashed, dotted, solid }
 
 test "the trunk is the longest chain of solid edges" {
   edges: List<Edge> = [solid(0, 4), solid(4, 3), solid(0, 1), solid(1, 2), solid(2, 3)]
@@ -11,6 +11,13 @@ test "dashed edges extend the trunk, but never displace a solid one" {
   expect assign([4, 3, 2, 1], [dashed(0, 1), dashed(1, 2), solid(0, 3)]).trunk == [2]
   expect assign([4, 3, 2], [dashed(0, 1), solid(1, 2)]).trunk == [0, 1]
   expect assign([4, 3, 2], [dashed(0, 1), dashed(1, 2)]).trunk == [0, 1]
+}
+
+test "dotted edges extend the trunk too, and point upward unless a solid one disagrees" {
+  expect assign([4, 3, 2, 1], [dotted(0, 1), dotted(1, 2), solid(0, 3)]).trunk == [2]
+  expect assign([4, 3, 2], [dotted(0, 1), solid(1, 2)]).trunk == [0, 1]
+  expect assign([2, 9], [dashed(1, 0), dotted(0, 1)]).row_of == [1, 0]
+  expect assign([2, 9], [dotted(1, 0), solid(0, 1)]).row_of == [1, 0]
 }
 
 test "a box with nothing above it sits just over what's in it" {

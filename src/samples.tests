@@ -1,7 +1,7 @@
 // Tables and graphs for tests, and a slow model of nesting that works on their text.
 import random
 import ./hierarchy { Link }
-import ./ranks { Edge }
+import ./ranks { Edge, Stroke }
 import ./segments { Table }
 
 // A column is a Text with a character for each segment, where "." is a blank. The kinds are named
@@ -174,11 +174,15 @@ pub fn model_strays(smaller: Str, larger: Str) -> Int {
 }
 
 pub fn solid(smaller: Size, larger: Size) -> Edge {
-  Edge { link: Link { smaller, larger }, is_solid: true }
+  Edge { link: Link { smaller, larger }, stroke: :solid }
 }
 
 pub fn dashed(smaller: Size, larger: Size) -> Edge {
-  Edge { link: Link { smaller, larger }, is_solid: false }
+  Edge { link: Link { smaller, larger }, stroke: :dashed }
+}
+
+pub fn dotted(smaller: Size, larger: Size) -> Edge {
+  Edge { link: Link { smaller, larger }, stroke: :dotted }
 }
 
 // A number of boxes, and at least one edge at each of them. The edges may form cycles.
@@ -188,7 +192,8 @@ pub fn random_edges(seed: Int) -> (Size, List<Edge>) {
   for box in 0..box_count + rng.below(5) {
     smaller = box % box_count
     larger = (smaller + 1 + rng.below(box_count - 1)) % box_count
-    edges.push(if rng.chance(0.7) { solid(smaller, larger) } else { dashed(smaller, larger) })
+    stroke: Stroke = if rng.chance(0.7) { :solid } else if box % 2 == 0 { :dashed } else { :dotted }
+    edges.push(Edge { link: Link { smaller, larger }, stroke })
   }
 
   (box_count, edges)

@@ -17,7 +17,8 @@ pub data Card {
 }
 
 // Its points run from its tail to the tip of its arrowhead.
-pub data Arrow { points: List<Spot>, is_solid: Bool, is_thick: Bool }
+pub data Arrow { points: List<Spot>, pattern: Pattern, is_thick: Bool }
+pub type Pattern = solid | dotted | dashed
 
 pub data Page {
   width: Int,
@@ -55,11 +56,13 @@ fn read_arrow(line: Str, origin: Spot) -> Arrow {
     }
   }
 
-  Arrow {
-    points,
-    is_solid: attribute(shaft, "stroke-dasharray") == "none",
-    is_thick: number(shaft, "stroke-width") > 2,
+  pattern: Pattern = match attribute(shaft, "stroke-dasharray").cut(' ').0.to_float() {
+    none => :solid
+    some(length) if length < 1.0 and attribute(shaft, "stroke-linecap") == "round" => :dotted
+    some(_) => :dashed
   }
+
+  Arrow { points, pattern, is_thick: pattern != :dotted and number(shaft, "stroke-width") > 2 }
 }
 
 fn read_card(line: Str, origin: Spot) -> Card {
