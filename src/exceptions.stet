@@ -7,6 +7,8 @@ pub data Part { district: Size, segments: List<Size> }
 pub type Fault =
   // The biggest part is first. Only a partial kind has segments outside it, and they're no part.
   | split(parts: List<Part>, outside: List<Size>)
+  // Only in a local near miss, where the segments outside are the main part if they're the most.
+  | mostly_outside(parts: List<Part>, outside: List<Size>)
   | unplaced(segments: List<Size>)  // the larger kind is blank on all of them
 
 pub data Exception { district: Size, fault: Fault }
@@ -15,6 +17,7 @@ pub data Exception { district: Size, fault: Fault }
 pub fn Exception.stray_count(self) -> Int {
   match @fault {
     :split(parts, outside) => parts[1..].sum(part => part.segments.size) + outside.size
+    :mostly_outside(parts, _) => parts.sum(part => part.segments.size)
     :unplaced(segments) => segments.size
   }
 }
@@ -47,6 +50,17 @@ pub spec fn fits(smaller: Kind, district: Int, larger: Kind) -> Bool {
   }
 }
 
+spec fn is_wholly_outside(smaller: Kind, district: Int, larger: Kind) -> Bool {
+  every i in 0..smaller.district_of.size {
+    if is_in(smaller, i, district) { is_outside(larger, i) }
+  }
+}
+
+// Where nesting only has to hold locally, a district that's wholly outside is no exception either.
+spec fn is_excused(smaller: Kind, district: Int, larger: Kind, is_local: Bool) -> Bool {
+  fits(smaller, district, larger) or (is_local and is_wholly_outside(smaller, district, larger))
+}
+
 // These are the district's segments, and no others.
 spec fn are_members(segments: [Size], kind: Kind, district: Int) -> Bool {
   (every segment in segments { is_in(kind, segment, district) })
@@ -57,13 +71,20 @@ spec fn are_members(segments: [Size], kind: Kind, district: Int) -> Bool {
     }
 }
 
-// Every district that doesn't fit is listed once, and no other is.
-pub spec fn are_responsible(listed: [Exception], smaller: Kind, larger: Kind) -> Bool {
+// Every district that isn't excused is listed once, and no other is.
+pub spec fn are_responsible(
+  listed: [Exception],
+  smaller: Kind,
+  larger: Kind,
+  is_local: Bool,
+) -> Bool {
   (every exception in listed {
-    exception.district < smaller.districts.size and not fits(smaller, exception.district, larger)
+    exception.district < smaller.districts.size
+      and not is_excused(smaller, exception.district, larger, is_local)
   })
     and (every district in 0..smaller.districts.size {
-      fits(smaller, district, larger) or any exception in listed { exception.district == district }
+      is_excused(smaller, district, larger, is_local)
+        or any exception in listed { exception.district == district }
     })
     and every j in 0..listed.size {
       every i in 0..j { listed[i].district != listed[j].district }
@@ -104,11 +125,19 @@ spec fn are_outside(segments: [Size], smaller: Kind, district: Int, larger: Kind
 // What the fault says of the district is so in the table.
 pub spec fn is_true_of(fault: Fault, smaller: Kind, district: Int, larger: Kind) -> Bool {
   match fault {
-    :split(parts, outside) => parts.size >= (if outside.size == 0 { 2 } else { 1 })
+    :split(parts, outside) | :mostly_outside(parts, outside) => parts.size
+        >= (if outside.size == 0 { 2 } else { 1 })
       and are_parts(parts, smaller, district, larger)
       and are_outside(outside, smaller, district, larger)
     :unplaced(segments) => are_members(segments, smaller, district)
       and every segment in segments { is_blank_at(larger, segment) }
+  }
+}
+
+// Only a local near miss can have a main part that's outside.
+pub spec fn are_main_parts_allowed(listed: [Exception], is_local: Bool) -> Bool {
+  every exception in listed {
+    if exception.fault is :mostly_outside(_, outside) { is_local and outside.size > 0 }
   }
 }
 
@@ -132,18 +161,25 @@ pub fn members_of(kind: Kind) -> List<List<Size>> {
   members
 }
 
-fn fault_of(segments: [Size], larger: Kind) -> Fault? {
+fn are_all_outside(segments: [Size], larger: Kind) -> Bool {
+  larger.is_partial and segments.all(segment => larger.district_of[segment] is none)
+}
+
+fn fault_of(segments: [Size], larger: Kind, is_local: Bool) -> Fault? {
+  claim if result is some(:mostly_outside(_, outside)) { is_local and outside.size > 0 }
   claim every smaller: Kind {
     every district: Size {
       if are_members(segments, smaller, district) {
         match result {
-          none => fits(smaller, district, larger)
-          some(fault) =>
-            not fits(smaller, district, larger) and is_true_of(fault, smaller, district, larger)
+          none => is_excused(smaller, district, larger, is_local)
+          some(fault) => not is_excused(smaller, district, larger, is_local)
+            and is_true_of(fault, smaller, district, larger)
         }
       }
     }
   }
+
+  if is_local and are_all_outside(segments, larger) { return none }
 
   first = segments.first_where(segment => larger.district_of[segment] is not none)
     else return :unplaced(segments)
@@ -182,15 +218,24 @@ fn fault_of(segments: [Size], larger: Kind) -> Fault? {
     }
   }
 
-  :split(parts, outside)
+  if is_local and outside.size > parts[0].segments.size {
+    :mostly_outside(parts, outside)
+  } else {
+    :split(parts, outside)
+  }
 }
 
 // Lists the exceptions among the districts that have these members, with the worst first. It gives
 // up and returns none once they have more than `max_strays`, as unrelated kinds soon do.
-pub fn find(members: [List<Size>], larger: Kind, max_strays: Int) -> List<Exception>? {
+pub fn find(
+  members: [List<Size>],
+  larger: Kind,
+  max_strays: Int,
+  is_local: Bool = false,
+) -> List<Exception>? {
   claim if result is some(listed) {
     every smaller: Kind {
-      if lists_members(members, smaller) { are_responsible(listed, smaller, larger) }
+      if lists_members(members, smaller) { are_responsible(listed, smaller, larger, is_local) }
     }
   }
 
@@ -204,6 +249,7 @@ pub fn find(members: [List<Size>], larger: Kind, max_strays: Int) -> List<Except
     }
   }
 
+  claim if result is some(listed) { are_main_parts_allowed(listed, is_local) }
   claim if max_strays == Int.max_value() { result is not none }
 
   var found = List<Exception>(), stray_count = 0
@@ -215,14 +261,17 @@ pub fn find(members: [List<Size>], larger: Kind, max_strays: Int) -> List<Except
 
     invariant every smaller: Kind {
       if lists_members(members, smaller) {
-        (every exception in found { not fits(smaller, exception.district, larger) })
+        (every exception in found {
+          not is_excused(smaller, exception.district, larger, is_local)
+        })
           and every done in 0..district {
-            fits(smaller, done, larger) or any exception in found { exception.district == done }
+            is_excused(smaller, done, larger, is_local)
+              or any exception in found { exception.district == done }
           }
       }
     }
 
-    fault = fault_of(segments, larger) else continue
+    fault = fault_of(segments, larger, is_local) else continue
     exception = Exception { district, fault }
     stray_count += exception.stray_count()
     if stray_count > max_strays { return none }
@@ -231,6 +280,12 @@ pub fn find(members: [List<Size>], larger: Kind, max_strays: Int) -> List<Except
 
   found.sort_by(exception => -exception.stray_count())
   found
+}
+
+// Whether some district has its main part in a larger one, given the local exceptions.
+pub fn has_main_part_inside(members: [List<Size>], larger: Kind, listed: [Exception]) -> Bool {
+  members.count(segments => not are_all_outside(segments, larger))
+    > listed.count(exception => exception.fault is :mostly_outside(_, _))
 }
 
 pub spec fn are_unplaced(districts: Set<Size>, listed: [Exception]) -> Bool {

@@ -49,3 +49,44 @@ test "the exceptions are the districts that aren't in exactly one larger distric
     }
   }
 }
+
+fn local_faults(smaller: Text, larger: Text) -> List<Fault> {
+  kinds = samples.table_of([smaller, larger]).kinds
+  found =
+    find(members_of(kinds[0]), kinds[1], 99, is_local: true) else panic("there are few strays")
+  found.map(exception => exception.fault)
+}
+
+test "locally, a district that is wholly outside is no exception" {
+  expect local_faults("1122", "AA..") == []
+}
+
+test "locally, what's outside is the main part if it outnumbers each other part, but not on a tie" {
+  parts: List<Part> = [
+    Part { district: 0, segments: [0, 1] },
+    Part { district: 1, segments: [2, 3] },
+  ]
+  expect local_faults("1111111", "AABB...") == [:mostly_outside(parts, [4, 5, 6])]
+  expect local_faults("1111112", "AABB...") == [:split(parts, [4, 5])]
+}
+
+test "the local exceptions are the districts that cross a boundary of a partial kind" {
+  for seed in 0..300 {
+    columns = samples.random_columns(seed)
+    kinds = samples.table_of(columns).kinds
+    for a, smaller in columns {
+      members = members_of(kinds[a])
+      for b, larger in columns {
+        if not samples.model_is_partial(larger) { continue }
+        strays = samples.model_local_strays(smaller, larger)
+        found =
+          find(members, kinds[b], strays, is_local: true) else panic("there are no more strays")
+        expect found.sum(each => each.stray_count()) == strays
+        expect found.map(each => kinds[a].districts[each.district][0])
+          == samples.model_crossing(smaller, larger)
+        expect has_main_part_inside(members, kinds[b], found)
+          == samples.model_has_main_part_inside(smaller, larger)
+      }
+    }
+  }
+}

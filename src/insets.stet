@@ -74,47 +74,59 @@ fn hollow(x: Int, y: Int, width: Int, height: Int) -> Html {
     """
 }
 
-// The bar is the smaller district, and its pieces are the larger districts that cut it, and then
-// whatever is outside them all.
-fn draw_split(edit block: Block, input: Table, larger: Kind, parts: [Part], outside: [Size]) {
-  var counts = parts.map(part => Int(part.segments.size)), x = 0
-  if not outside.is_empty() { counts.push(outside.size) }
-  for at, width in bar_widths(counts) {
-    block.marks.push(
-      if at < parts.size {
-        swatch(x, block.height + 2, width, bar_height, part_color(at))
-      } else {
-        hollow(x, block.height + 2, width, bar_height)
-      }
-    )
+// Some of a smaller district: what's in one larger district, or else what's outside them all.
+type Piece { district: Size?, segments: [Size] }
 
+fn pieces_of(parts: [Part]) -> List<Piece> {
+  parts.map(part => Piece { district: part.district, segments: part.segments })
+}
+
+fn Piece.mark(self, at: Size, x: Int, y: Int, width: Int, height: Int) -> Html {
+  if @district is none {
+    hollow(x, y, width, height)
+  } else {
+    swatch(x, y, width, height, part_color(at))
+  }
+}
+
+// The bar is the smaller district, with its main piece first.
+fn draw_split(edit block: Block, input: Table, larger: Kind, pieces: [Piece]) {
+  var x = 0
+  for at, width in bar_widths(pieces.map(piece => Int(piece.segments.size))) {
+    block.marks.push(pieces[at].mark(at, x, block.height + 2, width, bar_height))
     x += width
   }
 
   block.height += bar_height + 6
-  for at, part in parts {
-    name = larger.label(part.district)
-    block.marks.push(swatch(0, block.height + 3, 10, 10, part_color(at)))
-    block.write("{name}: {part.segments.size.with_noun("segment", "segments")}", :body, indent)
-    if at > 0 { write_addresses(edit block, input, part.segments, indent) }
-  }
+  for at, piece in pieces {
+    count = piece.segments.size.with_noun("segment", "segments")
+    block.marks.push(piece.mark(at, 0, block.height + 3, 10, 10))
+    match piece.district {
+      some(district) => block.write("{larger.label(district)}: {count}", :body, indent)
+      none => block.write("{count} with no {larger.name}", :blank, indent)
+    }
 
-  if not outside.is_empty() {
-    count = outside.size.with_noun("segment", "segments")
-    block.marks.push(hollow(0, block.height + 3, 10, 10))
-    block.write("{count} with no {larger.name}", :blank, indent)
-    write_addresses(edit block, input, outside, indent)
+    if at > 0 { write_addresses(edit block, input, piece.segments, indent) }
   }
 }
 
 fn draw_exception(edit block: Block, input: Table, miss: NearMiss, exception: Exception) {
   block.height += 10
   block.write(input.kinds[miss.smaller_kind].label(exception.district), :subheading)
+  larger = input.kinds[miss.larger_kind]
   match exception.fault {
-    :split(parts, outside) =>
-      draw_split(edit block, input, input.kinds[miss.larger_kind], parts, outside)
+    :split(parts, outside) => {
+      var pieces = pieces_of(parts)
+      if not outside.is_empty() { pieces.push(Piece { district: none, segments: outside }) }
+      draw_split(edit block, input, larger, pieces)
+    }
+    :mostly_outside(parts, outside) => {
+      var pieces = pieces_of(parts)
+      pieces.insert(0, Piece { district: none, segments: outside })
+      draw_split(edit block, input, larger, pieces)
+    }
     :unplaced(segments) => {
-      block.write("has no {input.kinds[miss.larger_kind].name} on any of its segments", :blank)
+      block.write("has no {larger.name} on any of its segments", :blank)
       write_addresses(edit block, input, segments, indent)
     }
   }

@@ -79,7 +79,7 @@ spec fn has_true_exceptions(miss: NearMiss, kinds: [Kind]) -> Bool {
     and (every assigned in smaller.district_of {
       if assigned is some(district) { district < smaller.districts.size }
     })
-    and exceptions.are_responsible(miss.exceptions, smaller, larger)
+    and exceptions.are_responsible(miss.exceptions, smaller, larger, is_local: false)
     and exceptions.are_unplaced(miss.unplaced, miss.exceptions)
     and every exception in miss.exceptions {
       exceptions.is_true_of(exception.fault, smaller, exception.district, larger)
@@ -96,13 +96,14 @@ spec fn takes_in(outer: Fault, inner: Fault) -> Bool {
         every stray in part.segments { are_parted(outer, main, stray) }
       }) and every stray in outside { are_parted(outer, main, stray) }
     }
+    :mostly_outside(_, _) => false
   }
 }
 
 spec fn has_no_district(fault: Fault, segment: Size) -> Bool {
   match fault {
     :unplaced(segments) => segments.has(segment)
-    :split(_, outside) => outside.has(segment)
+    :split(_, outside) | :mostly_outside(_, outside) => outside.has(segment)
   }
 }
 
@@ -179,6 +180,7 @@ fn NearMiss.explains(self, kinds: [Kind], exception: Exception) -> Bool {
       parts[1..].all(part => are_cut_off(smaller, larger, main, part.segments))
         and are_cut_off(smaller, larger, main, outside)
     }
+    :mostly_outside(_, _) => false
   }
 }
 

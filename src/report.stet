@@ -1,9 +1,9 @@
 // Writes the findings as plain text.
 import printf
-import ./exceptions { Exception }
+import ./exceptions { Exception, Part }
 import ./hierarchy { Hierarchy }
 import ./near_misses { NearMiss }
-import ./segments { Table }
+import ./segments { Kind, Table }
 
 fn kind_lines(input: Table) -> List<Text> {
   input.kinds.map(kind => "{kind.name}: {kind.district_summary()}")
@@ -11,6 +11,19 @@ fn kind_lines(input: Table) -> List<Text> {
 
 fn equivalent_lines(input: Table, found: Hierarchy) -> List<Text> {
   found.groups.filter(group => group.size > 1).map(group => hierarchy.name_of(input.kinds, group))
+}
+
+fn part_line(larger: Kind, part: Part) -> Text {
+  "    {part.segments.size.with_noun("segment", "segments")} in {larger.label(part.district)}"
+}
+
+fn outside_line(larger: Kind, outside: [Size]) -> Text {
+  "    {outside.size.with_noun("segment", "segments")} with no {larger.name}"
+}
+
+// Only the strays need looking up, so a main part has no such lines.
+fn add_strays(edit lines: List<Text>, input: Table, strays: [Size]) {
+  for segment in strays { lines.push("      {input.segments[segment].label()}") }
 }
 
 fn exception_lines(input: Table, miss: NearMiss, exception: Exception) -> List<Text> {
@@ -25,15 +38,21 @@ fn exception_lines(input: Table, miss: NearMiss, exception: Exception) -> List<T
     :split(parts, outside) => {
       lines.push("  {name} is split")
       for at, part in parts {
-        count = part.segments.size.with_noun("segment", "segments")
-        lines.push("    {count} in {larger.label(part.district)}")
-        if at == 0 { continue }  // Only the strays need looking up.
-        for segment in part.segments { lines.push("      {input.segments[segment].label()}") }
+        lines.push(part_line(larger, part))
+        if at > 0 { add_strays(edit lines, input, part.segments) }
       }
 
       if not outside.is_empty() {
-        lines.push("    {outside.size.with_noun("segment", "segments")} with no {larger.name}")
-        for segment in outside { lines.push("      {input.segments[segment].label()}") }
+        lines.push(outside_line(larger, outside))
+        add_strays(edit lines, input, outside)
+      }
+    }
+    :mostly_outside(parts, outside) => {
+      lines.push("  {name} is split")
+      lines.push(outside_line(larger, outside))
+      for part in parts {
+        lines.push(part_line(larger, part))
+        add_strays(edit lines, input, part.segments)
       }
     }
   }

@@ -173,6 +173,36 @@ pub fn model_strays(smaller: Str, larger: Str) -> Int {
   strays
 }
 
+// "A district's outside segments are its main part if they outnumber each other part."
+pub fn model_is_mostly_outside(district: u8, smaller: Str, larger: Str) -> Bool {
+  outside = model_outside(district, smaller, larger)
+  model_parts(district, smaller, larger).all(part => outside.size > part.1.size)
+}
+
+// In a local near miss, a district's strays are all but its biggest piece, inside or outside.
+fn local_strays_of(district: u8, smaller: Str, larger: Str) -> Int {
+  sizes = model_parts(district, smaller, larger).map(part => Int(part.1.size))
+    + [Int(model_outside(district, smaller, larger).size)]
+  sizes.sum() - (sizes.max() else panic("there's a size for what's outside"))
+}
+
+// The districts that cross a boundary of a partial kind, with the worst first.
+pub fn model_crossing(smaller: Str, larger: Str) -> List<u8> {
+  Set.of(smaller.replace(".", "").bytes)
+    .keys()
+    .filter(district => local_strays_of(district, smaller, larger) > 0)
+    .sorted_by(district => -local_strays_of(district, smaller, larger))
+}
+
+pub fn model_local_strays(smaller: Str, larger: Str) -> Int {
+  model_crossing(smaller, larger).sum(district => local_strays_of(district, smaller, larger))
+}
+
+pub fn model_has_main_part_inside(smaller: Str, larger: Str) -> Bool {
+  Set.of(smaller.replace(".", "").bytes)
+    .any(each => not model_is_mostly_outside(each, smaller, larger))
+}
+
 pub fn solid(smaller: Size, larger: Size) -> Edge {
   Edge { link: Link { smaller, larger }, stroke: :solid }
 }
