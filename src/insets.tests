@@ -58,6 +58,19 @@ test "an inset shows the segments that are outside a partial kind, and not as a 
   expect marks.any(mark => mark.starts_with("<path d=\"M69.5 ") and mark.contains("h194v13"))
 }
 
+test "a main part that's outside comes first, and is hollow and not listed" {
+  input = samples.table_of(["1111222333", "...NNNN..."])
+  misses = near_misses.find(input.kinds, hierarchy.discover(input.kinds), tolerance: 5)
+  panels = of_near_misses(input, misses.filter(miss => miss.is_local))
+  expect texts(panels)[0].last_items(4)
+    == ["K0 1", "3 segments with no K1", "K1 N: 1 segment", "S3 (row 5)"]
+
+  // It takes the first three quarters of the bar, and the rest has a stray's color.
+  marks = Html.join(panels[0].marks).text().lines()
+  expect marks.any(mark => mark.starts_with("<path d=\"M0.5 ") and mark.contains("h194v13"))
+  expect marks.any(mark => mark.starts_with("<rect x=\"195\"") and mark.contains(part_color(1)))
+}
+
 test "every responsible district is shown, however many there are, and no other" {
   panels = insets_of(["aabbccddeeffggzz", "NSNSNSNSNSNSNNSS"], tolerance: 40)
   expect panels.map(lines => lines.filter(line => line.starts_with("K0 ") and line.size == 4))

@@ -748,3 +748,213 @@ test "a pair can have both a local link and a near miss" with scenarios {
       == CommandResult { stdout: expected }
   })
 }
+
+test "precincts are named within wards or cities, and a local near miss comes last" with scenarios {
+  input = """
+    Street,Precinct,Ward,City,School
+    Ash,1,1,Avon,N
+    Bay,1,1,Avon,N
+    Cedar,1,1,Avon,S
+    Dell,2,1,Avon,N
+    Elm,2,1,Avon,N
+    Fir,1,2,Avon,S
+    Gum,1,2,Avon,S
+    Hill,1,,Corry,E
+    Ivy,1,,Corry,E
+    Jay,1,,Corry,S
+    Key,2,,Corry,E
+    Lime,2,,Corry,E
+    Moss,1,,,W
+    Nut,1,,,W
+    Oak,1,,,E
+    """
+  expected = """
+    Address columns
+      Street
+
+    Kinds of district
+      Precinct: 6 districts, per Ward
+      Ward: 2 districts, per City, partial
+      City: 2 districts, partial
+      School: 4 districts
+
+    Equivalent kinds
+      none
+
+    Solid links
+      Ward nests in City
+
+    Local links
+      Precinct nests in Ward where there is one
+      Precinct nests in City where there is one
+
+    Near misses
+      1. Precinct almost nests in School. 3 of 6 districts don't fit, by 3 segments.
+        Precinct 1 of Ward 1 of City Avon is split
+          2 segments in School N
+          1 segment in School S
+            Cedar (row 4)
+        Precinct 1 of City Corry is split
+          2 segments in School E
+          1 segment in School S
+            Jay (row 11)
+        Precinct 1 is split
+          2 segments in School W
+          1 segment in School E
+            Oak (row 16)
+      2. Ward almost nests in School. 1 of 2 districts doesn't fit, by 1 segment.
+        Ward 1 of City Avon is split
+          4 segments in School N
+          1 segment in School S
+            Cedar (row 4)
+      3. School almost nests in City where there is one. 2 of 4 districts don't fit, by 2 segments.
+        School S is split
+          3 segments in City Avon
+          1 segment in City Corry
+            Jay (row 11)
+        School E is split
+          4 segments in City Corry
+          1 segment with no City
+            Oak (row 16)
+
+    Blank assignments
+      Ward is blank on 8 segments
+        Hill (row 9)
+        Ivy (row 10)
+        Jay (row 11)
+        Key (row 12)
+        Lime (row 13)
+        Moss (row 14)
+        Nut (row 15)
+        Oak (row 16)
+      City is blank on 3 segments
+        Moss (row 14)
+        Nut (row 15)
+        Oak (row 16)
+
+    """
+  with_tool(() => {
+    expect run_command("- --text --per Precinct=Ward --per Ward=City --tolerance 20", input: input)
+      == CommandResult { stdout: expected }
+  })
+}
+
+test "a precinct that's mostly outside the city strays where it's inside" with scenarios {
+  input = """
+    Street,Precinct,City
+    Ash,1,Avon
+    Bay,1,Avon
+    Cedar,1,Avon
+    Dell,2,Avon
+    Elm,2,Avon
+    Fir,2,Avon
+    Gum,3,Avon
+    Hill,3,
+    Ivy,3,
+    Jay,3,
+    Key,4,
+    Lime,4,
+    """
+  expected = """
+    Address columns
+      Street
+
+    Kinds of district
+      Precinct: 4 districts
+      City: 1 district, partial
+
+    Equivalent kinds
+      none
+
+    Solid links
+      none
+
+    Near misses
+      1. Precinct almost nests in City where there is one. 1 of 4 districts doesn't fit, by 1 segment.
+        Precinct 3 is split
+          3 segments with no City
+          1 segment in City Avon
+            Gum (row 8)
+
+    Blank assignments
+      City is blank on 5 segments
+        Hill (row 9)
+        Ivy (row 10)
+        Jay (row 11)
+        Key (row 12)
+        Lime (row 13)
+
+    """
+  with_tool(() => {
+    expect run_command("- --text", input: input) == CommandResult { stdout: expected }
+  })
+}
+
+test "a precinct that's split evenly by the city line has its main part inside" with scenarios {
+  input = """
+    Street,Precinct,City
+    Ash,1,Avon
+    Bay,1,Avon
+    Cedar,1,Avon
+    Dell,2,Avon
+    Elm,2,Avon
+    Fir,2,Avon
+    Gum,3,
+    Hill,3,
+    Ivy,3,Avon
+    Jay,3,Avon
+    Key,4,Bexley
+    Lime,4,Bexley
+    Moss,5,Bexley
+    Nut,5,Bexley
+    Oak,6,Bexley
+    Pine,6,
+    Quay,6,
+    Rye,7,
+    Sage,7,
+    Teal,7,
+    Union,7,
+    """
+  expected = """
+    Address columns
+      Street
+
+    Kinds of district
+      Precinct: 7 districts
+      City: 2 districts, partial
+
+    Equivalent kinds
+      none
+
+    Solid links
+      none
+
+    Near misses
+      1. Precinct almost nests in City where there is one. 2 of 7 districts don't fit, by 3 segments.
+        Precinct 3 is split
+          2 segments in City Avon
+          2 segments with no City
+            Gum (row 8)
+            Hill (row 9)
+        Precinct 6 is split
+          2 segments with no City
+          1 segment in City Bexley
+            Oak (row 16)
+
+    Blank assignments
+      City is blank on 8 segments
+        Gum (row 8)
+        Hill (row 9)
+        Pine (row 17)
+        Quay (row 18)
+        Rye (row 19)
+        Sage (row 20)
+        Teal (row 21)
+        Union (row 22)
+
+    """
+  with_tool(() => {
+    expect run_command("- --text --tolerance 25", input: input)
+      == CommandResult { stdout: expected }
+  })
+}

@@ -21,6 +21,7 @@ pub data NearMiss {
   exceptions: List<Exception>,
   unplaced: Set<Size>,  // the districts of the exceptions that lie in no larger one
   standing: Standing,
+  is_local: Bool,  // it only has to hold where the larger kind, which is partial, has a district
 }
 
 pub fn NearMiss.is_drawn(self) -> Bool { @standing != :implied }
@@ -29,7 +30,8 @@ fn NearMiss.compared(self) -> (Size, Size) { (@smaller_kind, @larger_kind) }
 
 pub fn NearMiss.title(self, kinds: [Kind]) -> Text {
   verb = if @standing == :contradicts { "doesn't nest" } else { "almost nests" }
-  "{kinds[@smaller_kind].name} {verb} in {kinds[@larger_kind].name}"
+  title = "{kinds[@smaller_kind].name} {verb} in {kinds[@larger_kind].name}"
+  if @is_local { title + " where there is one" } else { title }
 }
 
 pub fn NearMiss.summary(self, kinds: [Kind]) -> Text {
@@ -79,7 +81,9 @@ spec fn has_true_exceptions(miss: NearMiss, kinds: [Kind]) -> Bool {
     and (every assigned in smaller.district_of {
       if assigned is some(district) { district < smaller.districts.size }
     })
-    and exceptions.are_responsible(miss.exceptions, smaller, larger, is_local: false)
+    and exceptions.are_responsible(miss.exceptions, smaller, larger, miss.is_local)
+    and exceptions.are_main_parts_allowed(miss.exceptions, miss.is_local)
+    and (not miss.is_local or (larger.is_partial and miss.exceptions.size > 0))
     and exceptions.are_unplaced(miss.unplaced, miss.exceptions)
     and every exception in miss.exceptions {
       exceptions.is_true_of(exception.fault, smaller, exception.district, larger)
@@ -88,15 +92,19 @@ spec fn has_true_exceptions(miss: NearMiss, kinds: [Kind]) -> Bool {
 
 // The outer fault has the inner one's trouble: it parts each stray from a segment of the main part,
 // or it has no larger district for any of the segments.
-spec fn takes_in(outer: Fault, inner: Fault) -> Bool {
+spec fn takes_in(outer: Fault, inner: Fault, is_local: Bool) -> Bool {
   match inner {
     :unplaced(segments) => every segment in segments { has_no_district(outer, segment) }
     :split(parts, outside) => parts.size > 0 and any main in parts[0].segments {
       (every part in parts[1..] {
-        every stray in part.segments { are_parted(outer, main, stray) }
-      }) and every stray in outside { are_parted(outer, main, stray) }
+        every stray in part.segments { are_parted(outer, main, stray, is_local) }
+      }) and every stray in outside { are_parted(outer, main, stray, is_local) }
     }
-    :mostly_outside(_, _) => false
+    :mostly_outside(parts, outside) => any main in outside {
+      every part in parts {
+        every stray in part.segments { are_parted(outer, main, stray, is_local) }
+      }
+    }
   }
 }
 
@@ -107,25 +115,42 @@ spec fn has_no_district(fault: Fault, segment: Size) -> Bool {
   }
 }
 
-// The first segment is in one part of a split, and the second is in another part or outside.
-spec fn are_parted(fault: Fault, a: Size, b: Size) -> Bool {
-  fault is :split(parts, outside) and any first in parts {
-    first.segments.has(a)
-      and (outside.has(b)
-        or any second in parts { second.segments.has(b) and first.district != second.district })
+// The first segment is in one part of a split, and the second is in another part or outside. For a
+// local near miss, either may be the one that's outside.
+spec fn are_parted(fault: Fault, a: Size, b: Size, is_local: Bool) -> Bool {
+  match fault {
+    :unplaced(_) => false
+    :split(parts, outside) | :mostly_outside(parts, outside) => any first in parts {
+      (first.segments.has(a)
+          and (outside.has(b) or any second in parts {
+            second.segments.has(b) and first.district != second.district
+          }))
+        or (is_local and outside.has(a) and first.segments.has(b))
+    }
   }
 }
 
-spec fn follows_from(hidden: [Exception], shown: [Exception]) -> Bool {
-  every inner in hidden {
-    any outer in shown { takes_in(outer.fault, inner.fault) }
+spec fn follows_from(hidden: NearMiss, shown: NearMiss) -> Bool {
+  every inner in hidden.exceptions {
+    any outer in shown.exceptions { takes_in(outer.fault, inner.fault, hidden.is_local) }
   }
 }
 
-spec fn follows_from_drawn(hidden: [Exception], misses: [NearMiss]) -> Bool {
+spec fn follows_from_drawn(hidden: NearMiss, misses: [NearMiss]) -> Bool {
   any other in misses {
-    other.standing != :implied and follows_from(hidden, other.exceptions)
+    other.standing != :implied and other.is_local == hidden.is_local and follows_from(hidden, other)
   }
+}
+
+// A segment to stand for a main part. For a local near miss, it may be outside if they all are.
+fn stand_in(smaller: Kind, larger: Kind, main_part: [Size], is_local: Bool) -> Size? {
+  inside = main_part.first_where(segment => {
+    smaller.district_of[segment] is not none and larger.district_of[segment] is not none
+  })
+
+  if inside is some(segment) { return segment }
+  if not (is_local and larger.is_partial) { return none }
+  main_part.first_where(segment => smaller.district_of[segment] is not none)
 }
 
 // Whether the strays share the main segment's smaller district, and are known not to share its
@@ -141,14 +166,14 @@ fn are_cut_off(smaller: Kind, larger: Kind, main: Size, strays: [Size]) -> Bool 
 // Whether a near miss has an exception that takes in this one, which is from another near miss. It
 // has to part the same strays from the same main part, or else lack a district on the same
 // segments.
-fn NearMiss.explains(self, kinds: [Kind], exception: Exception) -> Bool {
+fn NearMiss.explains(self, kinds: [Kind], exception: Exception, is_local: Bool) -> Bool {
   proved require has_true_exceptions(self, kinds)
   proved require if exception.fault is :split(parts, outside) {
     (parts.size >= 1 and outside.size > 0) or (parts.size >= 2 and parts[1].segments.size > 0)
   }
 
   claim if result {
-    any own in @exceptions { takes_in(own.fault, exception.fault) }
+    any own in @exceptions { takes_in(own.fault, exception.fault, is_local) }
   }
 
   smaller = kinds[@smaller_kind]
@@ -165,14 +190,12 @@ fn NearMiss.explains(self, kinds: [Kind], exception: Exception) -> Bool {
       are_outside
     }
     :split(parts, outside) => {
-      main = parts[0].segments.first_where(segment => {
-        smaller.district_of[segment] is not none and larger.district_of[segment] is not none
-      }) else return false
-
+      main = stand_in(smaller, larger, parts[0].segments, is_local) else return false
       prove every stray: Size {
         if is_cut(smaller, larger, main, stray) {
           any own in @exceptions {
-            smaller.district_of[main] == own.district and are_parted(own.fault, main, stray)
+            smaller.district_of[main] == own.district
+              and are_parted(own.fault, main, stray, is_local)
           }
         }
       }
@@ -180,7 +203,10 @@ fn NearMiss.explains(self, kinds: [Kind], exception: Exception) -> Bool {
       parts[1..].all(part => are_cut_off(smaller, larger, main, part.segments))
         and are_cut_off(smaller, larger, main, outside)
     }
-    :mostly_outside(_, _) => false
+    :mostly_outside(parts, outside) => {
+      main = stand_in(smaller, larger, outside, is_local) else return false
+      parts.all(part => are_cut_off(smaller, larger, main, part.segments))
+    }
   }
 }
 
@@ -193,16 +219,18 @@ fn is_implied(kinds: [Kind], miss: NearMiss, misses: [NearMiss], leads: [List<Bo
     any other in misses {
       other.compared() != miss.compared()
         and other.standing != :implied
-        and follows_from(miss.exceptions, other.exceptions)
+        and other.is_local == miss.is_local
+        and follows_from(miss, other)
     }
   }
 
   misses.any(other => {
     other.compared() != miss.compared()
       and other.is_drawn()
+      and other.is_local == miss.is_local
       and leads[miss.link.smaller][other.link.smaller]
       and leads[other.link.larger][miss.link.larger]
-      and miss.exceptions.all(exception => other.explains(kinds, exception))
+      and miss.exceptions.all(exception => other.explains(kinds, exception, miss.is_local))
   })
 }
 
@@ -211,13 +239,12 @@ fn is_repeat(kinds: [Kind], miss: NearMiss, misses: [NearMiss]) -> Bool {
   proved require has_true_exceptions(miss, kinds)
   proved require every other in misses { has_true_exceptions(other, kinds) }
   claim if result {
-    any other in misses {
-      other.link == miss.link and follows_from(miss.exceptions, other.exceptions)
-    }
+    any other in misses { other.link == miss.link and follows_from(miss, other) }
   }
 
   misses.any(other => {
-    other.link == miss.link and miss.exceptions.all(exception => other.explains(kinds, exception))
+    other.link == miss.link
+      and miss.exceptions.all(exception => other.explains(kinds, exception, miss.is_local))
   })
 }
 
@@ -225,7 +252,7 @@ fn is_repeat(kinds: [Kind], miss: NearMiss, misses: [NearMiss]) -> Bool {
 fn mark_implied(kinds: [Kind], edit misses: List<NearMiss>, leads: [List<Bool>]) {
   proved require every miss in misses { has_true_exceptions(miss, kinds) }
   claim every miss in misses {
-    miss.standing != :implied or follows_from_drawn(miss.exceptions, misses)
+    miss.standing != :implied or follows_from_drawn(miss, misses)
   }
 
   claim misses.size == old misses.size
@@ -240,7 +267,7 @@ fn mark_implied(kinds: [Kind], edit misses: List<NearMiss>, leads: [List<Bool>])
   // The one that it followed from may have been marked since, and blanks can break such a chain.
   for at in 0..misses.size {
     invariant every i in 0..at {
-      misses[i].standing != :implied or follows_from_drawn(misses[i].exceptions, misses)
+      misses[i].standing != :implied or follows_from_drawn(misses[i], misses)
     }
 
     if misses[at].standing == :implied and not is_implied(kinds, misses[at], misses, leads) {
@@ -265,7 +292,19 @@ spec fn is_accurate(miss: NearMiss, kinds: [Kind], groups: [Group]) -> Bool {
     and has_true_exceptions(miss, kinds)
 }
 
-// Compares each kind with every one that it doesn't nest in. None is marked as implied yet.
+// The exceptions of a local near miss, if the kind with these members has one.
+fn local_exceptions(members: [List<Size>], larger: Kind, max_strays: Int) -> List<Exception>? {
+  if not larger.is_partial { return none }
+  listed = try exceptions.find(members, larger, max_strays, is_local: true)
+  if listed.is_empty() or not exceptions.has_main_part_inside(members, larger, listed) {
+    return none
+  }
+
+  listed
+}
+
+// Compares each kind with every one that it doesn't nest in. The local near misses come last, and
+// none is marked as implied yet.
 fn compare_all(
   kinds: [Kind],
   found: Hierarchy,
@@ -283,11 +322,12 @@ fn compare_all(
 
   order = fullest_first(kinds, found.groups)
 
-  var misses = List<NearMiss>()
+  var misses = List<NearMiss>(), local = List<NearMiss>()
   for lower, (smaller, smaller_kind) in order {
     members = exceptions.members_of(kinds[smaller_kind])
     for upper, (larger, larger_kind) in order {
       invariant every miss in misses { is_accurate(miss, kinds, found.groups) }
+      invariant every miss in local { is_accurate(miss, kinds, found.groups) }
       invariant every miss in misses { is_marked_by(miss, leads) }
       invariant every a, (i, _) in order {
         every b, (j, _) in order {
@@ -306,7 +346,9 @@ fn compare_all(
         allowance(kinds[smaller_kind], kinds[larger_kind], tolerance, found.nests[larger][smaller])
       }
 
-      listed = exceptions.find(members, kinds[larger_kind], max_strays) else continue
+      usual = exceptions.find(members, kinds[larger_kind], max_strays)
+      is_local = usual is none
+      listed = usual else local_exceptions(members, kinds[larger_kind], max_strays) else continue
       candidate = NearMiss {
         link: Link { smaller, larger },
         smaller_kind,
@@ -314,16 +356,25 @@ fn compare_all(
         unplaced: exceptions.unplaced_districts(listed),
         exceptions: listed,
         standing: if is_suggested { :contradicts } else { :drawn },
+        is_local,
       }
 
-      if not is_repeat(kinds, candidate, misses) { misses.push(candidate) }
+      if is_local {
+        local.push(candidate)
+      } else if not is_repeat(kinds, candidate, misses) {
+        misses.push(candidate)
+      }
     }
+  }
+
+  for candidate in take local {
+    if not is_repeat(kinds, candidate, misses) { misses.push(candidate) }
   }
 
   misses
 }
 
-// Returns those that are drawn, and then those that are implied.
+// Returns those that are drawn, and then those that are implied, with the local ones last in each.
 pub fn find(kinds: [Kind], found: Hierarchy, tolerance: Percent) -> List<NearMiss> {
   proved require hierarchy.has_all_nesting(found, kinds)
 
@@ -343,9 +394,10 @@ pub fn find(kinds: [Kind], found: Hierarchy, tolerance: Percent) -> List<NearMis
   // A near miss doesn't nest, and its exceptions are all the districts responsible, and no others.
   claim every miss in result { is_accurate(miss, kinds, found.groups) }
 
-  // Nothing is hidden by leaving one out: its exceptions are all part of those of one that's drawn.
+  // Nothing is hidden by leaving one out: its exceptions are all part of those of one that's drawn,
+  // which is local if and only if it is.
   claim every miss in result {
-    miss.standing != :implied or follows_from_drawn(miss.exceptions, result)
+    miss.standing != :implied or follows_from_drawn(miss, result)
   }
 
   group_count = found.groups.size

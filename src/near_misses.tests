@@ -149,7 +149,7 @@ test "with blanks, a pair is listed once if it's within the tolerance or the sol
         strays = samples.model_strays(columns[a], columns[b])
         is_near = strays <= model_allowance(columns[a], columns[b], percent)
         listed = misses.filter(miss => miss.link == Link { smaller, larger })
-        expect listed.count(miss => (miss.smaller_kind, miss.larger_kind) == (a, b))
+        expect listed.count(miss => miss.compared() == (a, b) and not miss.is_local)
           == Int(strays > 0 and (is_near or leads[larger]))
         expect Set.of(listed.map(miss => miss.exceptions)).size == listed.size
         for miss in listed { expect (miss.standing == :contradicts) == leads[larger] }
@@ -174,22 +174,49 @@ fn takes_in(shown: Exception, hidden: Exception) -> Bool {
   }
 }
 
+// A split's main part and then the rest, where what's outside is one more part.
+fn pieces_of(exception: Exception) -> List<List<Size>> {
+  match exception.fault {
+    :split(parts, outside) => parts.map(part => copy part.segments) + [outside]
+    :mostly_outside(parts, outside) => [outside] + parts.map(part => copy part.segments)
+    :unplaced(_) => []
+  }
+}
+
+// The same, where `hidden` is from a local near miss.
+fn takes_in_local(shown: Exception, hidden: Exception) -> Bool {
+  (outer, inner) = (pieces_of(shown), pieces_of(hidden))
+  outer.any(home => {
+    elsewhere = outer.filter(piece => piece != home).join([])
+    inner[0].any(segment => home.has(segment))
+      and inner[1..].join([]).all(stray => elsewhere.has(stray))
+  })
+}
+
 test "with blanks, every exception of an implied near miss is part of one that is drawn" {
   set_time_limit(120s)
   tolerance: Percent = each(5, 25, 100)
-  var implied_count = 0
+  var implied_count = 0, local_count = 0
   for seed in 0..500 {
     kinds = samples.table_of(samples.random_columns(seed)).kinds
     misses = find(kinds, hierarchy.discover(kinds), tolerance)
-    expect misses.map(miss => not miss.is_drawn()).is_sorted()
-    shown = misses.filter(miss => miss.is_drawn()).flat_map(miss => miss.exceptions)
+    expect misses.map(miss => (not miss.is_drawn(), miss.is_local)).is_sorted()
     for miss in misses.filter(miss => not miss.is_drawn()) {
-      implied_count += 1
-      for hidden in miss.exceptions { expect shown.any(exception => takes_in(exception, hidden)) }
+      if miss.is_local { local_count += 1 } else { implied_count += 1 }
+      shown = misses
+        .filter(other => other.is_drawn() and other.is_local == miss.is_local)
+        .flat_map(other => other.exceptions)
+      for hidden in miss.exceptions {
+        expect shown.any(each => if miss.is_local {
+          takes_in_local(each, hidden)
+        } else {
+          takes_in(each, hidden)
+        })
+      }
     }
   }
 
-  expect implied_count > 50
+  expect implied_count > 50 and local_count > 5
 }
 
 test "sharing a box hides none of a kind's exceptions" {
@@ -203,7 +230,7 @@ test "sharing a box hides none of a kind's exceptions" {
     for smaller, lower in found.groups {
       leads = hierarchy.reached(found.groups.size, found.links, smaller)
       for larger, upper in found.groups {
-        listed = misses.filter(miss => miss.link == Link { smaller, larger })
+        listed = misses.filter(miss => miss.link == Link { smaller, larger } and not miss.is_local)
         shown = listed.flat_map(miss => miss.exceptions)
         for a in lower {
           for b in upper {
@@ -221,4 +248,83 @@ test "sharing a box hides none of a kind's exceptions" {
       }
     }
   }
+}
+
+fn local_in(columns: [Text], tolerance: Percent = 5) -> List<(Int, Int, Standing)> {
+  kinds = samples.table_of(columns).kinds
+  misses = find(kinds, hierarchy.discover(kinds), tolerance).filter(miss => miss.is_local)
+  misses.map(miss => (miss.smaller_kind, miss.larger_kind, miss.standing))
+}
+
+test "a local near miss may have the tolerance of the segments inside, or a single stray" {
+  precincts = "1".repeat(57) + "2".repeat(43) + "3".repeat(100)
+  annexed = ["A".repeat(60) + ".".repeat(140), "A".repeat(58) + ".".repeat(142)]
+  expect local_in([precincts, annexed[0]]) == [(0, 1, :drawn)]
+  expect local_in([precincts, annexed[0]], tolerance: 4.99) == []
+  expect local_in([precincts, annexed[1]], tolerance: 0.01) == [(0, 1, :drawn)]
+  expect local_in([precincts, annexed[1]], tolerance: 0) == []
+}
+
+test "a local near miss needs some district's main part to be inside" {
+  expect local_in(["111222", "A..A.."], tolerance: 100) == []
+  expect local_in(["11122", "A..A."], tolerance: 100) == [(0, 1, :drawn)]
+}
+
+test "a local near miss is implied by another, whichever side of the line its main part is on" {
+  cities = each("AAAAAAA.............", "AAAAAAAA............")
+  columns: List<Text> = ["11122233344455566677", "aaaaaabbbbbbcccccccc", cities]
+  expect local_in(columns, tolerance: 30) == [(1, 2, :drawn), (0, 2, :implied)]
+}
+
+test "a local near miss is implied by one that has its main part outside a smaller kind" {
+  columns: List<Text> = ["0112222333444", "aaab.........", "AAAABBBBBB..."]
+  expect local_in(columns) == [(0, 1, :drawn), (0, 2, :implied)]
+}
+
+test "a local near miss isn't implied by one that isn't local" {
+  columns: List<Text> = ["1122334455", "aabbcccc..", "AAAAAAA..."]
+  expect find_in(columns) == [(1, 2, :drawn), (0, 2, :drawn)]
+}
+
+test "a pair with no other near miss has a local one just if it's within the tolerance" {
+  set_time_limit(120s)
+  percent = each(0, 5, 25)
+  var count = 0
+  for seed in 0..300 {
+    for columns in [samples.random_columns(seed), samples.columns_with_twins(seed)] {
+      kinds = samples.table_of(columns).kinds
+      found = hierarchy.discover(kinds)
+      misses = find(kinds, found, Percent(Hundredths(percent)))
+      for a, smaller in columns {
+        for b, larger in columns {
+          allowed = model_allowance(smaller, larger, percent)
+          is_near = samples.model_is_partial(larger)
+            and samples.model_strays(smaller, larger) > allowed
+            and 0 < samples.model_local_strays(smaller, larger) <= allowed
+            and samples.model_has_main_part_inside(smaller, larger)
+          own_count = misses.count(miss => miss.is_local and miss.compared() == (a, b))
+          expect own_count <= Int(is_near)
+          count += own_count
+          if not is_near or own_count == 1 { continue }
+
+          // It can only be missing if its boxes have another near miss that shows the same.
+          shown = misses
+            .filter(
+              miss => found.groups[miss.link.smaller].has(a)
+                and found.groups[miss.link.larger].has(b)
+            )
+            .flat_map(miss => miss.exceptions)
+          own = exceptions.find(exceptions.members_of(kinds[a]), kinds[b], allowed, is_local: true)
+            else panic("the model counts the same strays")
+          for exception in own { expect shown.any(other => takes_in_local(other, exception)) }
+        }
+      }
+    }
+  }
+
+  expect if percent == 0 { count == 0 } else { count > 100 }
+}
+
+test "the kinds in a box don't repeat each other's local near miss" {
+  expect local_in(["1112222333", "aaabbbbccc", "AAAA......"]) == [(0, 2, :drawn)]
 }

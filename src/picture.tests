@@ -191,7 +191,13 @@ fn first_three(addresses: [Text]) -> List<Text> {
 }
 
 // What an inset should say of one district that doesn't fit.
-fn model_exception(columns: [Text], smaller: Int, district: u8, larger: Int) -> List<Text> {
+fn model_exception(
+  columns: [Text],
+  smaller: Int,
+  district: u8,
+  larger: Int,
+  is_local: Bool,
+) -> List<Text> {
   var lines: List<Text> = ["K{smaller} {Char(district)}"]
   parts = samples.model_parts(district, columns[smaller], columns[larger])
   if parts.is_empty() {
@@ -199,24 +205,30 @@ fn model_exception(columns: [Text], smaller: Int, district: u8, larger: Int) -> 
     lines.append(first_three(samples.addresses_with(columns[smaller], district)))
   }
 
+  outside = samples.model_outside(district, columns[smaller], columns[larger])
+  outside_line = "{outside.size.with_noun("segment", "segments")} with no K{larger}"
+  is_outside_main =
+    is_local and samples.model_is_mostly_outside(district, columns[smaller], columns[larger])
+  if is_outside_main { lines.push(outside_line) }
   for at, (cut, addresses) in parts {
     lines.push("K{larger} {Char(cut)}: {addresses.size.with_noun("segment", "segments")}")
-    if at > 0 { lines.append(first_three(addresses)) }
+    if at > 0 or is_outside_main { lines.append(first_three(addresses)) }
   }
 
-  outside = samples.model_outside(district, columns[smaller], columns[larger])
-  if not parts.is_empty() and not outside.is_empty() {
-    lines.push("{outside.size.with_noun("segment", "segments")} with no K{larger}")
+  if not parts.is_empty() and not outside.is_empty() and not is_outside_main {
+    lines.push(outside_line)
     lines.append(first_three(outside))
   }
 
   lines
 }
 
-// An inset's text after its title and summary.
-fn body_of(inset: Card) -> List<Text> {
-  start = inset.lines[1..].find_where(line => line.is_bold) else panic("an inset names a district")
-  inset.lines[1 + start..].map(line => line.text)
+// An inset's title, which may be wrapped, and its text after the summary.
+fn title_and_body(inset: Card) -> (Text, List<Text>) {
+  summary = inset.lines.find_where(line => not line.is_bold) else panic("an inset has a summary")
+  rest = inset.lines[summary..]
+  start = rest.find_where(line => line.is_bold) else panic("an inset names a district")
+  (inset.lines[..summary].map(line => line.text).join(" "), rest[start..].map(line => line.text))
 }
 
 // Rule 5. It finds a link's insets as a reader would, by the number that's on the link.
@@ -235,17 +247,24 @@ fn expect_true_insets(page: Page, columns: [Text]) {
     }
 
     panels = page.cards.filter(card => card.number == number)
-    title = panels[0].lines[0].text
-    expect panels.all(panel => panel.lines[0].text == title)
+    title = title_and_body(panels[0]).0
+    expect panels.all(panel => title_and_body(panel).0 == title)
     [smaller, larger] = title.words().filter_map(word => word.strip_prefix("K")?.to_int())
       else panic("an inset's title names two kinds")
     (tail, tip) = ends_of(dashed[at], boxes)
     expect kinds_in(boxes[tail]).has(smaller) and kinds_in(boxes[tip]).has(larger)
 
-    responsible = samples.model_responsible(columns[smaller], columns[larger])
+    is_local = title.ends_with(" where there is one")
+    responsible = if is_local {
+      samples.model_crossing(columns[smaller], columns[larger])
+    } else {
+      samples.model_responsible(columns[smaller], columns[larger])
+    }
+
     expect not responsible.is_empty()
-    expect panels.flat_map(panel => body_of(panel))
-      == responsible.flat_map(district => model_exception(columns, smaller, district, larger))
+    expect panels.flat_map(panel => title_and_body(panel).1) == responsible.flat_map(
+      district => model_exception(columns, smaller, district, larger, is_local)
+    )
   }
 }
 

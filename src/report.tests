@@ -12,7 +12,13 @@ fn section_of(report: Str, heading: Str) -> List<Text> {
 }
 
 // What the report should say of one district that doesn't fit.
-fn model_exception(columns: [Text], smaller: Int, district: u8, larger: Int) -> List<Text> {
+fn model_exception(
+  columns: [Text],
+  smaller: Int,
+  district: u8,
+  larger: Int,
+  is_local: Bool,
+) -> List<Text> {
   name = "K{smaller} {Char(district)}"
   parts = samples.model_parts(district, columns[smaller], columns[larger])
   if parts.is_empty() {
@@ -20,14 +26,18 @@ fn model_exception(columns: [Text], smaller: Int, district: u8, larger: Int) -> 
   }
 
   var lines: List<Text> = ["{name} is split"]
+  outside = samples.model_outside(district, columns[smaller], columns[larger])
+  outside_line = "{outside.size.with_noun("segment", "segments")} with no K{larger}"
+  is_outside_main =
+    is_local and samples.model_is_mostly_outside(district, columns[smaller], columns[larger])
+  if is_outside_main { lines.push(outside_line) }
   for at, (cut, addresses) in parts {
     lines.push("{addresses.size.with_noun("segment", "segments")} in K{larger} {Char(cut)}")
-    if at > 0 { lines.append(addresses) }
+    if at > 0 or is_outside_main { lines.append(addresses) }
   }
 
-  outside = samples.model_outside(district, columns[smaller], columns[larger])
-  if not outside.is_empty() {
-    lines.push("{outside.size.with_noun("segment", "segments")} with no K{larger}")
+  if not outside.is_empty() and not is_outside_main {
+    lines.push(outside_line)
     lines.append(outside)
   }
 
@@ -46,11 +56,24 @@ test "each near miss, drawn or not, lists every district responsible and every s
       (a, b) = (miss.smaller_kind, miss.larger_kind)
       mark = if miss.standing == :implied { "Implied:" } else { "{at + 1}." }
       expected.push("{mark} {miss.title(input.kinds)}. {miss.summary(input.kinds)}")
-      responsible = samples.model_responsible(columns[a], columns[b])
+      expect miss.title(input.kinds).ends_with(" where there is one") == miss.is_local
+      (responsible, strays) = if miss.is_local {
+        (
+          samples.model_crossing(columns[a], columns[b]),
+          samples.model_local_strays(columns[a], columns[b]),
+        )
+      } else {
+        (
+          samples.model_responsible(columns[a], columns[b]),
+          samples.model_strays(columns[a], columns[b]),
+        )
+      }
+
       expect miss.summary(input.kinds).starts_with("{responsible.size} of ")
-      expect miss.summary(input.kinds)
-        .contains(" by {samples.model_strays(columns[a], columns[b])} segment")
-      for district in responsible { expected.append(model_exception(columns, a, district, b)) }
+      expect miss.summary(input.kinds).contains(" by {strays} segment")
+      for district in responsible {
+        expected.append(model_exception(columns, a, district, b, miss.is_local))
+      }
     }
 
     expect section_of(write(input, found, misses), "Near misses") == expected
