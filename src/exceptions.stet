@@ -162,7 +162,7 @@ pub fn members_of(kind: Kind) -> List<List<Size>> {
 }
 
 fn are_all_outside(segments: [Size], larger: Kind) -> Bool {
-  larger.is_partial and segments.all(segment => larger.district_of[segment] is none)
+  segments.all(segment => larger.is_partial and larger.district_of[segment] is none)
 }
 
 fn fault_of(segments: [Size], larger: Kind, is_local: Bool) -> Fault? {

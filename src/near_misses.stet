@@ -1,7 +1,7 @@
 // Finds the nesting that almost holds, and decides which of it earns a dashed link.
 part proofs/near_misses
 
-import ./exceptions { Exception, Fault }
+import ./exceptions { Exception, Fault, Part }
 import ./hierarchy { Group, Hierarchy, Link, leads_to }
 import ./nesting { lies_within }
 import ./segments { Kind }
@@ -95,16 +95,23 @@ spec fn has_true_exceptions(miss: NearMiss, kinds: [Kind]) -> Bool {
 spec fn takes_in(outer: Fault, inner: Fault, is_local: Bool) -> Bool {
   match inner {
     :unplaced(segments) => every segment in segments { has_no_district(outer, segment) }
-    :split(parts, outside) => parts.size > 0 and any main in parts[0].segments {
-      (every part in parts[1..] {
-        every stray in part.segments { are_parted(outer, main, stray, is_local) }
-      }) and every stray in outside { are_parted(outer, main, stray, is_local) }
-    }
-    :mostly_outside(parts, outside) => any main in outside {
-      every part in parts {
-        every stray in part.segments { are_parted(outer, main, stray, is_local) }
-      }
-    }
+    :split(parts, outside) =>
+      parts.size > 0 and parts_strays(outer, parts[0].segments, parts[1..], outside, is_local)
+    :mostly_outside(parts, outside) => parts_strays(outer, outside, parts, [], is_local)
+  }
+}
+
+spec fn parts_strays(
+  fault: Fault,
+  main_part: [Size],
+  parts: [Part],
+  outside: [Size],
+  is_local: Bool,
+) -> Bool {
+  any main in main_part {
+    (every part in parts {
+      every stray in part.segments { are_parted(fault, main, stray, is_local) }
+    }) and every stray in outside { are_parted(fault, main, stray, is_local) }
   }
 }
 
@@ -163,11 +170,46 @@ fn are_cut_off(smaller: Kind, larger: Kind, main: Size, strays: [Size]) -> Bool 
   })
 }
 
+// Whether one of a near miss's exceptions parts all of these parts and outside segments from the
+// main part.
+fn NearMiss.cuts_off(
+  self,
+  kinds: [Kind],
+  main_part: [Size],
+  parts: [Part],
+  outside: [Size],
+  is_local: Bool,
+) -> Bool {
+  proved require has_true_exceptions(self, kinds)
+  proved require outside.size > 0 or (parts.size > 0 and parts[0].segments.size > 0)
+  claim if result {
+    any own in @exceptions { parts_strays(own.fault, main_part, parts, outside, is_local) }
+  }
+
+  smaller = kinds[@smaller_kind]
+  larger = kinds[@larger_kind]
+  main = stand_in(smaller, larger, main_part, is_local) else return false
+  prove every stray: Size {
+    if is_cut(smaller, larger, main, stray) or (is_local and is_cut(smaller, larger, stray, main)) {
+      any own in @exceptions {
+        smaller.district_of[main] == own.district and are_parted(own.fault, main, stray, is_local)
+      }
+    }
+  }
+
+  parts.all(part => are_cut_off(smaller, larger, main, part.segments))
+    and are_cut_off(smaller, larger, main, outside)
+}
+
 // Whether a near miss has an exception that takes in this one, which is from another near miss. It
 // has to part the same strays from the same main part, or else lack a district on the same
 // segments.
 fn NearMiss.explains(self, kinds: [Kind], exception: Exception, is_local: Bool) -> Bool {
   proved require has_true_exceptions(self, kinds)
+  proved require if exception.fault is :mostly_outside(parts, _) {
+    parts.size >= 1 and parts[0].segments.size > 0
+  }
+
   proved require if exception.fault is :split(parts, outside) {
     (parts.size >= 1 and outside.size > 0) or (parts.size >= 2 and parts[1].segments.size > 0)
   }
@@ -184,29 +226,14 @@ fn NearMiss.explains(self, kinds: [Kind], exception: Exception, is_local: Bool) 
       if not segments.all(segment => smaller.district_of[segment] == district) { return false }
       if @unplaced.has(district) { return true }
 
-      are_outside =
-        larger.is_partial and segments.all(segment => larger.district_of[segment] is none)
+      are_outside = not @is_local
+        and larger.is_partial
+        and segments.all(segment => larger.district_of[segment] is none)
       proof if are_outside { outside_is_listed(self, kinds, district, segments) }
       are_outside
     }
-    :split(parts, outside) => {
-      main = stand_in(smaller, larger, parts[0].segments, is_local) else return false
-      prove every stray: Size {
-        if is_cut(smaller, larger, main, stray) {
-          any own in @exceptions {
-            smaller.district_of[main] == own.district
-              and are_parted(own.fault, main, stray, is_local)
-          }
-        }
-      }
-
-      parts[1..].all(part => are_cut_off(smaller, larger, main, part.segments))
-        and are_cut_off(smaller, larger, main, outside)
-    }
-    :mostly_outside(parts, outside) => {
-      main = stand_in(smaller, larger, outside, is_local) else return false
-      parts.all(part => are_cut_off(smaller, larger, main, part.segments))
-    }
+    :split(parts, outside) => @cuts_off(kinds, parts[0].segments, parts[1..], outside, is_local)
+    :mostly_outside(parts, outside) => @cuts_off(kinds, outside, parts, [], is_local)
   }
 }
 

@@ -103,6 +103,26 @@ pub fn nests_locally(smaller: Kind, larger: Kind) -> Bool {
   var example_of = List<Size?>.filled(smaller.districts.size, none)
   var has_inside = false, has_outside = false
   for segment, assigned in smaller.district_of {
+    invariant every district, example in example_of {
+      if example is some(at) { at < segment and smaller.district_of[at] == district }
+    }
+
+    invariant every done in 0..segment {
+      if smaller.district_of[done] is some(district) {
+        district < example_of.size
+          and example_of[district] is some(at)
+          and larger.district_of[at] == larger.district_of[done]
+      }
+    }
+
+    invariant has_inside == any done in 0..segment {
+      smaller.district_of[done] is not none and larger.district_of[done] is not none
+    }
+
+    invariant has_outside == any done in 0..segment {
+      smaller.district_of[done] is not none and larger.district_of[done] is none
+    }
+
     district = assigned else continue
     container = larger.district_of[segment]
     if container is none { has_outside = true } else { has_inside = true }

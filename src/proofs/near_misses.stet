@@ -26,7 +26,7 @@ spec fn is_cut(smaller: Kind, larger: Kind, a: Size, b: Size) -> Bool {
 }
 
 proof fn outside_is_listed(miss: NearMiss, kinds: [Kind], district: Size, segments: [Size]) {
-  require has_true_exceptions(miss, kinds), segments.size > 0
+  require has_true_exceptions(miss, kinds), not miss.is_local, segments.size > 0
   require every segment in segments {
     exceptions.is_in(kinds[miss.smaller_kind], segment, district)
       and exceptions.is_outside(kinds[miss.larger_kind], segment)
