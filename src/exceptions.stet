@@ -57,7 +57,7 @@ spec fn is_wholly_outside(smaller: Kind, district: Int, larger: Kind) -> Bool {
 }
 
 // Where nesting only has to hold locally, a district that's wholly outside is no exception either.
-spec fn is_excused(smaller: Kind, district: Int, larger: Kind, is_local: Bool) -> Bool {
+pub spec fn is_excused(smaller: Kind, district: Int, larger: Kind, is_local: Bool) -> Bool {
   fits(smaller, district, larger) or (is_local and is_wholly_outside(smaller, district, larger))
 }
 

@@ -1,4 +1,5 @@
 // Links the groups that nest in a partial kind wherever there is one.
+import ./exceptions
 import ./hierarchy { Group, Hierarchy, Link, leads_to }
 import ./nesting { lies_locally }
 import ./segments { Kind }
@@ -39,6 +40,17 @@ pub spec fn are_all_local(links: [Link], kinds: [Kind], groups: [Group]) -> Bool
 
 pub fn find(kinds: [Kind], groups: [Group]) -> List<Link> {
   claim are_all_local(result, kinds, groups)
+
+  // None of a link's smaller districts crosses a boundary of the larger kind, even its outer edge.
+  claim every link in result {
+    every a in groups[link.smaller] {
+      every b in groups[link.larger] {
+        every district: Size {
+          exceptions.is_excused(kinds[a], district, kinds[b], is_local: true)
+        }
+      }
+    }
+  }
 
   var links = List<Link>()
   for smaller, lower in groups {

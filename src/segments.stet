@@ -281,7 +281,7 @@ spec fn has_real_districts(kind: Kind) -> Bool {
     }
 }
 
-spec fn has_many_blanks(kind: Kind) -> Bool {
+pub spec fn has_many_blanks(kind: Kind) -> Bool {
   blank_count = kind.district_of.count(district => district is none)
   blank_count > 1 and 20 * blank_count > kind.district_of.size
 }
