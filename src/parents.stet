@@ -156,7 +156,6 @@ fn tell_all_apart(edit kinds: List<Kind>, lineages: [List<Size>]) {
 
   most = lineages.map(ancestors => ancestors.size).max() else 0
   for generation in 1..most + 1 {
-    invariant kinds.size == lineages.size
     invariant every k, its in lineages {
       if its.size < generation {
         is_done(kinds[k], (old kinds)[k], its, kinds)
@@ -166,7 +165,6 @@ fn tell_all_apart(edit kinds: List<Kind>, lineages: [List<Size>]) {
     }
 
     for at, ancestors in lineages {
-      invariant kinds.size == lineages.size
       invariant every k, its in lineages {
         if its.size < generation or (its.size == generation and k < at) {
           is_done(kinds[k], (old kinds)[k], its, kinds)
