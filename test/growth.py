@@ -22,6 +22,9 @@ SHAPES = {
     "many districts that are partly outside a partial kind": lambda n: (
         [n, n // 2, n // 4] + [n // size if n % 4 else "" for size in (100, 1000)]
     ),
+    "many districts that are mostly outside a partial kind": lambda n: (
+        [n, n // 4, n // 8] + [n // size if n % 4 == 0 or n < 8 else "" for size in (100, 1000)]
+    ),
     "a record number, and as many unknown districts as can be": lambda n: (
         [n] + [n // size if n % 20 else "" for size in (100, 1000, 10_000)]
     ),
@@ -44,6 +47,6 @@ def cpu_seconds(cells_of, count, options):
 
 # Eight times the table should take 8 times as long, where its square would take 64.
 for shape, cells_of in SHAPES.items():
-    for options in [["--text"], []]:
+    for options in [["--text"], [], ["--per", "K1=K2", "--per", "K2=K3"]]:
         small, large = (cpu_seconds(cells_of, count, options) for count in (SMALL, LARGE))
         assert large < 24 * small + 1, f"{shape} {options}: {small:.2f} s, then {large:.2f} s"
