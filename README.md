@@ -23,14 +23,36 @@ other column is a kind of district. The output names the address columns. To cor
 Files with the same columns can be joined end to end. A row in which every cell repeats its heading,
 apart from case, spacing and invisible characters, is left out with a warning on standard error.
 
+### Names that start again
+If each city names its own wards, say so with `--per Ward=City`. City is then Ward's **parent**. The
+option can be repeated, in any order, and it chains:
+
+    ./nest county.csv --per Precinct=Ward --per Ward=City -o county.svg
+
+A district is then its name together with its parent's district, as in "Precinct 2 of Ward 1 of City
+Avon". Where the parent's blank means "outside" (see below), or it's blank everywhere, the parent's
+parent is used, as in "Precinct 1 of City Corry". If none is left, "Precinct 1" stands alone, as a
+different district. Where a blank met that way means "unknown", the kind is blank too, which is
+reported and counts towards its being partial.
+
+The limit is that the parent is taken on trust. A misspelt city makes a new ward, and a ward never
+shows as crossing a city line, so check each kind's count of districts.
+
 ## The picture
 - A **box** is a kind of district. Equivalent kinds share one. The longest chain runs down the middle.
 - A **solid link** means that every smaller district lies within exactly one larger district. A
   single exception prevents it. Links that others imply are left out.
+- A **dotted link** is a local link, as in "Precinct nests in Ward where there is one". The larger
+  kind is partial, and each smaller district lies within one of its districts or wholly outside them
+  all, with some of each. A single exception prevents it, for any kind in either box. One is left out
+  if solid links lead from its smaller box to another with a dotted link to the same larger box. Such
+  a chain doesn't always mean a local link, since blanks can hide a crossing. The report lists them all.
 - A **dashed link** is a near miss: reassigning at most 5% of the segments would make it hold.
   `--tolerance PERCENT` changes that. The **inset** with its number shows each district responsible,
   how it's split, and the first few stray segments. A single stray can earn one in a small table.
   So does any pair, however far off, that blanks make the solid links suggest.
+  A pair with no such near miss can still almost nest "where there is one". Then a district that's
+  wholly outside is no exception, and one that's mostly outside strays where it's inside.
 - **Blanks** are counted in their boxes, in an inset and on standard error. A blank is never a
   district, and a district that has only blanks lies in none.
 - A kind is **partial** if it's blank on more than one segment and on more than 5% of all segments,
@@ -43,19 +65,24 @@ least 95% of the segments, or all but one, isn't partial, and its county can see
 share its box. Fill in the rest with a name such as "Outside" to prevent that. And a kind with more
 forgotten cells than that is taken as partial, so it can lose solid links until they're filled in.
 
-`--text` writes a report instead. It lists every stray and blank segment, and also the near misses
-that the picture leaves out because they follow from others.
+`--text` writes a report instead. It lists every stray and blank segment, and also the local links
+and near misses that the picture leaves out because they follow from others.
 
-The exit code is 0 for success, even with near misses or blanks, 1 for a table that can't be used, 2
-for a wrong command line or a file that can't be read, and 3 if the output can't be written. A
-million segments with 25 kinds take a few seconds and 500 MB if there are few exceptions. Every
-exception is shown, so scattered typos, mostly blank kinds or a high tolerance can take gigabytes.
+The exit code is 0 for success, even with near misses or blanks, 1 for a table that can't be used or
+doesn't suit the options, 2 for a wrong command line or a file that can't be read, and 3 if the output
+can't be written. A million segments with 25 kinds take a few seconds and 500 MB if there are few
+exceptions. Every exception is shown, so scattered typos, mostly blank kinds or a high tolerance can
+take gigabytes.
 
 ## How far it's checked
 **Proved,** for every table that's accepted:
 - A cell that's empty or only whitespace becomes no district, and any other becomes the district
   that it names. A kind is left out as blank only if all of its cells are, and is partial
   exactly when the rule above says so.
+- With `--per`, a kind is also blank just where one of its ancestors is unknown, and those blanks count
+  in both of those rules. Two segments share a district exactly when they have the same name for it,
+  and the same district or none in every ancestor. So segments in different cities never share a ward.
+  All that follows holds with `--per` too.
 - The test for nesting says yes exactly when every smaller district lies within exactly one larger
   district, with blanks counting as no district. A kind nests in a partial kind only if none of its
   districts has a segment outside that kind.
@@ -65,10 +92,14 @@ exception is shown, so scattered typos, mostly blank kinds or a high tolerance c
   unless its boxes nest both ways.
 - No nesting is lost or invented. One kind nests in another exactly when they share a box, or solid
   links lead from the first to the second and no dashed link does.
+- Two boxes have a local link exactly when each kind in one nests locally in each kind in the other.
+  Then no smaller district crosses a boundary of the larger kind, its outer edge included. Every dotted
+  link is a local link, and one is left out only as described above.
 - A near miss compares one kind from the box at each end. Its exceptions are all the districts that
-  don't fit, and no others, and each is split, blank or outside in just the way that it says.
+  don't fit, and no others, and each is split, blank or outside in just the way that it says. A
+  local one has at least one, and leaves out just the districts that are wholly outside.
 - If a near miss is in the report but not the picture, each of its exceptions is part of one that's
-  drawn.
+  drawn, and that one is local exactly when it is.
 
 The proofs start from the cells that the CSV reader gives, and stop at what's found, before it's laid
 out or written. They rely on the claims of Stet's libraries, and don't rule out a panic.
@@ -76,9 +107,11 @@ out or written. They rely on the claims of Stet's libraries, and don't rule out 
 **Only tested:**
 - Reading: splitting the file into rows and cells, which tables are accepted, which rows repeat
   the headings, which columns are kinds, and the tidying of spaces and accents in names.
-- That every near miss is found, for each kind in a merged box too. Also the tolerance, the counts of
-  segments, which part of a split is its main one, and that a near miss which follows from another
-  does get left out. These are compared with a slow model on random tables.
+- How `--per` is split and matched to headings, when it's refused, and the words that name a district
+  with its parent's.
+- That every near miss is found, local or not, for each kind in a merged box too. Also the tolerance,
+  the counts of segments, which part of a split is its main one, and that a local link or a near miss
+  which follows from another does get left out. These are compared with a slow model on random tables.
 - That the tolerance changes only the near misses, and that a box's kinds are all partial or none.
 - That spaces and invisible characters can't make two districts look alike.
 - The layout, and that the picture and the report show what was found, including every blank. Pictures
