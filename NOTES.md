@@ -1,9 +1,8 @@
 # Notes
 
 ## Open questions
-- Is "a pair that has no near miss of today's sort" a pair of kinds, or of boxes? They differ only
-  where blanks make the kinds in a box disagree. It's taken as kinds, so that sharing a box hides no
-  crossing: a kind's local near miss is listed if it adds an exception to those of its two boxes.
+- Should `--strays` guard a cell that a spreadsheet would run or convert, such as an address that
+  starts with "=", or one like "3-4"? Cells have to read as in the report, so they're left alone.
 
 ## Rules that must always hold
 1. A solid link means that every smaller district lies within exactly one larger district. A single
@@ -15,9 +14,9 @@
 5. The insets of a dashed link show every district that is responsible, and no others.
 6. The trunk is straight and central, no boxes overlap, and no link passes through a box,
    whether it's solid, dotted or dashed.
-7. `--out` never overwrites the table, whether that's named, redirected or piped in unchanged. It
-   can't know the file behind a pipe that changes the table, as in `sort t.csv | nest - -o t.csv`,
-   and it can't stop the shell's own `> t.csv`.
+7. `--out` and `--strays` never overwrite the table, whether that's named, redirected or piped in
+   unchanged. They can't know the file behind a pipe that changes the table, as in
+   `sort t.csv | nest - -o t.csv`, and they can't stop the shell's own `> t.csv`.
 8. A kind nests in a partial kind only if none of its districts has a segment outside that kind.
 9. Which kinds nest, and which share a box, never depends on the tolerance.
 10. A local link means that no smaller district crosses a boundary of the larger kind, its outer edge
@@ -28,6 +27,11 @@
     parent.
 13. Local links and local near misses only add to what's found. They change no box, solid link, blank
     or other near miss, nor its number.
+14. The list from `--strays` has exactly the strays that the report has, in the same order, with or
+    without `--text`.
+15. The picture and the report are the same with or without `--strays`. So the list never replaces
+    them, and is never mixed into them.
+16. A run that exits with 1 or 2 saves nothing.
 
 ## Other rules
 - A cell is blank if it's empty or only whitespace. "N/A", "-" and a zero-width space are names
@@ -42,7 +46,15 @@
 - If two of a kind's districts would look the same, as "3" and "Ward 3" do, or one would look
   nameless, that kind's names are shown in quotes. What can't be seen is spelled out, as `<U+00A0>`.
   Under `--per` it's the whole names that are compared, as in "Ward 3 of City Avon".
-- `--out` is refused if it holds an exact copy of the table, since a pipe may have come from it.
+- `--out` or `--strays` is refused if it holds an exact copy of the table, since a pipe may have come
+  from it. Any other file is replaced, even if it isn't a list or has been edited since.
+- `--strays` is refused, with exit code 2, if it leads to the same file or pipe as the picture or
+  report. They may share a terminal or /dev/null. If that only shows once `--out` has been saved, as
+  with a link to a file that wasn't there yet, the list isn't written, and the exit code is 3.
+- If one of the list and the picture or report can't be written, the other still is. What's saved is
+  written before what's printed, so a reader that stops early, as `| head` does, loses no file.
+- In the list, as in the report, a line break or another control character in a name or an address
+  becomes U+FFFD, so each stray takes one line.
 - A kind that is blank on every segment is reported and left out, since it would nest in everything.
   So is one that's only filled in where its parent is unknown.
 - Empty rows are skipped. So are columns with no heading, with a warning on standard error if they
@@ -64,6 +76,8 @@
 - In a local near miss, a district that's wholly outside is no exception. A district's outside
   segments are its main part if they outnumber each other part: their line then comes first, and they
   aren't listed. Some district's main part must be inside, though it may be one that fits.
+- A local near miss is for a pair of kinds that has no other near miss, and not a pair of boxes. So it's
+  listed if it adds an exception to those of its two boxes.
 - Local near misses are numbered after the other drawn ones, and only imply each other. For that, a
   district's outside segments count as one more part.
 - Unless the tolerance is 0, one stray segment is always a near miss, however small the table. The
