@@ -22,6 +22,15 @@ pub fn Exception.stray_count(self) -> Int {
   }
 }
 
+// The segments that `stray_count` counts, part by part, and then those outside.
+pub fn Exception.strays(self) -> List<Size> {
+  match @fault {
+    :split(parts, outside) => parts[1..].flat_map(part => part.segments) + outside
+    :mostly_outside(parts, _) => parts.flat_map(part => part.segments)
+    :unplaced(segments) => segments
+  }
+}
+
 // The segment is assigned to this district.
 pub spec fn is_in(kind: Kind, segment: Int, district: Int) -> Bool {
   kind.district_of.get(segment) is some(some(assigned)) and assigned == district
