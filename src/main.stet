@@ -9,13 +9,15 @@ import ./parents { Per }
 import ./picture
 import ./report
 import ./segments
+import ./strays
 
 // No file is written until both checks have said that it isn't the table.
 claim never uses files except [files.read, io.save_or_print]
 
 claim before io.save_or_print(out, _) {
-  any read_table(_, checked) returned bytes {
-    checked == out and holds_table(out, bytes) returned false
+  any read_table(path, _) returned source {
+    is_source(path, source.redirected, out) returned false
+      and holds_table(out, source.bytes) returned false
   }
 }
 
@@ -24,6 +26,7 @@ data Options {
   file: cli.FileOrDash,  // a CSV file with a row for each street segment, or - for standard input
   out: cli.File?,  // save to this file instead of printing
   text: Bool,  // write a full report in plain text instead of the picture
+  strays: cli.FileOrDash?,  // also save the stray segments to this CSV file, or - to print them
   tolerance: near_misses.Percent = 5,  // how many of the segments may stray in a near miss
   kind: List<Text>,  // treat this column as a kind of district
   address: List<Text>,  // treat this column as part of the address
@@ -36,6 +39,7 @@ type KindAndParent = Text where it.has('='), "has to be like Ward=City"
 Options is cli.Cli {
   file as "TABLE",
   out as "-o --out FILE",
+  strays as "--strays FILE",
   tolerance as "--tolerance PERCENT",
   kind as "--kind COLUMN",
   address as "--address COLUMN",
@@ -62,19 +66,25 @@ fn report_error(exit_code: u8, message: Str) -> u8 {
 
 type WouldOverwrite {}
 
-// Refuses a table that the output would replace, even one that was redirected to standard input.
-fn read_table(source: Path?, out: Path?) -> List<u8> {
-  if source is some(path) {
-    if out is some(target) and io.is_same_file(path, target) { fail WouldOverwrite {} }
-    return io.reader(path).read_all()
-  }
+// The table as it was read. `redirected` is the file behind standard input, as after `< t.csv`.
+type Source { bytes: List<u8>, redirected: io.Stat? = none }
 
-  redirected = io.open_stdin() else return io.read_stdin()
-  if out is some(target) and io.stat(target) is some(existing) {
-    if existing.is_same_file(redirected.stat()) { fail WouldOverwrite {} }
-  }
+// Whether an output is the table's own file, even one that was redirected to standard input.
+fn is_source(table_path: Path?, redirected: io.Stat?, out: Path?) -> Bool {
+  target = out else return false
+  if table_path is some(path) { return io.is_same_file(path, target) }
+  redirected is some(file) and io.stat(target) is some(existing) and existing.is_same_file(file)
+}
 
-  redirected.read_all()
+// Refuses a table that the picture or report would replace.
+fn read_table(table_path: Path?, out: Path?) -> Source {
+  file = if table_path is none { io.open_stdin() } else { none }
+  redirected: io.Stat? = if file is some(opened) { opened.stat() } else { none }
+  if is_source(table_path, redirected, out) { fail WouldOverwrite {} }
+
+  if table_path is some(path) { return Source { bytes: io.reader(path).read_all() } }
+  if file is some(opened) { return Source { bytes: opened.read_all(), redirected } }
+  Source { bytes: io.read_stdin() }
 }
 
 // A pipe doesn't say which file fed it, so all that can give that file away is what's in it.
@@ -82,6 +92,49 @@ fn holds_table(out: Path?, bytes: [u8]) -> Bool {
   target = out else return false
   existing = io.stat(target) else return false
   existing.kind == :file and existing.size == bytes.size and io.read(target) == bytes
+}
+
+table Clash  | message: Str {
+  table_file | "--strays is the table itself"
+  table_copy | "--strays is the table itself, or a copy of it"
+}
+
+// Fails with a Clash if the list would spoil something by going to this target.
+fn check_list_target(options: Options, source: Source, target: Path?) {
+  if is_source(options.file.path(), source.redirected, target) { fail Clash.table_file }
+  if holds_table(target, source.bytes) { fail Clash.table_copy }
+}
+
+// Saves or prints the list if it was asked for, and returns the exit code.
+fn write_list(
+  options: Options,
+  source: Source,
+  input: segments.Table,
+  misses: [near_misses.NearMiss],
+) -> u8 {
+  target = options.strays else return 0
+  {
+    check_list_target(options, source, target.path())
+    io.save_or_print(target.path(), add => add(strays.write(input, misses)))
+  } catch e {
+    reason: Text = match e {
+      Clash(clash) => clash.message
+      io.Error(error) => "{error}"
+    }
+
+    return report_error(3, "couldn't write the list of strays: {reason}")
+  }
+
+  0
+}
+
+// Saves or prints the picture or report, and returns the exit code.
+fn write_output(out: Path?, output: Str) -> u8 {
+  io.save_or_print(out, add => add(output)) catch e {
+    return report_error(3, "couldn't write the output: {e}")
+  }
+
+  0
 }
 
 // The picture reports blanks too, but whoever runs the command may not be the one who looks at it.
@@ -94,7 +147,11 @@ fn warn_of_blanks(input: segments.Table) {
 
 fn main() -> u8 {
   options = cli.read<Options>("nest") catch e { return cli.report(e) }
-  bytes = read_table(options.file.path(), options.out?.path()) catch e {
+  if options.strays is some(target) and target.path() is none and options.out is none {
+    return report_error(2, "--strays - prints the list, so the picture or report needs --out")
+  }
+
+  source = read_table(options.file.path(), options.out?.path()) catch e {
     return match e {
       WouldOverwrite(_) => report_error(2, "--out is the table itself")
       io.Error(reason) => report_error(2, "{reason}")
@@ -102,18 +159,27 @@ fn main() -> u8 {
   }
 
   input = parents.apply(
-    segments.parse(bytes, options.column_choices()),
+    segments.parse(source.bytes, options.column_choices()),
     options.pers(),
   ) catch problem {
     return report_error(1, problem.message())
   }
 
-  is_table = holds_table(options.out?.path(), bytes) catch e {
+  is_table = holds_table(options.out?.path(), source.bytes) catch e {
     return report_error(3, "couldn't write the output: {e}")
   }
 
   if is_table {
     return report_error(2, "--out is the table itself, or a copy of it")
+  }
+
+  if options.strays is some(target) {
+    check_list_target(options, source, target.path()) catch e {
+      match e {
+        Clash(clash) => return report_error(2, clash.message)
+        io.Error(_) => {}  // It's checked again before it's written, and this is reported then.
+      }
+    }
   }
 
   for at in input.unheaded_columns {
@@ -133,9 +199,12 @@ fn main() -> u8 {
     picture.draw(input, found, misses)
   }
 
-  io.save_or_print(options.out?.path(), add => add(output)) catch e {
-    return report_error(3, "couldn't write the output: {e}")
+  // What's printed goes last, since a reader that stops early ends the program.
+  if options.out is none {
+    list_code = write_list(options, source, input, misses)
+    max(list_code, write_output(none, output))
+  } else {
+    output_code = write_output(options.out?.path(), output)
+    max(output_code, write_list(options, source, input, misses))
   }
-
-  0
 }

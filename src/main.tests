@@ -958,3 +958,236 @@ test "a precinct that's split evenly by the city line has its main part inside" 
       == CommandResult { stdout: expected }
   })
 }
+
+const list_headings = "Near miss,District,Row,Address,Stray in,Main part\n"
+
+const one_stray = """
+  Street,Precinct,Ward
+  Alder St,101,1
+  Birch St,101,1
+  Cedar St,101,2
+  Dock St,102,1
+  Elm St,102,1
+  Fir St,103,2
+  Gale St,103,2
+  Hill St,104,2
+  Ivy St,104,2
+  """
+
+const one_stray_list = list_headings + "1,Precinct 101,4,Cedar St,Ward 2,Ward 1\n"
+
+fn with_table(text: Str, scene: fn()) {
+  scenarios.run(main, autostart: false, files: [("t.csv", text)], scene)
+}
+
+test "the list is printed or saved, and the picture or report is as usual" with scenarios {
+  mode = each("", " --text")
+  with_table(one_stray, () => {
+    usual = run_command("t.csv{mode}")
+    expect run_command("t.csv{mode} --strays a.csv") == usual
+    expect run_command("t.csv{mode} -o p.svg --strays -")
+      == CommandResult { stdout: one_stray_list }
+    expect run_command("t.csv{mode} -o q.svg --strays b.csv") == CommandResult {}
+    expect read_file("a.csv") == one_stray_list and read_file("b.csv") == one_stray_list
+    expect read_file("p.svg") == usual.stdout and read_file("q.svg") == usual.stdout
+  })
+}
+
+test "the list quotes commas and quotes, and gives no main part to a district that has none"
+    with scenarios {
+  input = """
+    Street,From,To,Precinct,School zone
+    Alder St,1,99,101,"Adams, East"
+    Alder St,101,199,101,"Adams, East"
+    "Birch ""Old"" Rd",2,98,101,Brook
+    Cedar St,1,99,102,"Adams, East"
+    Cedar St,101,199,102,"Adams, East"
+    Dock St,1,99,103,Brook
+    Dock St,101,199,103,Brook
+    Elm St,1,99,104,Brook
+    Elm St,101,199,104,Brook
+    Fir St,1,99,105,
+    """
+  expected = """
+    Near miss,District,Row,Address,Stray in,Main part
+    1,Precinct 101,4,"Birch ""Old"" Rd 2–98",School zone Brook,"School zone Adams, East"
+    1,Precinct 105,11,Fir St 1–99,no School zone,
+
+    """
+  with_table(input, () => {
+    result = run_command("t.csv --tolerance 25 -o p.svg --strays -")
+    expect result.exit_code == 0 and result.stdout == expected
+  })
+}
+
+test "a segment that's listed twice gets two lines, and an implied near miss has no number"
+    with scenarios {
+  input = """
+    Street,Precinct,City,Ward
+    Alder St,1,Avon,1
+    Birch St,1,Avon,1
+    Cedar St,2,Avon,1
+    Dock St,2,Avon,1
+    Elm St,3,Avon,2
+    Fir St,3,Avon,2
+    Gale St,4,Bexley,1
+    Hill St,4,Bexley,1
+    Ivy St,5,Bexley,1
+    Jay St,5,Bexley,1
+    Kiln Rd,6,,
+    Lake Rd,6,,
+    Mill Rd,6,Avon,2
+    Oak Rd,7,,
+    Pond Rd,7,,
+    Quay Rd,7,,
+    """
+  expected = """
+    Near miss,District,Row,Address,Stray in,Main part
+    1,Precinct 6,14,Mill Rd,Ward 2 of City Avon,no Ward
+    Implied,Precinct 6,14,Mill Rd,City Avon,no City
+
+    """
+  with_table(input, () => {
+    result = run_command("t.csv --per Ward=City -o p.svg --strays -")
+    expect result.exit_code == 0 and result.stdout == expected
+  })
+}
+
+test "a stray can be outside the larger kind, and have no address" with scenarios {
+  input = """
+    Precinct,Fire district
+    1,North
+    1,North
+    1,
+    2,North
+    2,North
+    3,South
+    3,South
+    4,South
+    4,South
+    4,
+    """
+  expected = """
+    Near miss,District,Row,Address,Stray in,Main part
+    1,Precinct 1,4,,no Fire district,Fire district North
+    1,Precinct 4,11,,no Fire district,Fire district South
+
+    """
+  with_table(input, () => {
+    result = run_command("t.csv --tolerance 25 -o p.svg --strays -")
+    expect result.exit_code == 0 and result.stdout == expected
+  })
+}
+
+test "with no strays, the list has only its headings" with scenarios {
+  input = """
+    Street,Precinct,Ward
+    Alder St,101,1
+    Birch St,102,1
+    Cedar St,103,2
+    Dock St,104,2
+    """
+  expected = list_headings
+  with_table(input, () => {
+    result = run_command("t.csv -o p.svg --strays -")
+    expect result.exit_code == 0 and result.stdout == expected
+  })
+}
+
+test "an earlier list is replaced" with scenarios {
+  expected = """
+    Address columns
+      Street
+
+    Kinds of district
+      Precinct: 4 districts
+      Ward: 2 districts
+
+    Equivalent kinds
+      none
+
+    Solid links
+      none
+
+    Near misses
+      1. Precinct almost nests in Ward. 1 of 4 districts doesn't fit, by 1 segment.
+        Precinct 101 is split
+          2 segments in Ward 1
+          1 segment in Ward 2
+            Cedar St (row 4)
+
+    Blank assignments
+      none
+
+    """
+  with_table(one_stray, () => {
+    write_file("strays.csv", list_headings + "1,Precinct 104,9,Hill St,Ward 1,Ward 2\n")
+    expect run_command("t.csv --text --strays strays.csv") == CommandResult { stdout: expected }
+    expect read_file("strays.csv") == one_stray_list
+  })
+}
+
+test "printing the list needs --out" with scenarios {
+  mode = each("", " --text")
+  with_table(one_stray, () => {
+    expect run_command("t.csv{mode} --strays -") == CommandResult {
+      exit_code: 2,
+      stderr: "nest: --strays - prints the list, so the picture or report needs --out\n",
+    }
+  })
+}
+
+test "the list never overwrites the table" with scenarios {
+  (source, message) = each(("t.csv", "itself"), ("-", "itself, or a copy of it"))
+  with_table(one_stray, () => {
+    expect run_command("{source} -o p.svg --strays ./t.csv", input: one_stray)
+      == CommandResult { exit_code: 2, stderr: "nest: --strays is the table {message}\n" }
+    expect read_file("t.csv") == one_stray and read_file("p.svg") is none
+  })
+}
+
+test "a run that exits with 1 or 2 saves nothing" with scenarios {
+  (options, exit_code) = each(
+    ("t.csv -o p.svg --ignore Wards", 1),
+    ("t.csv -o p.svg --tolerance 101", 2),
+    ("missing.csv -o p.svg", 2),
+    ("t.csv -o t.csv", 2),
+    ("- -o t.csv", 2),
+  )
+  with_table(one_stray, () => {
+    write_file("s.csv", list_headings)
+    expect run_command("{options} --strays s.csv", input: one_stray).exit_code == exit_code
+    expect read_file("s.csv") == list_headings and read_file("p.svg") is none
+  })
+}
+
+test "if one output can't be written, the other still is, and the exit code is 3" with scenarios {
+  with_table(one_stray, () => {
+    usual = run_command("t.csv").stdout
+    stderr =
+      "nest: couldn't write the list of strays: \"missing/strays.csv\": no such file or folder\n"
+    expect run_command("t.csv -o p.svg --strays missing/strays.csv")
+      == CommandResult { exit_code: 3, stderr }
+    expect read_file("p.svg") == usual
+    expect run_command("t.csv --strays missing/strays.csv")
+      == CommandResult { exit_code: 3, stdout: usual, stderr }
+    expect run_command("t.csv -o missing/p.svg --strays s.csv").exit_code == 3
+    expect read_file("s.csv") == one_stray_list
+  })
+}
+
+test "a reader that goes away loses no file" with scenarios {
+  options = each("--strays saved", "-o saved --strays -")
+  with_table(one_stray, () => {
+    process = start_command("t.csv {options}")
+    process.close_output()
+    expect process.wait_for_exit(1m) == 141 and read_file("saved") is not none
+  })
+}
+
+test "whatever fails, the list is saved whole or not at all" with scenarios {
+  with_table(one_stray, () => {
+    write_file("s.csv", list_headings)
+    check_all_or_nothing("t.csv --text --strays s.csv")
+  })
+}

@@ -34,12 +34,24 @@ expect_exit 2 "$PROGRAM" - -o town.csv < town.csv
 expect_exit 2 "$PROGRAM" - -o town.csv <> town.csv
 cat town.csv | expect_exit 2 "$PROGRAM" - -o town.csv
 cat town.csv | expect_exit 2 "$PROGRAM" /dev/stdin -o alias.csv
+expect_exit 2 "$PROGRAM" town.csv --strays hard.csv
+expect_exit 2 "$PROGRAM" town.csv --strays alias.csv
+expect_exit 2 "$PROGRAM" - --strays town.csv < town.csv
+expect_exit 2 "$PROGRAM" - --strays town.csv <> town.csv
+cat town.csv | expect_exit 2 "$PROGRAM" - --strays town.csv
 cmp original.csv town.csv
 
 expect_exit 0 "$PROGRAM" - -o redirected.svg < town.csv
 cmp town.svg redirected.svg
 cat town.csv | "$PROGRAM" - | cmp town.svg -
 cat town.csv | "$PROGRAM" - -o /dev/stdout | cmp town.svg -
+
+# A list that can't even be checked can't be written, and the picture is still made.
+ln -s loop.csv loop.csv
+for list in loop.csv town.csv/strays.csv .; do
+  expect_exit 3 "$PROGRAM" town.csv --strays "$list"
+  cmp town.svg out
+done
 
 expect_exit 2 "$PROGRAM" missing
 expect_text err 'no such file or folder'
