@@ -51,8 +51,8 @@
 - `--strays` is refused, with exit code 2, if it leads to the same file or pipe as the picture or
   report. They may share a terminal or /dev/null. If that only shows once `--out` has been saved, as
   with a link to a file that wasn't there yet, the list isn't written, and the exit code is 3.
-- If one of the list and the picture or report can't be written, the other still is. What's saved is
-  written before what's printed, so a reader that stops early, as `| head` does, loses no file.
+- If one of the list and the picture or report can't be written, the other still is. The list goes first
+  unless there's an `--out`, so that a reader who stops early, as `| head` does, loses no file.
 - In the list, as in the report, a line break or another control character in a name or an address
   becomes U+FFFD, so each stray takes one line.
 - A kind that is blank on every segment is reported and left out, since it would nest in everything.

@@ -26,7 +26,7 @@ data Options {
   file: cli.FileOrDash,  // a CSV file with a row for each street segment, or - for standard input
   out: cli.File?,  // save to this file instead of printing
   text: Bool,  // write a full report in plain text instead of the picture
-  strays: cli.FileOrDash?,  // also save the stray segments to this CSV file, or - to print them
+  strays: cli.FileOrDash?,  // also save the stray segments to this CSV file
   tolerance: near_misses.Percent = 5,  // how many of the segments may stray in a near miss
   kind: List<Text>,  // treat this column as a kind of district
   address: List<Text>,  // treat this column as part of the address
@@ -94,15 +94,30 @@ fn holds_table(out: Path?, bytes: [u8]) -> Bool {
   existing.kind == :file and existing.size == bytes.size and io.read(target) == bytes
 }
 
+// Whether two outputs lead to one file or pipe, where none is standard output. A terminal or
+// /dev/null keeps neither, so it can be shared.
+fn are_one_output(first: Path?, second: Path?) -> Bool {
+  a: Path = first else "/dev/stdout"
+  b: Path = second else "/dev/stdout"
+  match (io.stat(a), io.stat(b)) {
+    (some(x), some(y)) => x.is_same_file(y) and x.kind != :char_device
+    // A path that can't be followed can't be saved to either, and is reported then.
+    (none, none) => (io.is_within(a, b) and io.is_within(b, a)) catch _ { false }
+    else => false
+  }
+}
+
 table Clash  | message: Str {
   table_file | "--strays is the table itself"
   table_copy | "--strays is the table itself, or a copy of it"
+  output     | "--strays goes to the same place as the picture or report"
 }
 
 // Fails with a Clash if the list would spoil something by going to this target.
 fn check_list_target(options: Options, source: Source, target: Path?) {
   if is_source(options.file.path(), source.redirected, target) { fail Clash.table_file }
   if holds_table(target, source.bytes) { fail Clash.table_copy }
+  if are_one_output(options.out?.path(), target) { fail Clash.output }
 }
 
 // Saves or prints the list if it was asked for, and returns the exit code.
@@ -113,6 +128,8 @@ fn write_list(
   misses: [near_misses.NearMiss],
 ) -> u8 {
   target = options.strays else return 0
+
+  // A link may only lead to the picture or report now that it has been saved, so check again.
   {
     check_list_target(options, source, target.path())
     io.save_or_print(target.path(), add => add(strays.write(input, misses)))

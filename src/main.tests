@@ -1146,6 +1146,20 @@ test "the list never overwrites the table" with scenarios {
   })
 }
 
+test "the list never takes the place of the picture, old or new" with scenarios {
+  name = each("p.svg", "./p.svg")
+  earlier: Text? = each(none, "an earlier picture")
+  with_table(one_stray, () => {
+    if earlier is some(text) { write_file("p.svg", text) }
+    expect run_command("t.csv -o p.svg --strays {name}") == CommandResult {
+      exit_code: 2,
+      stderr: "nest: --strays goes to the same place as the picture or report\n",
+    }
+
+    expect read_file("p.svg") == earlier
+  })
+}
+
 test "a run that exits with 1 or 2 saves nothing" with scenarios {
   (options, exit_code) = each(
     ("t.csv -o p.svg --ignore Wards", 1),

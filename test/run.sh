@@ -53,6 +53,24 @@ for list in loop.csv town.csv/strays.csv .; do
   cmp town.svg out
 done
 
+# The list is never mixed into the picture, and never replaces it.
+expect_exit 2 "$PROGRAM" town.csv --strays out
+expect_exit 2 "$PROGRAM" town.csv --strays /dev/stdout
+expect_exit 2 "$PROGRAM" town.csv --strays - -o /dev/stdout
+test -z "$("$PROGRAM" town.csv --strays /dev/stdout 2> err)"
+expect_text err 'the same place'
+"$PROGRAM" town.csv --strays - -o /dev/null > /dev/null
+
+ln -s later.svg link.csv
+expect_exit 3 "$PROGRAM" town.csv -o later.svg --strays link.csv
+cmp town.svg later.svg
+expect_exit 2 "$PROGRAM" town.csv -o later.svg --strays link.csv
+
+expect_exit 3 "$PROGRAM" town.csv -o town.csv/town.svg --strays strays.csv
+expect_text strays.csv 'Near miss,District'
+"$PROGRAM" town.csv --strays strays.csv | cmp town.svg -
+"$PROGRAM" town.csv -o town.svg --strays /dev/stdout | cmp strays.csv -
+
 expect_exit 2 "$PROGRAM" missing
 expect_text err 'no such file or folder'
 
