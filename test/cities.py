@@ -1,6 +1,7 @@
 #!/usr/bin/env python3
 # Runs the built program, $PROGRAM, on a million segments whose wards and precincts are numbered by
-# city, with one annexation, and reads the picture back with a real XML parser.
+# city, with one annexation, and reads the picture and the list of strays back with real parsers.
+import csv
 import os
 import subprocess
 import xml.etree.ElementTree as ElementTree
@@ -19,7 +20,7 @@ with open("state.csv", "w", encoding="utf-8") as table:
             cells = (segment // 100, "", 0 if segment in ANNEXED else "")
         table.write(f"Road {segment},{','.join(map(str, cells))},{segment // 200}\n")
 
-options = ["--per", "Precinct=Ward", "--per", "Ward=City"]
+options = ["--per", "Precinct=Ward", "--per", "Ward=City", "--strays", "strays.csv"]
 run = subprocess.run([os.environ["PROGRAM"], "state.csv", *options], capture_output=True, check=True)
 picture = ElementTree.fromstring(run.stdout)
 
@@ -44,3 +45,9 @@ for expected in [
     *(f"Road {segment} (row {segment + 2})" for segment in ANNEXED),
 ]:
     assert expected in lines, expected
+
+with open("strays.csv", encoding="utf-8", newline="") as strays:
+    assert list(csv.reader(strays))[1:] == [
+        ["1", f"School {segment // 200}", str(segment + 2), f"Road {segment}", "City 0", "no City"]
+        for segment in ANNEXED
+    ]

@@ -47,6 +47,11 @@ def cpu_seconds(cells_of, count, options):
 
 # Eight times the table should take 8 times as long, where its square would take 64.
 for shape, cells_of in SHAPES.items():
-    for options in [["--text"], [], ["--per", "K1=K2", "--per", "K2=K3"]]:
+    for options in [
+        ["--text"],
+        [],
+        ["--per", "K1=K2", "--per", "K2=K3"],
+        ["--text", "--strays", "/dev/null"],
+    ]:
         small, large = (cpu_seconds(cells_of, count, options) for count in (SMALL, LARGE))
         assert large < 24 * small + 1, f"{shape} {options}: {small:.2f} s, then {large:.2f} s"
