@@ -113,33 +113,49 @@ table Clash  | message: Str {
   output     | "--strays goes to the same place as the picture or report"
 }
 
-// Fails with a Clash if the list would spoil something by going to this target.
-fn check_list_target(options: Options, source: Source, target: Path?) {
-  if is_source(options.file.path(), source.redirected, target) { fail Clash.table_file }
-  if holds_table(target, source.bytes) { fail Clash.table_copy }
-  if are_one_output(options.out?.path(), target) { fail Clash.output }
+type ListTarget =
+  | unwanted
+  | checked(Path?)        // none is standard output
+  | unwritable(io.Error)  // it couldn't be checked, which mustn't stop the picture or report
+
+// Fails with a Clash if the list would spoil something by going where --strays says.
+fn check_list_target(options: Options, source: Source) -> ListTarget {
+  given = options.strays else return :unwanted
+  target = given.path()
+  {
+    if is_source(options.file.path(), source.redirected, target) { fail Clash.table_file }
+    if holds_table(target, source.bytes) { fail Clash.table_copy }
+    if are_one_output(options.out?.path(), target) { fail Clash.output }
+  } catch io.Error(error) {
+    return :unwritable(error)
+  }
+
+  :checked(target)
+}
+
+fn report_unwritten_list(reason: Str) -> u8 {
+  report_error(3, "couldn't write the list of strays: {reason}")
 }
 
 // Saves or prints the list if it was asked for, and returns the exit code.
 fn write_list(
-  options: Options,
-  source: Source,
+  target: ListTarget,
+  out: Path?,
   input: segments.Table,
   misses: [near_misses.NearMiss],
 ) -> u8 {
-  target = options.strays else return 0
+  path = match target {
+    :unwanted => return 0
+    :unwritable(error) => return report_unwritten_list("{error}")
+    :checked(checked) => checked
+  }
 
-  // A link may only lead to the picture or report now that it has been saved, so check again.
   {
-    check_list_target(options, source, target.path())
-    io.save_or_print(target.path(), add => add(strays.write(input, misses)))
+    // A link may only lead to the picture or report now that it has been saved.
+    if are_one_output(out, path) { return report_unwritten_list(Clash.output.message) }
+    io.save_or_print(path, add => add(strays.write(input, misses)))
   } catch e {
-    reason: Text = match e {
-      Clash(clash) => clash.message
-      io.Error(error) => "{error}"
-    }
-
-    return report_error(3, "couldn't write the list of strays: {reason}")
+    return report_unwritten_list("{e}")
   }
 
   0
@@ -190,13 +206,8 @@ fn main() -> u8 {
     return report_error(2, "--out is the table itself, or a copy of it")
   }
 
-  if options.strays is some(target) {
-    check_list_target(options, source, target.path()) catch e {
-      match e {
-        Clash(clash) => return report_error(2, clash.message)
-        io.Error(_) => {}  // It's checked again before it's written, and this is reported then.
-      }
-    }
+  list_target = check_list_target(options, source) catch clash {
+    return report_error(2, clash.message)
   }
 
   for at in input.unheaded_columns {
@@ -218,10 +229,10 @@ fn main() -> u8 {
 
   // What's printed goes last, since a reader that stops early ends the program.
   if options.out is none {
-    list_code = write_list(options, source, input, misses)
+    list_code = write_list(list_target, none, input, misses)
     max(list_code, write_output(none, output))
   } else {
     output_code = write_output(options.out?.path(), output)
-    max(output_code, write_list(options, source, input, misses))
+    max(output_code, write_list(list_target, options.out?.path(), input, misses))
   }
 }
