@@ -24,10 +24,32 @@ pub fn Exception.stray_count(self) -> Int {
 
 // The segments that `stray_count` counts, part by part, and then those outside.
 pub fn Exception.strays(self) -> List<Size> {
+  claim every smaller: Kind {
+    every larger: Kind {
+      if is_true_of(@fault, smaller, @district, larger) {
+        every segment: Size {
+          result.has(segment)
+            == (is_in(smaller, segment, @district) and is_astray(@fault, larger, segment))
+        }
+      }
+    }
+  }
+
   match @fault {
     :split(parts, outside) => parts[1..].flat_map(part => part.segments) + outside
     :mostly_outside(parts, _) => parts.flat_map(part => part.segments)
     :unplaced(segments) => segments
+  }
+}
+
+// A segment of the district is known to lie apart from its main part, if it has one.
+spec fn is_astray(fault: Fault, larger: Kind, segment: Int) -> Bool {
+  match fault {
+    :split(parts, _) => parts.first() is some(main)
+      and not is_in(larger, segment, main.district)
+      and not is_unknown(larger, segment)
+    :mostly_outside(_, _) => not is_blank_at(larger, segment)
+    :unplaced(_) => true
   }
 }
 

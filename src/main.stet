@@ -179,6 +179,9 @@ fn warn_of_blanks(input: segments.Table) {
 }
 
 fn main() -> u8 {
+  // A run that exits with 1 or 2 saves nothing.
+  claim if result == 1 or result == 2 { io.save_or_print never called }
+
   options = cli.read<Options>("nest") catch e { return cli.report(e) }
   if options.strays is some(target) and target.path() is none and options.out is none {
     return report_error(2, "--strays - prints the list, so the picture or report needs --out")
