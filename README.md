@@ -6,6 +6,7 @@ It finds which kinds of district fit inside which, and draws the hierarchy as an
     stet build -o nest
     ./nest examples/riverton.csv -o riverton.svg
     ./nest examples/riverton.csv --text
+    ./nest examples/riverton.csv -o riverton.svg --strays strays.csv
     ./nest examples/riverton.csv --tolerance 1 --ignore "Water board" > stricter.svg
 
 ## The table
@@ -68,9 +69,27 @@ forgotten cells than that is taken as partial, so it can lose solid links until 
 `--text` writes a report instead. It lists every stray and blank segment, and also the local links
 and near misses that the picture leaves out because they follow from others.
 
+## The list of strays
+`--strays FILE` also saves the stray segments as UTF-8 CSV, to sort and tick off in a spreadsheet. It
+replaces what was in the file, so keep your ticks under another name. `--strays -` prints the list
+instead, and needs `--out`.
+
+    Near miss,District,Row,Address,Stray in,Main part
+    1,Precinct 101,4,Cedar St,Ward 2,Ward 1
+    1,Precinct 105,11,Fir St,no Ward,
+    Implied,Precinct 6,14,Mill Rd,City Avon,no City
+
+There's a line for each segment that the report lists under "Near misses", in the same order, so a
+segment can have several. `Stray in` is the larger district that it's in, and `Main part` is where the
+main part of its own district lies. That's empty if the district lies in no larger one.
+
+Cells read as in the report, so a spreadsheet may take an address that starts with "=" for a formula.
+There's no byte order mark, so if dashes or accents look wrong, import the file as UTF-8.
+
+## Exit codes and size
 The exit code is 0 for success, even with near misses or blanks, 1 for a table that can't be used or
-doesn't suit the options, 2 for a wrong command line or a file that can't be read, and 3 if the output
-can't be written. A million segments with 25 kinds take a few seconds and 500 MB if there are few
+doesn't suit the options, 2 for a wrong command line or a file that can't be read, and 3 if the picture,
+report or list can't be written. A million segments with 25 kinds take a few seconds and 500 MB if there are few
 exceptions. Every exception is shown, so scattered typos, mostly blank kinds or a high tolerance can
 take gigabytes.
 
@@ -100,9 +119,12 @@ take gigabytes.
   local one has at least one, and leaves out just the districts that are wholly outside.
 - If a near miss is in the report but not the picture, each of its exceptions is part of one that's
   drawn, and that one is local exactly when it is.
+- The segments picked for the list of strays are all those of an exception's district that are known
+  to lie apart from its main part, and no others. If it lies in no larger district, that's all of them.
 
 The proofs start from the cells that the CSV reader gives, and stop at what's found, before it's laid
-out or written. They rely on the claims of Stet's libraries, and don't rule out a panic.
+out or written. They rely on the claims of Stet's libraries, and don't rule out a panic. It's also
+proved that a run which ends with exit code 1 or 2 saves nothing.
 
 **Only tested:**
 - Reading: splitting the file into rows and cells, which tables are accepted, which rows repeat
@@ -116,8 +138,12 @@ out or written. They rely on the claims of Stet's libraries, and don't rule out 
 - That spaces and invisible characters can't make two districts look alike.
 - The layout, and that the picture and the report show what was found, including every blank. Pictures
   of random tables are read back from their shapes, and compared with that model.
+- That the list of strays has the report's lines, words and order, and how it's quoted. Lists of
+  random tables are compared with their reports.
+- That `--strays` leaves the picture and the report the same, and is refused if it leads to the same
+  file or pipe.
 
-**Checked on each run:** `--out` isn't the table's file, and doesn't hold the same bytes. It's proved
-that no file is written before both checks have passed, and the checks themselves are only tested. A
-pipe that changes the table hides where it came from, so `sort t.csv | nest - -o t.csv` does replace
-t.csv, as does the shell's own `> t.csv`.
+**Checked on each run:** neither `--out` nor `--strays` is the table's file, or holds the same bytes.
+It's proved that no file is written before both checks have passed for it, and the checks themselves
+are only tested. A pipe that changes the table hides where it came from, so
+`sort t.csv | nest - -o t.csv` does replace t.csv, as does the shell's own `> t.csv`.
