@@ -94,41 +94,49 @@ exceptions. Every exception is shown, so scattered typos, mostly blank kinds or 
 take gigabytes.
 
 ## How far it's checked
-**Proved,** for every table that's accepted:
+**Proved,** for every table that's accepted, with or without `--per`:
 - A cell that's empty or only whitespace becomes no district, and any other becomes the district
-  that it names. A kind is left out as blank only if all of its cells are, and is partial
-  exactly when the rule above says so.
-- With `--per`, a kind is also blank just where one of its ancestors is unknown, and those blanks count
-  in both of those rules. Two segments share a district exactly when they have the same name for it,
-  and the same district or none in every ancestor. So segments in different cities never share a ward.
-  All that follows holds with `--per` too.
-- The test for nesting says yes exactly when every smaller district lies within exactly one larger
-  district, with blanks counting as no district. A kind nests in a partial kind only if none of its
-  districts has a segment outside that kind.
+  that it names. With `--per`, it also counts as blank if its parent, or one further up, is unknown
+  on that segment.
+- A kind is left out as blank only if it's blank on every segment. It's partial exactly when it's
+  blank on more than one segment and on more than 5% of them.
+- With `--per`, two segments share a district exactly when they have the same name for it, and agree
+  on its parent and on each one further up. Two blanks agree. So segments in different cities never
+  share a ward.
+- One kind is found to nest in another exactly when each of its districts lies within exactly one
+  district of the other. If the larger kind is partial, none of them may have a segment outside it.
 - Every kind is in exactly one box. Two kinds share a box exactly when they nest in the same kinds
-  and the same kinds nest in them. Then each nests in the other, and without blanks that's enough.
+  and the same kinds nest in them. So they nest in each other, and two kinds without blanks that nest
+  in each other always share a box.
 - Every solid link holds, for each kind in the boxes at its two ends. None is implied by the others,
   unless its boxes nest both ways.
-- No nesting is lost or invented. One kind nests in another exactly when they share a box, or solid
-  links lead from the first to the second and no dashed link does.
-- Two boxes have a local link exactly when each kind in one nests locally in each kind in the other.
-  Then no smaller district crosses a boundary of the larger kind, its outer edge included. Every dotted
-  link is a local link, and one is left out only as described above.
+- No nesting is lost or invented. One kind nests in another exactly when they share a box, or when
+  solid links lead from the first to the second and no dashed link goes straight from the first to
+  the second.
+- Two boxes have a local link exactly when each kind in one nests in each kind in the other "where
+  there is one". Then no smaller district crosses a boundary of the larger kind, its outer edge
+  included. Every dotted link is a local link, and one is left out only as "The picture" describes.
 - A near miss compares one kind from the box at each end. Its exceptions are all the districts that
-  don't fit, and no others, and each is split, blank or outside in just the way that it says. A
-  local one has at least one, and leaves out just the districts that are wholly outside.
-- If a near miss is in the report but not the picture, each of its exceptions is part of one that's
-  drawn, and that one is local exactly when it is.
-- The segments picked for the list of strays are all those of an exception's district that are known
-  to lie apart from its main part, and no others. If it lies in no larger district, that's all of them.
+  don't fit, and no others, and each is split, blank or outside in just the way that it says. In a
+  local near miss, a district that's wholly outside is no exception, and at least one other is.
+- If a near miss is in the report but not the picture, a drawn one shows each of its splits, and each
+  of its districts that lies in no larger one. Both are local, or neither is. The drawn one may show
+  them as part of a larger district, and may take the other side of a split for the strays.
+- An exception's strays are exactly the segments of its district that are known to lie apart from
+  its main part, or all of them if the district lies in no larger one. Choosing the main part, and
+  writing the strays to the list or the report, are only tested.
 
-The proofs start from the cells that the CSV reader gives, and stop at what's found, before it's laid
-out or written. They rely on the claims of Stet's libraries, and don't rule out a panic. It's also
-proved that a run which ends with exit code 1 or 2 saves nothing.
+It's also proved that a run which ends with exit code 1 or 2 saves nothing.
+
+These rules go by the cells that are filled in. They pass over a segment where the smaller kind is
+blank, or where the larger kind's blank means "unknown", so a blank can hide a split. The proofs start
+from the cells that the CSV reader gives, and stop at what's found, before it's laid out or written.
+They rely on the claims of Stet's libraries, and don't rule out a panic.
 
 **Only tested:**
-- Reading: splitting the file into rows and cells, which tables are accepted, which rows repeat
-  the headings, which columns are kinds, and the tidying of spaces and accents in names.
+- Reading: splitting the file into rows and cells, which tables are accepted, which rows are left out
+  as empty or as repeated headings, which columns are kinds, and the tidying of spaces and accents in
+  names.
 - How `--per` is split and matched to headings, when it's refused, and the words that name a district
   with its parent's.
 - That every near miss is found, local or not, for each kind in a merged box too. Also the tolerance,
