@@ -1205,3 +1205,39 @@ test "whatever fails, the list is saved whole or not at all" with scenarios {
     check_all_or_nothing("t.csv --text --strays s.csv")
   })
 }
+
+test "a joined file whose columns are in a different order is refused" with scenarios {
+  input = """
+    Street,Precinct,Ward
+    Ash,1,N
+    Bay,2,N
+    Elm,3,S
+    Street,Ward,Precinct
+    Fir,S,3
+    Gum,S,4
+    """
+  with_table(input, () => {
+    expect run_command("t.csv --text") == CommandResult {
+      exit_code: 1,
+      stderr: "nest: row 5 has the headings in a different order\n",
+    }
+  })
+}
+
+test "headings in a different order are refused however they're written" with scenarios {
+  input = """
+    Street;Precinct;School zone;Note
+    Ash;1;N;x
+    Street;Precinct;School zone;Note
+    Bay;2;N;y
+    ;;;
+    \u{feff}"PRECINCT";"Note";"SchoolZone";"Street"
+    3;z;S;Elm
+    """
+  with_table(input, () => {
+    expect run_command("t.csv --text --ignore Note") == CommandResult {
+      exit_code: 1,
+      stderr: "nest: row 6 has the headings in a different order\n",
+    }
+  })
+}
