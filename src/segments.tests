@@ -1,4 +1,5 @@
 import printf
+import random
 import tasks
 
 test "districts are numbered as they appear, and segments keep their addresses and rows" {
@@ -155,6 +156,44 @@ test "a row that differs from the headings in any one cell is a segment" {
   var cells = copy joined_headings
   cells[at] = each("{cells[at]} 2", "{cells[at]}.", if cells[at].is_empty() { "x" } else { "" })
   expect joined(cells.join(","), ",").segments.map(segment => segment.row) == [2, 3, 4, 5, 6, 7]
+}
+
+// Why a table is refused, or none if it isn't.
+fn refusal(text: Str) -> Text? {
+  _ = parse(text) catch problem { return problem.message() }
+  none
+}
+
+test "joined files are read only if every cell stays under its own heading" (seed: Int) {
+  var rng = random.new(seed), text = "", first_mixed_row: Int? = none
+  separator = [",", ";", "\t", "|"][rng.below(4)]
+  headings = rng.sample(joined_headings + [""], rng.between(1, 4)) + ["Precinct"]
+  for file in 0..4 {
+    var order = copy headings
+    if file > 0 and rng.chance(0.4) { rng.shuffle(edit order) }
+    if order != headings and first_mixed_row is none { first_mixed_row = 2 * file + 1 }
+
+    written = order.map(heading => respellings(heading)[rng.below(9)].replace("\t", ""))
+    if rng.chance(0.5) { text.add("\u{feff}") }
+    text.add("{(if file == 0 { order } else { written }).join(separator)}\n")
+    text.add("{order.map(heading => "{heading} {file}").join(separator)}\n")
+  }
+
+  if first_mixed_row is some(row) {
+    expect refusal(text) == "row {row} has the headings in a different order"
+  } else {
+    for kind in parse(text).kinds {
+      expect kind.districts == List.filled_by(4, file => "{kind.name} {file}")
+    }
+  }
+}
+
+test "a row of headings' names is a segment unless it has each of them just once" {
+  words = ["Street", "Ward", "Zone", ""]
+  cells = [each("Street", "Ward", "Zone"), words[each(0..4)], words[each(0..4)]]
+  if cells.sorted() != ["Street", "Ward", "Zone"] {
+    expect parse("Street,Ward,Zone\nAsh,1,N\n{cells.join(",")}\n").segments.size == 2
+  }
 }
 
 test "a byte order mark before a quote is only forgiven in a repeated row of headings" {
