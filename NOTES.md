@@ -32,6 +32,8 @@
 15. The picture and the report are the same with or without `--strays`. So the list never replaces
     them, and is never mixed into them.
 16. A run that exits with 1 or 2 saves nothing.
+17. Files with the same headings and separator, joined at line breaks, read as one file with all their
+    segments, apart from row numbers.
 
 ## Other rules
 - A cell is blank if it's empty or only whitespace. "N/A", "-" and a zero-width space are names
@@ -63,6 +65,7 @@
   spacing or invisible characters.
 - A row repeats the headings only if every cell does, even in ignored columns, and "SchoolZone"
   repeats "School zone". Such a row is no segment, so it has no bearing on which kinds are partial.
+  Headings in another order are recognized in the same way, and a column with no heading has its place too.
 - Rows are numbered as a spreadsheet numbers them, counting those that are left out.
 - A segment where the smaller kind is blank prevents no nesting, even if that kind is partial.
 - Blanks that mean "unknown" can make two kinds nest in each other yet differ about a third. They

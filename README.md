@@ -22,7 +22,9 @@ other column is a kind of district. The output names the address columns. To cor
 "ST_HOUSE" are kinds, but "Post" and "Unit" are taken for part of the address, and need `--kind`.
 
 Files with the same columns can be joined end to end. A row in which every cell repeats its heading,
-apart from case, spacing and invisible characters, is left out with a warning on standard error.
+apart from case, spacing and invisible characters, is left out with a warning on standard error. A row
+that has all the headings in another order is refused. The limit is that a joined file with other
+headings can't be told from data, so check that they match.
 
 ### Names that start again
 If each city names its own wards, say so with `--per Ward=City`. City is then Ward's **parent**. The

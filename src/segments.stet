@@ -58,6 +58,7 @@ pub type Problem =
   | not_a_kind(Text)
   | two_parents(Text)
   | own_ancestor(Text)
+  | reordered_headings(row: Size)
   | wrong_cell_count(row: Size, found: Size, expected: Size)
 
 pub fn Problem.message(self) -> Text {
@@ -73,6 +74,7 @@ pub fn Problem.message(self) -> Text {
     :not_a_kind(heading) => "\"{heading}\" was given to --per, but isn't a kind of district"
     :two_parents(heading) => "--per gives \"{heading}\" two different parents"
     :own_ancestor(heading) => "--per makes \"{heading}\" its own ancestor"
+    :reordered_headings(row) => "row {row} has the headings in a different order"
     :wrong_cell_count(row, found, expected) => {
       "row {row} has {found.with_noun("cell", "cells")}, but the row of headings has {expected}"
     }
@@ -206,28 +208,29 @@ fn read_headings(edit reader: csv.Reader) -> List<Text> {
   headings
 }
 
-fn repeats_headings(cells: [Text], heading_keys: [Text]) -> Bool {
-  if cells.size != heading_keys.size { return false }
-  for at, cell in cells {
-    if names.starts_unlike(cell, heading_keys[at]) { return false }
-  }
+fn keys_of(cells: [Text]) -> List<Text> { cells.map(cell => names.loose_key(cell)) }
 
-  cells.map(cell => names.loose_key(cell)) == heading_keys
+// Whether a row has all the headings, in any order. Most are ruled out by their first cell.
+fn has_headings(cells: [Text], heading_keys: [Text]) -> Bool {
+  cells.size == heading_keys.size
+    and not heading_keys.all(key => names.starts_unlike(cells[0], key))
+    and cells.all(cell => heading_keys.has(names.loose_key(cell)))
+    and keys_of(cells).sorted() == heading_keys.sorted()
 }
 
 // The CSV reader refuses a quote that follows a byte order mark, except at the very start. If
-// joined files have any such, this gives their text without the marks that begin repeated headings.
+// joined files have any such, this gives their text without the marks that begin rows of headings.
 fn without_later_marks(text: Str, separator: csv.Separator) -> Text? {
   if not text.contains("\n\u{feff}\"") { return none }
 
   var first = csv.reader(text, separator), joined = ""
-  heading_keys = read_headings(edit first).map(heading => names.loose_key(heading))
+  heading_keys = keys_of(read_headings(edit first))
   for at, file in text.split_text("\n\u{feff}") {
     if at > 0 {
       // If the row can't be read, it's reported later, with its line in the whole table.
       var reader = csv.reader(file, separator)
-      is_repeat = (reader.next() catch _ { false }) and repeats_headings(reader.row, heading_keys)
-      joined.add(if is_repeat { "\n" } else { "\n\u{feff}" })
+      is_headings = (reader.next() catch _ { false }) and has_headings(reader.row, heading_keys)
+      joined.add(if is_headings { "\n" } else { "\n\u{feff}" })
     }
 
     joined.add(file)
@@ -315,7 +318,7 @@ pub fn parse(bytes: [u8], choices: [columns.Choice] = []) -> Table {
   unmarked = without_later_marks(text, separator)
   var reader = csv.reader(unmarked else text, separator)
   headings = read_headings(edit reader)
-  heading_keys = headings.map(heading => names.loose_key(heading))
+  heading_keys = keys_of(headings)
   check_choices(choices, headings)
 
   var kind_columns = List<KindColumn>(), address_columns = List<AddressColumn>()
@@ -338,7 +341,8 @@ pub fn parse(bytes: [u8], choices: [columns.Choice] = []) -> Table {
       fail Problem.wrong_cell_count(reader.row_number, reader.row.size, headings.size)
     }
 
-    if repeats_headings(reader.row, heading_keys) {
+    if has_headings(reader.row, heading_keys) {
+      if keys_of(reader.row) != heading_keys { fail Problem.reordered_headings(reader.row_number) }
       repeated_heading_rows.push(reader.row_number)
       continue
     }
