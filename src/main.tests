@@ -1241,3 +1241,63 @@ test "headings in a different order are refused however they're written" with sc
     }
   })
 }
+
+test "commas in the headings don't split a table that has semicolons" with scenarios {
+  input = """
+    Street, side;Precinct, 2022;Ward, 2022
+    Ash, odd;Avon, 1;Avon, North
+    Bay, odd;Avon, 2;Avon, North
+    Elm, even;Avon, 3;Avon, South
+    Fir, even;Avon, 4;Avon, South
+    """
+  expected = """
+    Address columns
+      Street, side
+
+    Kinds of district
+      Precinct, 2022: 4 districts
+      Ward, 2022: 2 districts
+
+    Equivalent kinds
+      none
+
+    Solid links
+      Precinct, 2022 nests in Ward, 2022
+
+    Near misses
+      none
+
+    Blank assignments
+      none
+
+    """
+  with_table(input, () => {
+    expect run_command("t.csv --text") == CommandResult { stdout: expected }
+
+    two_kinds = "Precinct, 2022;Ward, 2022\nAvon, 1;Avon, North\nAvon, 2;Avon, North\n"
+    expect run_command("- --text", input: two_kinds).stdout
+      .contains("Solid links\n  Precinct, 2022 nests in Ward, 2022\n\n")
+  })
+}
+
+// Runs the tool on a table, and expects just this line in its list of strays.
+fn expect_one_stray(input: Str, line: Str) {
+  with_table(input, () => {
+    result = run_command("t.csv -o p.svg --strays -")
+    expect (result.exit_code, result.stdout) == (0, "{list_headings}{line}\n")
+  })
+}
+
+test "a first line of whitespace doesn't hide a table's bars" with scenarios {
+  input = """
+    Street|Precinct|Ward, 2022
+    Ash|101|1
+    Bay|101|1
+    Oak|101|2
+    Elm|102|2
+    Fir|102|2
+    Gum|103|1
+    Ivy|103|1
+    """
+  expect_one_stray(" \n{input}", `1,Precinct 101,5,Oak,"Ward, 2022 2","Ward, 2022 1"`)
+}
