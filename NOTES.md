@@ -34,6 +34,7 @@
 16. A run that exits with 1 or 2 saves nothing.
 17. Files with the same headings and separator, joined at line breaks, read as one file with all their
     segments, apart from row numbers.
+18. Empty rows change nothing but row numbers.
 
 ## Other rules
 - A cell is blank if it's empty or only whitespace. "N/A", "-" and a zero-width space are names
@@ -61,6 +62,8 @@
   So is one that's only filled in where its parent is unknown.
 - Empty rows are skipped. So are columns with no heading, with a warning on standard error if they
   have anything in them. `--ignore ""` silences it.
+- A separator doesn't fit if it would leave a quote in the middle of a cell. If none fits, the guess
+  passes over empty rows and repeated headings too, since rules 17 and 18 hold for every table.
 - A row with too few or too many cells is refused, as are two headings that differ only in case,
   spacing or invisible characters.
 - A row repeats the headings only if every cell does, even in ignored columns, and "SchoolZone"

@@ -16,6 +16,11 @@ It's a UTF-8 CSV file, or `-` for standard input. Semicolons, tabs or bars may r
     Alder St,1,99,101,1,Adams
     Alder St,101,199,101,1,Brook
 
+The separator is the first of tab, semicolon, bar and comma that splits the headings into two or more
+cells, and the next row into as many. One inside a quoted cell splits nothing. Empty rows are skipped,
+including those of only whitespace, and so are repeated headings. If none fits, the separator is guessed
+from the first 20 rows, and a row with too few or too many cells is then refused.
+
 Columns with headings such as Street, From, To, Side or Segment ID make up the address, and every
 other column is a kind of district. The output names the address columns. To correct that guess, use
 `--kind COLUMN`, `--address COLUMN` or `--ignore COLUMN`, as often as you need. "House" and
@@ -136,9 +141,9 @@ from the cells that the CSV reader gives, and stop at what's found, before it's 
 They rely on the claims of Stet's libraries, and don't rule out a panic.
 
 **Only tested:**
-- Reading: splitting the file into rows and cells, which tables are accepted, which rows are left out
-  as empty or as repeated headings, which columns are kinds, and the tidying of spaces and accents in
-  names.
+- Reading: choosing the separator, splitting the file into rows and cells, which tables are accepted,
+  which rows are left out as empty or as repeated headings, which columns are kinds, and the tidying of
+  spaces and accents in names.
 - How `--per` is split and matched to headings, when it's refused, and the words that name a district
   with its parent's.
 - That every near miss is found, local or not, for each kind in a merged box too. Also the tolerance,

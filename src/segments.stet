@@ -2,6 +2,7 @@
 import csv
 import unicode
 import ./columns
+import ./csv_rows
 import ./names
 
 // A kind with more blanks than this, and more than one, is taken to cover only part of the map.
@@ -185,12 +186,12 @@ fn address_of(cells: [Text], address_columns: [AddressColumn]) -> Text {
   address
 }
 
-// Moves to the next row that has anything in it, since spreadsheets save empty rows as ",,,".
+// Moves to the next row that has anything in it.
 fn next_row(edit reader: csv.Reader) -> Bool {
   loop {
     has_row = reader.next() catch e { fail Problem.not_csv("{e}") }
     if not has_row { return false }
-    if reader.row.any(cell => not is_blank(cell)) { return true }
+    if not csv_rows.is_empty(reader.row) { return true }
   }
 }
 
@@ -208,28 +209,19 @@ fn read_headings(edit reader: csv.Reader) -> List<Text> {
   headings
 }
 
-fn keys_of(cells: [Text]) -> List<Text> { cells.map(cell => names.loose_key(cell)) }
-
-// Whether a row has all the headings, in any order. Most are ruled out by their first cell.
-fn has_headings(cells: [Text], heading_keys: [Text]) -> Bool {
-  cells.size == heading_keys.size
-    and not heading_keys.all(key => names.starts_unlike(cells[0], key))
-    and cells.all(cell => heading_keys.has(names.loose_key(cell)))
-    and keys_of(cells).sorted() == heading_keys.sorted()
-}
-
 // The CSV reader refuses a quote that follows a byte order mark, except at the very start. If
 // joined files have any such, this gives their text without the marks that begin rows of headings.
 fn without_later_marks(text: Str, separator: csv.Separator) -> Text? {
   if not text.contains("\n\u{feff}\"") { return none }
 
   var first = csv.reader(text, separator), joined = ""
-  heading_keys = keys_of(read_headings(edit first))
+  heading_keys = csv_rows.keys_of(read_headings(edit first))
   for at, file in text.split_text("\n\u{feff}") {
     if at > 0 {
       // If the row can't be read, it's reported later, with its line in the whole table.
       var reader = csv.reader(file, separator)
-      is_headings = (reader.next() catch _ { false }) and has_headings(reader.row, heading_keys)
+      is_headings =
+        (reader.next() catch _ { false }) and csv_rows.has_headings(reader.row, heading_keys)
       joined.add(if is_headings { "\n" } else { "\n\u{feff}" })
     }
 
@@ -314,11 +306,11 @@ pub fn parse(bytes: [u8], choices: [columns.Choice] = []) -> Table {
   }
 
   text = bytes.utf8() else fail Problem.not_utf8
-  separator = csv.guess_separator(text)
+  separator = csv_rows.separator_of(text)
   unmarked = without_later_marks(text, separator)
   var reader = csv.reader(unmarked else text, separator)
   headings = read_headings(edit reader)
-  heading_keys = keys_of(headings)
+  heading_keys = csv_rows.keys_of(headings)
   check_choices(choices, headings)
 
   var kind_columns = List<KindColumn>(), address_columns = List<AddressColumn>()
@@ -341,8 +333,11 @@ pub fn parse(bytes: [u8], choices: [columns.Choice] = []) -> Table {
       fail Problem.wrong_cell_count(reader.row_number, reader.row.size, headings.size)
     }
 
-    if has_headings(reader.row, heading_keys) {
-      if keys_of(reader.row) != heading_keys { fail Problem.reordered_headings(reader.row_number) }
+    if csv_rows.has_headings(reader.row, heading_keys) {
+      if csv_rows.keys_of(reader.row) != heading_keys {
+        fail Problem.reordered_headings(reader.row_number)
+      }
+
       repeated_heading_rows.push(reader.row_number)
       continue
     }

@@ -1,0 +1,98 @@
+// Tells which of the table's rows are empty or hold its headings, and what separates their cells.
+import csv
+import ./names
+
+// The first of these that fits is used.
+const separators: List<csv.Separator> = ['\t', ';', '|', ',']
+
+// How many rows csv.guess_separator looks at.
+const guess_row_count = 20
+
+pub fn keys_of(cells: [Text]) -> List<Text> { cells.map(cell => names.loose_key(cell)) }
+
+// Spreadsheets save an empty row as ",,,".
+pub fn is_empty(cells: [Text]) -> Bool {
+  cells.all(cell => cell.chars.all(char => char.is_space()))
+}
+
+// Whether a row has all the headings, in any order. Most are ruled out by their first cell.
+pub fn has_headings(cells: [Text], heading_keys: [Text]) -> Bool {
+  cells.size == heading_keys.size
+    and not heading_keys.all(key => names.starts_unlike(cells[0], key))
+    and cells.all(cell => heading_keys.has(names.loose_key(cell)))
+    and keys_of(cells).sorted() == heading_keys.sorted()
+}
+
+// Gives each row's text with its line break, whatever the separator is.
+type RowTexts { rest: Str }
+
+RowTexts is Iterator {
+  fn next(edit self) -> Str? {
+    if @rest.is_empty() { return none }
+
+    var end = @rest.size, is_quoted = false
+    for at, byte in @rest.bytes {
+      if byte == '"' { is_quoted = not is_quoted }
+      if byte == '\n' and not is_quoted {
+        end = at + 1
+        break
+      }
+    }
+
+    row = @rest[..end]
+    @rest = @rest[end..]
+    row
+  }
+}
+
+// One row's cells, or none if it isn't valid with this separator.
+fn cells_of(row: Str, separator: csv.Separator) -> List<Text>? {
+  var reader = csv.reader(row, separator)
+  _ = reader.next() catch _ { return none }
+  reader.row
+}
+
+fn is_empty_with(row: Str, separator: csv.Separator) -> Bool {
+  cells_of(row, separator) is some(cells) and is_empty(cells)
+}
+
+fn repeats_with(row: Str, headings: Str, separator: csv.Separator) -> Bool {
+  cells_of(row, separator) is some(cells)
+    and cells_of(headings, separator) is some(heading_cells)
+    and keys_of(cells) == keys_of(heading_cells)
+}
+
+fn cell_count(row: Str, separator: csv.Separator) -> Size { cells_of(row, separator)?.size else 0 }
+
+// The first few rows, less those that any possible separator would make empty or repeated headings.
+fn first_rows(text: Str, headings: Str, possible: [csv.Separator], count: Size) -> List<Str> {
+  var found = List<Str>()
+  for row in (RowTexts { rest: text }) {
+    is_left_out = possible.any(separator => {
+      is_empty_with(row, separator)
+        or (found.has(headings) and repeats_with(row, headings, separator))
+    })
+
+    if not is_left_out { found.push(row) }
+    if found.size == count { break }
+  }
+
+  found
+}
+
+// Goes by the headings and the segments alone, so that empty rows and joins make no difference.
+pub fn separator_of(text: Str) -> csv.Separator {
+  headings = RowTexts { rest: text }.first_where(row => {
+    not separators.any(separator => is_empty_with(row, separator))
+  }) else ""
+
+  splitting = separators.filter(separator => cell_count(headings, separator) >= 2)
+  possible = splitting + [',']  // A table with one column has no separator to go by.
+  if first_rows(text, headings, possible, 2) is [_, next] {
+    for separator in splitting {
+      if cell_count(next, separator) == cell_count(headings, separator) { return separator }
+    }
+  }
+
+  csv.guess_separator(first_rows(text, headings, possible, guess_row_count).join(""))
+}
