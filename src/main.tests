@@ -1301,3 +1301,13 @@ test "a first line of whitespace doesn't hide a table's bars" with scenarios {
     """
   expect_one_stray(" \n{input}", `1,Precinct 101,5,Oak,"Ward, 2022 2","Ward, 2022 1"`)
 }
+
+test "joining files that begin with a byte order mark and an empty row adds no segment"
+    with scenarios {
+  files = [
+    "\u{feff},,\nPrecinct,Street,Ward\n101,Ash,1\n101,Bay,1\n",
+    "\u{feff},,\nPrecinct,Street,Ward\n102,Elm,2\n102,Fir,2\n",
+    "\u{feff}\r\nPrecinct,Street,Ward\r\n103,Gum,1\r\n103,Ivy,1\r\n101,Oak,2\r\n",
+  ]
+  expect_one_stray(files[0] + files[1] + files[2], "1,Precinct 101,13,Oak,Ward 2,Ward 1")
+}
