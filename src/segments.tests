@@ -236,12 +236,20 @@ fn empty_row(edit rng: random.Rng, separator: Str) -> Text {
   List.filled_by(rng.between(2, 4), _ => ["", "", " ", "\t", "\"\""][rng.below(5)]).join(separator)
 }
 
-// A file with these rows, and empty ones anywhere among them. Also gives each row's number.
+fn mark_or_not(edit rng: random.Rng) -> Text {
+  if rng.chance(0.3) { "\u{feff}" } else { "" }
+}
+
+// A file with these rows, and empty ones anywhere among them. Also gives each row's number. A byte
+// order mark may begin any row that could have begun a file: an empty one, or the headings.
 fn with_empty_rows(edit rng: random.Rng, lines: [Text], separator: Str) -> (Text, List<Size>) {
   var rows = List<Text>(), numbers = List<Size>()
-  for line in lines {
-    while rng.chance(0.4) { rows.push(empty_row(edit rng, separator)) }
-    rows.push(line)
+  for at, line in lines {
+    while rng.chance(0.4) {
+      rows.push(mark_or_not(edit rng) + empty_row(edit rng, separator))
+    }
+
+    rows.push(if at == 0 { mark_or_not(edit rng) + line } else { line })
     numbers.push(rows.size)
   }
 
@@ -335,4 +343,13 @@ test "if no separator fits the first two rows, it's guessed from the others" {
   expect parse("Street|Precinct|Ward\nOak|1\nElm|2|A\n") fails :wrong_cell_count(2, 2, 3)
   expect parse("Street index\nStreet;Ward\nOak;1\n") fails :wrong_cell_count(2, 2, 1)
   expect parse("Street;Ward\n") fails :no_segments
+}
+
+test "a byte order mark in a segment is kept, even where its cell looks like rows of a file" {
+  inner = each("", ",", "\"\"", "\"\",\"\"", "Ward,Zone")
+  name = "1\n\u{feff}{inner}\n2"
+  text = "Ward,Zone\n\"{name.replace("\"", "\"\"")}\",N\n\u{feff}\"\"\n\u{feff},S\n,\u{feff}\n"
+  found = parse(text)
+  expect found.kinds.map(kind => kind.districts) == [[name, "\u{feff}"], ["N", "S", "\u{feff}"]]
+  expect parse("Ward\n\"1\n\u{feff}\"\"\n2\"\n").kinds[0].districts == ["1\n\u{feff}\"\n2"]
 }
