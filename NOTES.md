@@ -62,6 +62,8 @@
   So is one that's only filled in where its parent is unknown.
 - Empty rows are skipped. So are columns with no heading, with a warning on standard error if they
   have anything in them. `--ignore ""` silences it.
+- A byte order mark is no part of a heading that it begins, even after empty rows. In a segment, it's
+  part of the name or the address.
 - A separator doesn't fit if it would leave a quote in the middle of a cell. If none fits, the guess
   passes over empty rows and repeated headings too, since rules 17 and 18 hold for every table.
 - A row with too few or too many cells is refused, as are two headings that differ only in case,

@@ -26,7 +26,8 @@ other column is a kind of district. The output names the address columns. To cor
 `--kind COLUMN`, `--address COLUMN` or `--ignore COLUMN`, as often as you need. "House" and
 "ST_HOUSE" are kinds, but "Post" and "Unit" are taken for part of the address, and need `--kind`.
 
-Files with the same columns can be joined end to end. A row in which every cell repeats its heading,
+Files with the same headings and separator can be joined end to end. A row that's empty apart from a byte
+order mark at its start is skipped like any empty row. A row in which every cell repeats its heading,
 apart from case, spacing and invisible characters, is left out with a warning on standard error. A row
 that has all the headings in another order is refused. The limit is that a joined file with other
 headings can't be told from data, so check that they match.

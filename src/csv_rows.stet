@@ -1,6 +1,9 @@
 // Tells which of the table's rows are empty or hold its headings, and what separates their cells.
 import csv
+import unicode
 import ./names
+
+const mark = "\u{feff}"
 
 // The first of these that fits is used.
 const separators: List<csv.Separator> = ['\t', ';', '|', ',']
@@ -10,9 +13,22 @@ const guess_row_count = 20
 
 pub fn keys_of(cells: [Text]) -> List<Text> { cells.map(cell => names.loose_key(cell)) }
 
-// Spreadsheets save an empty row as ",,,".
+// Drops byte order marks from the start. Each of the files that were joined may begin with one.
+pub fn without_marks(text: Str) -> Str {
+  var rest = text
+  while rest.strip_prefix(mark) is some(after) { rest = after }
+  rest
+}
+
+// Spreadsheets save an empty row as ",,,", after a byte order mark if it's the first.
 pub fn is_empty(cells: [Text]) -> Bool {
-  cells.all(cell => cell.chars.all(char => char.is_space()))
+  for at, cell in cells {
+    if not unicode.trim(if at == 0 { without_marks(cell) } else { cell }).is_empty() {
+      return false
+    }
+  }
+
+  true
 }
 
 // Whether a row has all the headings, in any order. Most are ruled out by their first cell.
@@ -95,4 +111,24 @@ pub fn separator_of(text: Str) -> csv.Separator {
   }
 
   csv.guess_separator(first_rows(text, headings, possible, guess_row_count).join(""))
+}
+
+// The CSV reader refuses a quote that follows a byte order mark, except at the very start. If
+// joined files have any such, this gives their text without the marks that begin empty rows or
+// headings.
+pub fn without_later_marks(text: Str, separator: csv.Separator) -> Text? {
+  if not text.contains("\n{mark}\"") { return none }
+
+  // A row that can't be read is reported later, with its line in the whole table.
+  headings = RowTexts { rest: text }.first_where(row => not is_empty_with(row, separator)) else ""
+  heading_keys = keys_of(cells_of(headings, separator) else [])
+  var unmarked = ""
+  for row in (RowTexts { rest: text }) {
+    begins_file = row.starts_with(mark)
+      and cells_of(row, separator) is some(cells)
+      and (is_empty(cells) or has_headings(cells, heading_keys))
+    unmarked.add(if begins_file { without_marks(row) } else { row })
+  }
+
+  unmarked
 }

@@ -198,7 +198,7 @@ fn next_row(edit reader: csv.Reader) -> Bool {
 fn read_headings(edit reader: csv.Reader) -> List<Text> {
   if not next_row(edit reader) { fail Problem.no_segments }
 
-  headings = reader.row.map(cell => tidy(cell))
+  headings = reader.row.map(cell => tidy(csv_rows.without_marks(cell)))
   var seen = Set<Text>()
   for heading in headings {
     if not heading.is_empty() and not seen.add(unicode.name_key(names.appearance(heading))) {
@@ -207,28 +207,6 @@ fn read_headings(edit reader: csv.Reader) -> List<Text> {
   }
 
   headings
-}
-
-// The CSV reader refuses a quote that follows a byte order mark, except at the very start. If
-// joined files have any such, this gives their text without the marks that begin rows of headings.
-fn without_later_marks(text: Str, separator: csv.Separator) -> Text? {
-  if not text.contains("\n\u{feff}\"") { return none }
-
-  var first = csv.reader(text, separator), joined = ""
-  heading_keys = csv_rows.keys_of(read_headings(edit first))
-  for at, file in text.split_text("\n\u{feff}") {
-    if at > 0 {
-      // If the row can't be read, it's reported later, with its line in the whole table.
-      var reader = csv.reader(file, separator)
-      is_headings =
-        (reader.next() catch _ { false }) and csv_rows.has_headings(reader.row, heading_keys)
-      joined.add(if is_headings { "\n" } else { "\n\u{feff}" })
-    }
-
-    joined.add(file)
-  }
-
-  joined
 }
 
 fn check_choices(choices: [columns.Choice], headings: [Text]) {
@@ -307,7 +285,7 @@ pub fn parse(bytes: [u8], choices: [columns.Choice] = []) -> Table {
 
   text = bytes.utf8() else fail Problem.not_utf8
   separator = csv_rows.separator_of(text)
-  unmarked = without_later_marks(text, separator)
+  unmarked = csv_rows.without_later_marks(text, separator)
   var reader = csv.reader(unmarked else text, separator)
   headings = read_headings(edit reader)
   heading_keys = csv_rows.keys_of(headings)
