@@ -1311,3 +1311,30 @@ test "joining files that begin with a byte order mark and an empty row adds no s
   ]
   expect_one_stray(files[0] + files[1] + files[2], "1,Precinct 101,13,Oak,Ward 2,Ward 1")
 }
+
+// A table whose segments all have these address cells after their street, and where Oak strays.
+fn with_address(headings: Str, cells: Str) -> Text {
+  """
+    Street,{headings},Precinct,Ward
+    Ash,{cells},101,1
+    Bay,{cells},101,1
+    Oak,{cells},101,2
+    Elm,{cells},102,2
+    Fir,{cells},102,2
+    Gum,{cells},103,1
+    Ivy,{cells},103,1
+    """
+}
+
+test "numbers that aren't the ends of one range get no dash" with scenarios {
+  input = with_address("From left,From right,To left,To right", "101,102,199,198")
+  expect_one_stray(input, "1,Precinct 101,4,Oak 101 102 199 198,Ward 2,Ward 1")
+}
+
+test "each range keeps its dash, and the number before it gets none" with scenarios {
+  input = with_address(
+    "Segment ID,Low end,High end,FromRight,ToRight,Odd|Even",
+    "17,101,199,102,198,both",
+  )
+  expect_one_stray(input, "1,Precinct 101,4,Oak 17 101–199 102–198 both,Ward 2,Ward 1")
+}
