@@ -35,6 +35,7 @@
 17. Files with the same headings and separator, joined at line breaks, read as one file with all their
     segments, apart from row numbers.
 18. Empty rows change nothing but row numbers.
+19. A dash that's added to an address joins the two ends of one range.
 
 ## Other rules
 - A cell is blank if it's empty or only whitespace. "N/A", "-" and a zero-width space are names
@@ -71,6 +72,9 @@
 - A row repeats the headings only if every cell does, even in ignored columns, and "SchoolZone"
   repeats "School zone". Such a row is no segment, so it has no bearing on which kinds are partial.
   Headings in another order are recognized in the same way, and a column with no heading has its place too.
+- The headings of a range's ends have their words in the same order, and differ in just one. A number
+  counts as a word, so "From 2" and "To 1" get no dash. Columns that aren't part of the address may lie
+  between them.
 - Rows are numbered as a spreadsheet numbers them, counting those that are left out.
 - A segment where the smaller kind is blank prevents no nesting, even if that kind is partial.
 - Blanks that mean "unknown" can make two kinds nest in each other yet differ about a third. They

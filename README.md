@@ -26,6 +26,10 @@ other column is a kind of district. The output names the address columns. To cor
 `--kind COLUMN`, `--address COLUMN` or `--ignore COLUMN`, as often as you need. "House" and
 "ST_HOUSE" are kinds, but "Post" and "Unit" are taken for part of the address, and need `--kind`.
 
+An address's cells are joined by spaces. A number gets a dash after it instead, as in "Alder St 1–99",
+if the next cell's heading has the same words, except for to, high, hi, end, last or max in place of
+from, low, lo, start, first or min. So `From left,To left` and `LOW_NUM,HIGH_NUM` are ranges.
+
 Files with the same headings and separator can be joined end to end. A row that's empty apart from a byte
 order mark at its start is skipped like any empty row. A row in which every cell repeats its heading,
 apart from case, spacing and invisible characters, is left out with a warning on standard error. A row
@@ -145,6 +149,7 @@ They rely on the claims of Stet's libraries, and don't rule out a panic.
 - Reading: choosing the separator, splitting the file into rows and cells, which tables are accepted,
   which rows are left out as empty or as repeated headings, which columns are kinds, and the tidying of
   spaces and accents in names.
+- That a dash in an address joins the two ends of one range.
 - How `--per` is split and matched to headings, when it's refused, and the words that name a district
   with its parent's.
 - That every near miss is found, local or not, for each kind in a merged box too. Also the tolerance,

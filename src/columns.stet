@@ -6,21 +6,26 @@ pub type Role = kind | address | ignored
 // The user's own choice for a column, which replaces the guess.
 pub data Choice { heading: Text, role: Role }
 
+const range_start_words: List<Text> = ["from", "low", "lo", "start", "first", "min"]
 const range_end_words: List<Text> = ["to", "high", "hi", "end", "last", "max"]
 
 const other_address_words: List<Text> = [
   "street", "st", "road", "name", "prefix", "suffix", "type", "direction", "dir", "pre", "post",
   "segment", "seg", "id", "address", "addr", "range", "house", "number", "num", "no", "unit", "apt",
-  "from", "low", "lo", "start", "first", "min", "side", "parity", "odd", "even", "left", "right",
+  "side", "parity", "odd", "even", "left", "right",
 ]
 
-// Splits a heading such as "FromAddr" or "from_addr" into its words, in lower case.
+const address_words = range_start_words + range_end_words + other_address_words
+
+// Splits a heading such as "FromAddr2" or "from_addr_2" into its words and numbers, in lower case.
 fn words_of(heading: Str) -> List<Text> {
-  var spaced = "", follows_lower_case = false
+  var spaced = "", previous: Char = ' '
   for char in heading.chars {
-    if follows_lower_case and unicode.is_upper(char) { spaced.push(' ') }
-    spaced.push_char(if unicode.is_letter(char) { char } else { ' ' })
-    follows_lower_case = unicode.is_lower(char)
+    starts_word = (unicode.is_lower(previous) and unicode.is_upper(char))
+      or unicode.is_digit(previous) != unicode.is_digit(char)
+    if starts_word { spaced.push(' ') }
+    spaced.push_char(if unicode.is_letter(char) or unicode.is_digit(char) { char } else { ' ' })
+    previous = char
   }
 
   unicode.words(spaced).map(word => unicode.lower(word))
@@ -30,9 +35,8 @@ fn words_of(heading: Str) -> List<Text> {
 fn guess_role(heading: Str) -> Role {
   if heading.is_empty() { return :ignored }
 
-  words = words_of(heading)
-  is_address = not words.is_empty()
-    and words.all(word => range_end_words.has(word) or other_address_words.has(word))
+  words = words_of(heading).filter(word => not word.chars.all(char => unicode.is_digit(char)))
+  is_address = not words.is_empty() and words.all(word => address_words.has(word))
 
   // "House number" is part of an address, but "House" or "St House" alone is the state house.
   if is_address and words != ["house"] and words != ["st", "house"] { :address } else { :kind }
@@ -49,8 +53,14 @@ pub fn role_of(heading: Str, choices: [Choice]) -> Role {
   choices.first_where(choice => choice.names(heading))?.role else guess_role(heading)
 }
 
-// Whether an address column holds the high end of a range, as "To" does.
-pub fn ends_range(heading: Str) -> Bool { words_of(heading).any(word => range_end_words.has(word)) }
+// Whether two columns hold the low and high ends of one range, as "From left" and "To left" do.
+pub fn are_range(first: Str, second: Str) -> Bool {
+  (low, high) = (words_of(first), words_of(second))
+  if low.size != high.size { return false }
+
+  differing = List<Size>.filled_by(low.size, at => at).filter(at => low[at] != high[at])
+  differing is [at] and range_start_words.has(low[at]) and range_end_words.has(high[at])
+}
 
 test "the usual address headings are recognized" {
   heading = each("street", "Street Name", "FromAddr", "HIGH_NUM", "Odd/Even", "House number", "ID")
@@ -64,7 +74,7 @@ test "any other heading is a kind of district" {
 
 test "of the headings made of address words, just the state house's are kinds, however written" {
   gap = each(" ", "_", "-", ". ", "")
-  words = (range_end_words + other_address_words).map(word => word[..1].upper_ascii() + word[1..])
+  words = address_words.map(word => word[..1].upper_ascii() + word[1..])
   var headings = copy words
   for first in words {
     for second in words { headings.push("{first}{gap}{second}") }
@@ -78,5 +88,5 @@ test "of the headings made of address words, just the state house's are kinds, h
   }
 }
 
-expect guess_role("") == :ignored
-expect ends_range("ToAddr") and not ends_range("From")
+expect guess_role("") == :ignored and guess_role("Address2") == :address
+expect are_range("FromAddr", "ToAddr") and not are_range("To", "From")

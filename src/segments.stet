@@ -146,6 +146,7 @@ type KindColumn { at: Size, numbers: Map<Text, Size> = Map(), district_of: List<
     any assigned in @district_of { assigned is some(district) and district == number }
   }
 
+// `ends_range` is whether it ends a range that the address column before it starts.
 type AddressColumn { at: Size, ends_range: Bool }
 
 fn KindColumn.add(edit self, cell: Str) {
@@ -295,8 +296,11 @@ pub fn parse(bytes: [u8], choices: [columns.Choice] = []) -> Table {
   for at, heading in headings {
     match columns.role_of(heading, choices) {
       :kind => kind_columns.push(KindColumn { at })
-      :address =>
-        address_columns.push(AddressColumn { at, ends_range: columns.ends_range(heading) })
+      :address => {
+        ends_range =
+          address_columns.last() is some(before) and columns.are_range(headings[before.at], heading)
+        address_columns.push(AddressColumn { at, ends_range })
+      }
       :ignored => {}
     }
   }
