@@ -1338,3 +1338,40 @@ test "each range keeps its dash, and the number before it gets none" with scenar
   )
   expect_one_stray(input, "1,Precinct 101,4,Oak 17 101–199 102–198 both,Ward 2,Ward 1")
 }
+
+test "a wrapped heading reads as one line, and options name it as it looks" with scenarios {
+  input = """
+    Street,"School \r
+    zone",City,Water\u{a0}board\r
+    Ash,1,Avon,W\r
+    Bay,2,Avon,W\r
+    Elm,1,Corry,W\r
+    Fir,2,Corry,W\r
+
+    """
+  expected = """
+    Address columns
+      Street
+
+    Kinds of district
+      School zone: 4 districts, per City
+      City: 2 districts
+
+    Equivalent kinds
+      none
+
+    Solid links
+      School zone nests in City
+
+    Near misses
+      none
+
+    Blank assignments
+      none
+
+    """
+  with_table(input, () => {
+    expect run_command(`t.csv --text --per "School zone=City" --ignore "Water board"`)
+      == CommandResult { stdout: expected }
+  })
+}
