@@ -1375,3 +1375,70 @@ test "a wrapped heading reads as one line, and options name it as it looks" with
       == CommandResult { stdout: expected }
   })
 }
+
+// Oak strays, and Bay's zone is blank. A street and a zone have a line break of their own.
+fn with_headings(street: Str, zone: Str, fire: Str) -> Text {
+  """
+    "{street}",Precinct,"{zone}","{fire}"
+    Ash,1,N,
+    Bay,1,,
+    Elm,1,N,
+    "Oak\nSt",1,"S\nE",
+    Fir,2,"S\nE",
+    Gum,2,"S\nE",
+    """
+}
+
+test "however its headings are wrapped, a table gives the same output" with scenarios {
+  line_break = each("\n", "\r\n", "\r", "\u{b}", "\u{c}", "\u{85}", "\u{2028}", "\u{2029}", "\n \n")
+  (before, after) = each(("", ""), (" ", "\t"), ("\u{a0} ", "  "))
+  gap = before + line_break + after
+  plain = with_headings("Street name", "High school zone", "Fire board")
+  wrapped = with_headings("Street{gap}name", "High{gap}school{gap}zone{gap}", "{gap}Fire{gap}board")
+  with_tool(() => {
+    for options in [
+      "",
+      " --text",
+      " -o p.svg --strays -",
+      " --text --per Precinct=highschoolzone",
+    ] {
+      expect run_command("-{options}", input: wrapped) == run_command("-{options}", input: plain)
+    }
+
+    expect run_command("- -o p.svg --strays -", input: wrapped).stdout
+      == list_headings
+        + "1,Precinct 1,5,Oak\u{fffd}St,High school zone S\u{fffd}E,High school zone N\n"
+  })
+}
+
+// Ways to write one heading, which differ only in case, spacing and invisible characters.
+const zone_spellings: List<Text> = [
+  "School zone",
+  "SCHOOLZONE",
+  " school  zone",
+  "School\u{a0}zone",
+  "School\r\nzone",
+  "School\tzone",
+  "\u{200b}Sch\u{ad}ool zone\u{1a}",
+]
+
+test "every option takes any spelling that repeats a heading, and two such are refused"
+    with scenarios {
+  (heading, typed) = (zone_spellings[each(0..7)], zone_spellings[each(0..7)])
+  input = "Ward,\"{heading}\"\n1,N\nWard,\"{typed}\"\n2,N\n"
+  with_tool(() => {
+    for option in [
+      "--kind '_'", "--address '_'", "--ignore '_'", "--per '_=Ward'", "--per 'Ward=_'",
+    ] {
+      result = run_command("- --text {option.replace("_", typed)}", input: input)
+      expect result.stderr == "nest: row 3 repeats the headings, and is left out\n"
+      expect result == run_command("- --text {option.replace("_", heading)}", input: input)
+    }
+
+    expect run_command("- --kind '{heading}' --ignore '{typed}'", input: input).stderr
+      .contains("was given to more than one of")
+
+    both = run_command("-", input: "\"{heading}\",\"{typed}\"\n1,2\n")
+    expect both.exit_code == 1 and both.stderr.starts_with("nest: two columns have the heading")
+  })
+}
