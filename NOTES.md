@@ -57,8 +57,8 @@
   with a link to a file that wasn't there yet, the list isn't written, and the exit code is 3.
 - If one of the list and the picture or report can't be written, the other still is. The list goes first
   unless there's an `--out`, so that a reader who stops early, as `| head` does, loses no file.
-- In the list, as in the report, a line break or another control character in a name or an address
-  becomes U+FFFD, so each stray takes one line.
+- In the list, as in the report, a line break or another control character in a district's name or an
+  address becomes U+FFFD, so each stray takes one line.
 - A kind that is blank on every segment is reported and left out, since it would nest in everything.
   So is one that's only filled in where its parent is unknown.
 - Empty rows are skipped. So are columns with no heading, with a warning on standard error if they
@@ -67,8 +67,10 @@
   part of the name or the address.
 - A separator doesn't fit if it would leave a quote in the middle of a cell. If none fits, the guess
   passes over empty rows and repeated headings too, since rules 17 and 18 hold for every table.
-- A row with too few or too many cells is refused, as are two headings that differ only in case,
-  spacing or invisible characters.
+- A row with too few or too many cells is refused, as are two headings that would be shown alike.
+  Any number of columns may have no heading.
+- A line break in a heading is any of Unicode's: LF, CR, a vertical tab, a form feed, U+0085, U+2028 or
+  U+2029. A tab with no line break beside it is a control character like any other.
 - A row repeats the headings only if every cell does, even in ignored columns, and "SchoolZone"
   repeats "School zone". Such a row is no segment, so it has no bearing on which kinds are partial.
   Headings in another order are recognized in the same way, and a column with no heading has its place too.

@@ -26,6 +26,9 @@ other column is a kind of district. The output names the address columns. To cor
 `--kind COLUMN`, `--address COLUMN` or `--ignore COLUMN`, as often as you need. "House" and
 "ST_HOUSE" are kinds, but "Post" and "Unit" are taken for part of the address, and need `--kind`.
 
+In a heading, a line break and any whitespace around it read as one space. Every option matches a heading
+apart from case, spacing and invisible characters, and two headings that match in that way are refused.
+
 An address's cells are joined by spaces. A number gets a dash after it instead, as in "Alder St 1–99",
 if the next cell's heading has the same words, except for to, high, hi, end, last or max in place of
 from, low, lo, start, first or min. So `From left,To left` and `LOW_NUM,HIGH_NUM` are ranges.
@@ -150,8 +153,8 @@ They rely on the claims of Stet's libraries, and don't rule out a panic.
   which rows are left out as empty or as repeated headings, which columns are kinds, and the tidying of
   spaces and accents in names.
 - That a dash in an address joins the two ends of one range.
-- How `--per` is split and matched to headings, when it's refused, and the words that name a district
-  with its parent's.
+- How a wrapped heading reads, and how options are matched to headings.
+- How `--per` is split, when it's refused, and the words that name a district with its parent's.
 - That every near miss is found, local or not, for each kind in a merged box too. Also the tolerance,
   the counts of segments, which part of a split is its main one, and that a local link or a near miss
   which follows from another does get left out. These are compared with a slow model on random tables.

@@ -1,5 +1,6 @@
 // Decides what each of the table's columns is for.
 import unicode
+import ./names
 
 pub type Role = kind | address | ignored
 
@@ -44,7 +45,7 @@ fn guess_role(heading: Str) -> Role {
 
 // Whether what the user typed names the column with this heading.
 pub fn is_same_heading(typed: Str, heading: Str) -> Bool {
-  unicode.name_key(typed) == unicode.name_key(heading)
+  names.loose_key(typed) == names.loose_key(heading)
 }
 
 pub fn Choice.names(self, heading: Str) -> Bool { is_same_heading(@heading, heading) }

@@ -1408,6 +1408,7 @@ test "however its headings are wrapped, a table gives the same output" with scen
     expect run_command("- -o p.svg --strays -", input: wrapped).stdout
       == list_headings
         + "1,Precinct 1,5,Oak\u{fffd}St,High school zone S\u{fffd}E,High school zone N\n"
+        + "2,High school zone S\u{fffd}E,5,Oak\u{fffd}St,Precinct 1,Precinct 2\n"
   })
 }
 

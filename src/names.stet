@@ -12,6 +12,17 @@ pub fn appearance(name: Str) -> Text {
   unicode.words(visible).join(" ")
 }
 
+// Puts a wrapped heading on one line. A line break and any whitespace around it become one space.
+pub fn unwrapped(heading: Str) -> Text {
+  var text = ""
+  for char in heading.chars {
+    is_line_break = char is '\n'..='\r' | '\u{85}' | '\u{2028}' | '\u{2029}'
+    text.push_char(if is_line_break { '\n' } else { char })
+  }
+
+  text.lines().map(line => unicode.trim(line)).filter(line => not line.is_empty()).join(" ")
+}
+
 // The same for two names that differ only in case, spacing and invisible characters.
 pub fn loose_key(name: Str) -> Text {
   var printed = ""

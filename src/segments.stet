@@ -199,10 +199,14 @@ fn next_row(edit reader: csv.Reader) -> Bool {
 fn read_headings(edit reader: csv.Reader) -> List<Text> {
   if not next_row(edit reader) { fail Problem.no_segments }
 
-  headings = reader.row.map(cell => tidy(csv_rows.without_marks(cell)))
-  var seen = Set<Text>()
+  headings = reader.row.map(cell => tidy(names.unwrapped(csv_rows.without_marks(cell))))
+
+  // An option couldn't tell apart two with one key, nor a reader two with one look.
+  var keys = Set<Text>(), looks = Set<Text>()
   for heading in headings {
-    if not heading.is_empty() and not seen.add(unicode.name_key(names.appearance(heading))) {
+    if heading.is_empty() { continue }
+    look = unicode.name_key(names.appearance(heading))
+    if not keys.add(names.loose_key(heading)) or not looks.add(look) {
       fail Problem.repeated_heading(heading)
     }
   }

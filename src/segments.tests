@@ -116,6 +116,8 @@ test "headings that look alike are refused" {
   expect parse("School zone,School{gap}zone\n1,2\n") fails :repeated_heading(_)
 }
 
+expect parse("A\u{1}B,A\u{fffd}B\n1,2\n") fails :repeated_heading(_)
+
 const joined_headings: List<Text> = ["Street", "", "School zone", "Peña ward", "Notes"]
 
 // The ways that another town's file may write the same heading.
