@@ -1,8 +1,7 @@
 # Notes
 
 ## Open questions
-- Should `--strays` guard a cell that a spreadsheet would run or convert, such as an address that
-  starts with "=", or one like "3-4"? Cells have to read as in the report, so they're left alone.
+None.
 
 ## Rules that must always hold
 1. A solid link means that every smaller district lies within exactly one larger district. A single
@@ -55,8 +54,9 @@
 - `--strays` is refused, with exit code 2, if it leads to the same file or pipe as the picture or
   report. They may share a terminal or /dev/null. If that only shows once `--out` has been saved, as
   with a link to a file that wasn't there yet, the list isn't written, and the exit code is 3.
-- If one of the list and the picture or report can't be written, the other still is. The list goes first
-  unless there's an `--out`, so that a reader who stops early, as `| head` does, loses no file.
+- If one of the list and the picture or report can't be written, the other still is, apart from the
+  limit that README.md gives for an `--out` that can't be followed. The list goes first unless there's
+  an `--out`, so that a reader who stops early, as `| head` does, loses no file.
 - In the list, as in the report, a line break or another control character in a district's name or an
   address becomes U+FFFD, so each stray takes one line.
 - A kind that is blank on every segment is reported and left out, since it would nest in everything.

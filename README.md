@@ -24,7 +24,8 @@ from the first 20 rows, and a row with too few or too many cells is then refused
 Columns with headings such as Street, From, To, Side or Segment ID make up the address, and every
 other column is a kind of district. The output names the address columns. To correct that guess, use
 `--kind COLUMN`, `--address COLUMN` or `--ignore COLUMN`, as often as you need. "House" and
-"ST_HOUSE" are kinds, but "Post" and "Unit" are taken for part of the address, and need `--kind`.
+"ST_HOUSE" are kinds, but "Post", "Unit", "High", "Road" and "House No" are taken for part of the
+address, and need `--kind` to be kinds.
 
 In a heading, a line break and any whitespace around it read as one space. Every option matches a heading
 apart from case, spacing and invisible characters, and two headings that match in that way are refused.
@@ -64,7 +65,8 @@ shows as crossing a city line, so check each kind's count of districts.
   if solid links lead from its smaller box to another with a dotted link to the same larger box. Such
   a chain doesn't always mean a local link, since blanks can hide a crossing. The report lists them all.
 - A **dashed link** is a near miss: reassigning at most 5% of the segments would make it hold.
-  `--tolerance PERCENT` changes that. The **inset** with its number shows each district responsible,
+  `--tolerance PERCENT` changes that, and it counts only segments with both kinds filled in.
+  The **inset** with its number shows each district responsible,
   how it's split, and the first few stray segments. A single stray can earn one in a small table.
   So does any pair, however far off, that blanks make the solid links suggest.
   A pair with no such near miss can still almost nest "where there is one". Then a district that's
@@ -98,7 +100,9 @@ There's a line for each segment that the report lists under "Near misses", in th
 segment can have several. `Stray in` is the larger district that it's in, and `Main part` is where the
 main part of its own district lies. That's empty if the district lies in no larger one.
 
-Cells read as in the report, so a spreadsheet may take an address that starts with "=" for a formula.
+A stray is a place to look, and two lines of the list can disagree about where a segment belongs.
+
+Cells read as in the report and aren't guarded, so a spreadsheet may take one like "=1+1" for a formula.
 There's no byte order mark, so if dashes or accents look wrong, import the file as UTF-8.
 
 ## Exit codes and size
@@ -107,6 +111,9 @@ doesn't suit the options, 2 for a wrong command line or a file that can't be rea
 report or list can't be written. A million segments with 25 kinds take a few seconds and 500 MB if there are few
 exceptions. Every exception is shown, so scattered typos, mostly blank kinds or a high tolerance can
 take gigabytes.
+
+An `--out` whose path can't be followed, such as a link to itself, may exit with 2 or 3 without saving
+the list.
 
 ## How far it's checked
 **Proved,** for every table that's accepted, with or without `--per`:
