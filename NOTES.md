@@ -73,7 +73,7 @@ None.
   U+2029. A tab with no line break beside it is a control character like any other.
 - A row repeats the headings only if every cell does, even in ignored columns, and "SchoolZone"
   repeats "School zone". Such a row is no segment, so it has no bearing on which kinds are partial.
-  Headings in another order are recognized in the same way, and a column with no heading has its place too.
+  Headings in another order are recognized in the same way, even if only a column with no heading moved.
 - The headings of a range's ends have their words in the same order, and differ in just one. A number
   counts as a word, so "From 2" and "To 1" get no dash. Columns that aren't part of the address may lie
   between them.
