@@ -132,7 +132,8 @@ fn overlaps(card: Card, a: Spot, b: Spot) -> Bool {
     and min(a.y, b.y) < card.bottom
 }
 
-// Rules 1 to 3, 10 and 11 of NOTES.md.
+// The boxes and arrows show all the nesting in the table and no other, and a local link is dotted
+// unless it follows from one that is.
 fn expect_true_links(page: Page, columns: [Text]) {
   boxes = page.cards.filter(card => not card.is_inset)
   expect boxes.flat_map(box => kinds_in(box)).sorted() == List.filled_by(columns.size, at => at)
@@ -167,7 +168,7 @@ fn expect_true_links(page: Page, columns: [Text]) {
   }
 }
 
-// Rule 4, and that a blank isn't counted as a district.
+// Every blank is reported, and isn't counted as a district.
 fn expect_true_counts(page: Page, columns: [Text]) {
   lines = page.cards.flat_map(card => card.lines.map(line => line.text))
   for box in page.cards.filter(card => not card.is_inset) {
@@ -231,7 +232,8 @@ fn title_and_body(inset: Card) -> (Text, List<Text>) {
   (inset.lines[..summary].map(line => line.text).join(" "), rest[start..].map(line => line.text))
 }
 
-// Rule 5. It finds a link's insets as a reader would, by the number that's on the link.
+// A dashed link's insets show every district that is responsible, and no others. This finds them as
+// a reader would, by the number that's on the link.
 fn expect_true_insets(page: Page, columns: [Text]) {
   boxes = page.cards.filter(card => not card.is_inset)
   dashed = page.arrows.filter(arrow => arrow.pattern == :dashed)
@@ -268,7 +270,7 @@ fn expect_true_insets(page: Page, columns: [Text]) {
   }
 }
 
-// Rule 6.
+// The trunk is straight and central, no boxes overlap, and no link passes through a box.
 fn expect_clear_layout(page: Page) {
   for card in page.cards {
     expect 0 <= card.left
