@@ -1443,3 +1443,210 @@ test "every option takes any spelling that repeats a heading, and two such are r
     expect both.exit_code == 1 and both.stderr.starts_with("nest: two columns have the heading")
   })
 }
+
+test "--out is refused before a bad table is, and --strays after" with scenarios {
+  input = "Street,Precinct,Ward\nAsh,1,N\nBay,2\n"
+  (option, exit_code, message) = each(
+    ("-o", 2, "--out is the table itself"),
+    ("--strays", 1, "row 3 has 2 cells, but the row of headings has 3"),
+  )
+  with_table(input, () => {
+    expect run_command("t.csv {option} t.csv")
+      == CommandResult { exit_code, stderr: "nest: {message}\n" }
+    expect read_file("t.csv") == input
+  })
+}
+
+test "if both outputs would overwrite the table, --out is the one that's named" with scenarios {
+  input = "Street,Precinct,Ward\nAsh,1,N\nBay,2,N\nElm,3,S\n"
+  with_table(input, () => {
+    expect run_command("- -o t.csv --strays t.csv", input: input) == CommandResult {
+      exit_code: 2,
+      stderr: "nest: --out is the table itself, or a copy of it\n",
+    }
+
+    expect read_file("t.csv") == input
+  })
+}
+
+// Precinct 3 is mostly outside the cities, and has some of each.
+const rural_precinct = """
+  Street,Precinct,City
+  Ash,1,Avon
+  Bay,1,Avon
+  Cedar,1,Avon
+  Dell,2,Bexley
+  Elm,2,Bexley
+  Fir,2,Bexley
+  Gum,3,Avon
+  Hill,3,
+  Ivy,3,Bexley
+  Jay,3,
+  Key,3,Bexley
+  Lime,3,
+  Moss,4,
+  Nut,4,
+  """
+
+test "a main part that's outside is followed by its strays, with the biggest part first"
+    with scenarios {
+  expected = """
+    Address columns
+      Street
+
+    Kinds of district
+      Precinct: 4 districts
+      City: 2 districts, partial
+
+    Equivalent kinds
+      none
+
+    Solid links
+      none
+
+    Near misses
+      1. City almost nests in Precinct. 2 of 2 districts don't fit, by 3 segments.
+        City Bexley is split
+          3 segments in Precinct 2
+          2 segments in Precinct 3
+            Ivy (row 10)
+            Key (row 12)
+        City Avon is split
+          3 segments in Precinct 1
+          1 segment in Precinct 3
+            Gum (row 8)
+      2. Precinct almost nests in City where there is one. 1 of 4 districts doesn't fit, by 3 segments.
+        Precinct 3 is split
+          3 segments with no City
+          2 segments in City Bexley
+            Ivy (row 10)
+            Key (row 12)
+          1 segment in City Avon
+            Gum (row 8)
+
+    Blank assignments
+      City is blank on 5 segments
+        Hill (row 9)
+        Jay (row 11)
+        Lime (row 13)
+        Moss (row 14)
+        Nut (row 15)
+
+    """
+  with_table(rural_precinct, () => {
+    expect run_command("t.csv --text --tolerance 40") == CommandResult { stdout: expected }
+  })
+}
+
+test "the list has that order too, where a main part is outside" with scenarios {
+  expected = """
+    Near miss,District,Row,Address,Stray in,Main part
+    1,City Bexley,10,Ivy,Precinct 3,Precinct 2
+    1,City Bexley,12,Key,Precinct 3,Precinct 2
+    1,City Avon,8,Gum,Precinct 3,Precinct 1
+    2,Precinct 3,10,Ivy,City Bexley,no City
+    2,Precinct 3,12,Key,City Bexley,no City
+    2,Precinct 3,8,Gum,City Avon,no City
+
+    """
+  with_table(rural_precinct, () => {
+    expect run_command("t.csv --tolerance 40 -o p.svg --strays -")
+      == CommandResult { stdout: expected, stderr: "nest: City is blank on 5 segments\n" }
+  })
+}
+
+test "a split that a blank hides from the solid links is reported with no tolerance"
+    with scenarios {
+  input = """
+    Street,Precinct,Ward,Council
+    Ash,1,A,X
+    Bay,1,,Y
+    Cedar,2,A,X
+    Dell,3,B,Y
+    Elm,4,C,Y
+    """
+  expected = """
+    Address columns
+      Street
+
+    Kinds of district
+      Precinct: 4 districts
+      Ward: 3 districts
+      Council: 2 districts
+
+    Equivalent kinds
+      none
+
+    Solid links
+      Precinct nests in Ward
+      Ward nests in Council
+
+    Near misses
+      1. Precinct doesn't nest in Council. 1 of 4 districts doesn't fit, by 1 segment. Blanks hide this from the solid links.
+        Precinct 1 is split
+          1 segment in Council X
+          1 segment in Council Y
+            Bay (row 3)
+
+    Blank assignments
+      Ward is blank on 1 segment
+        Bay (row 3)
+
+    """
+  with_table(input, () => {
+    expect run_command("t.csv --text --tolerance 0") == CommandResult { stdout: expected }
+  })
+}
+
+test "files with byte order marks, quotes and tabs can be joined, even with no segments"
+    with scenarios {
+  headings = "\"Street\"\t\"Precinct\"\t\"Ward\"\r\n"
+  files = [
+    "\u{feff}{headings}",
+    "\u{feff}\"\"\t\"\"\t\"\"\r\n{headings}Ash\t1\t3\r\nBay\t1\t3\r\n",
+    "\u{feff}{headings}Oak\t1\tWard 3\r\nElm\t2\t4\r\nFir\t3\t4\r\nGum\t4\t3\r\n",
+  ]
+  with_table(files.join(""), () => {
+    expect run_command("t.csv -o p.svg --strays -") == CommandResult {
+      stdout: list_headings + `1,Precinct 1,7,Oak,"Ward ""Ward 3""","Ward ""3"""` + "\n",
+      stderr: "nest: row 3 repeats the headings, and is left out\n"
+        + "nest: row 6 repeats the headings, and is left out\n",
+    }
+  })
+}
+
+test "columns can be chosen, have no heading and be blank, all in one table" with scenarios {
+  input = """
+    Calle,,High,Precinct,Fire
+    Roble,x,North,1,
+    Olmo,,North,2,
+    Pino,,South,3,
+    """
+  expected = """
+    Address columns
+      Calle
+
+    Kinds of district
+      High: 2 districts
+      Precinct: 3 districts
+
+    Equivalent kinds
+      none
+
+    Solid links
+      Precinct nests in High
+
+    Near misses
+      none
+
+    Blank assignments
+      Fire is blank on every segment, and is left out
+
+    """
+  with_table(input, () => {
+    expect run_command("t.csv --text --address calle --kind High") == CommandResult {
+      stdout: expected,
+      stderr: "nest: column 2 has no heading, and is left out\n",
+    }
+  })
+}
