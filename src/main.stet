@@ -5,8 +5,10 @@ import system
 import ./columns { Choice }
 import ./hierarchy
 import ./near_misses
-import ./parents { Per }
+import ./parents { ParentProblem, Per }
 import ./picture
+import ./problems { Problem }
+import ./reading
 import ./report
 import ./segments
 import ./strays
@@ -195,10 +197,13 @@ fn main() -> u8 {
   }
 
   input = parents.apply(
-    segments.parse(source.bytes, options.column_choices()),
+    reading.parse(source.bytes, options.column_choices()),
     options.pers(),
-  ) catch problem {
-    return report_error(1, problem.message())
+  ) catch e {
+    return match e {
+      Problem(problem) => report_error(1, problem.message())
+      ParentProblem(problem) => report_error(1, problem.message())
+    }
   }
 
   is_table = holds_table(options.out?.path(), source.bytes) catch e {

@@ -3,10 +3,22 @@
 part proofs/parents
 
 import ./columns
-import ./segments { Kind, Problem, Table }
+import ./problems { Problem }
+import ./segments { Kind, Table }
 
 // The headings of a kind and its parent, as the user typed them.
 pub data Per { kind: Text, parent: Text }
+
+// Why --per doesn't suit the table.
+pub type ParentProblem = not_a_kind(Text) | two_parents(Text) | own_ancestor(Text)
+
+pub fn ParentProblem.message(self) -> Text {
+  match self {
+    :not_a_kind(heading) => "\"{heading}\" was given to --per, but isn't a kind of district"
+    :two_parents(heading) => "--per gives \"{heading}\" two different parents"
+    :own_ancestor(heading) => "--per makes \"{heading}\" its own ancestor"
+  }
+}
 
 // The district that a segment's district is named within.
 type Home = within(ancestor: Size, district: Size) | alone | unknown
@@ -14,7 +26,8 @@ type Home = within(ancestor: Size, district: Size) | alone | unknown
 fn check_is_kind(heading: Str, kinds: [Kind], headings: [Text]) {
   if kinds.any(kind => columns.is_same_heading(heading, kind.name)) { return }
   is_column = headings.any(other => columns.is_same_heading(heading, other))
-  fail if is_column { Problem.not_a_kind(heading) } else { Problem.no_such_column(heading) }
+  if not is_column { fail Problem.no_such_column(heading) }
+  fail ParentProblem.not_a_kind(heading)
 }
 
 fn parent_of(child: Kind, kinds: [Kind], pers: [Per]) -> Size? {
@@ -28,7 +41,7 @@ fn parent_of(child: Kind, kinds: [Kind], pers: [Per]) -> Size? {
     if not columns.is_same_heading(per.kind, child.name) { continue }
     for at, kind in kinds {
       if not columns.is_same_heading(per.parent, kind.name) { continue }
-      if parent is some(other) and other != at { fail Problem.two_parents(child.name) }
+      if parent is some(other) and other != at { fail ParentProblem.two_parents(child.name) }
       parent = at
     }
   }
@@ -47,7 +60,7 @@ fn ancestors_of(kind: Size, parents: [Size?], kinds: [Kind]) -> List<Size> {
       ancestor < parents.size and parents[ancestor] == (ancestors.get(i + 1) else next)
     }
 
-    if ancestors.has(at) { fail Problem.own_ancestor(kinds[at].name) }
+    if ancestors.has(at) { fail ParentProblem.own_ancestor(kinds[at].name) }
     ancestors.push(at)
     next = parents[at]
   }

@@ -1,10 +1,11 @@
 import random
+import ./reading
 import ./samples
 
 // Each of `pers` is like "Ward=City".
 fn read(text: Str, pers: [Text]) -> Table {
   apply(
-    segments.parse(text),
+    reading.parse(text),
     pers.map(per => {
       (kind, some(parent)) = per.cut('=') else panic("a test names a parent")
       Per { kind, parent }

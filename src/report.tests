@@ -1,3 +1,4 @@
+import ./reading
 import ./samples
 
 fn report_of(columns: [Text], tolerance: near_misses.Percent = 5) -> Text {
@@ -126,7 +127,7 @@ test "a split is reported even if an equivalent kind is blank where it strays" {
 }
 
 test "two districts whose names differ only by the kind's are told apart" {
-  input = segments.parse("Precinct,Ward\n1,3\n1,3\n1,Ward 3\n2,4\n3,4\n4,3\n")
+  input = reading.parse("Precinct,Ward\n1,3\n1,3\n1,Ward 3\n2,4\n3,4\n4,3\n")
   found = hierarchy.discover(input.kinds)
   report = write(input, found, near_misses.find(input.kinds, found, tolerance: 5))
   expect section_of(report, "Near misses")[1..]

@@ -2,6 +2,7 @@
 import random
 import ./hierarchy { Link }
 import ./ranks { Edge, Stroke }
+import ./reading
 import ./segments { Table }
 
 // A column is a Text with a character for each segment, where "." is a blank. The kinds are named
@@ -14,7 +15,7 @@ pub fn table_of(columns: [Text]) -> Table {
     for column in columns { text.add(",{column[segment..segment + 1].replace(".", "")}") }
   }
 
-  segments.parse(text) catch e { panic("a sample is a valid table: {e.message()}") }
+  reading.parse(text) catch e { panic("a sample is a valid table: {e.message()}") }
 }
 
 // Adds a district of its own to every kind, so that the table is long enough for two blanks to

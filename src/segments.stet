@@ -1,8 +1,6 @@
-// Reads the table that assigns each street segment to one district of every kind.
-import csv
-import unicode
-import ./columns
-import ./csv_rows
+// The table that assigns each street segment to one district of every kind, once it has been read.
+part wording
+
 import ./names
 
 // A kind with more blanks than this, and more than one, is taken to cover only part of the map.
@@ -48,48 +46,6 @@ pub data Table {
   rows: ProofOnly<List<Row>>,  // each segment's cells, as the CSV reader gave them
 }
 
-pub type Problem =
-  | not_utf8
-  | no_segments
-  | no_kinds
-  | not_csv(Text)
-  | repeated_heading(Text)
-  | no_such_column(Text)
-  | two_roles(Text)
-  | not_a_kind(Text)
-  | two_parents(Text)
-  | own_ancestor(Text)
-  | reordered_headings(row: Size)
-  | wrong_cell_count(row: Size, found: Size, expected: Size)
-
-pub fn Problem.message(self) -> Text {
-  match self {
-    :not_utf8 => "the table isn't UTF-8 text, so save it as \"CSV UTF-8\""
-    :no_segments => "the table needs a row of headings and at least one street segment"
-    :no_kinds => "no column assigns a segment to a district"
-    :not_csv(reason) => reason
-    :repeated_heading(heading) => "two columns have the heading \"{heading}\""
-    :no_such_column(heading) => "no column has the heading \"{heading}\""
-    :two_roles(heading) =>
-      "\"{heading}\" was given to more than one of --kind, --address and --ignore"
-    :not_a_kind(heading) => "\"{heading}\" was given to --per, but isn't a kind of district"
-    :two_parents(heading) => "--per gives \"{heading}\" two different parents"
-    :own_ancestor(heading) => "--per makes \"{heading}\" its own ancestor"
-    :reordered_headings(row) => "row {row} has the headings in a different order"
-    :wrong_cell_count(row, found, expected) => {
-      "row {row} has {found.with_noun("cell", "cells")}, but the row of headings has {expected}"
-    }
-  }
-}
-
-// Says how many districts there are, as in "3 districts" or "3 districts, per City, partial".
-pub fn Kind.district_summary(self, with_parent: Bool = true) -> Text {
-  var summary = @districts.size.with_noun("district", "districts")
-  if with_parent and @parent is some(parent) { summary.add(", per {parent}") }
-  if @is_partial { summary.add(", partial") }
-  summary
-}
-
 // The segments that have no district of this kind.
 pub fn Kind.blanks(self) -> List<Size> {
   claim every segment, district in @district_of { result.has(segment) == (district is none) }
@@ -102,267 +58,7 @@ pub fn Kind.blanks(self) -> List<Size> {
   blanks
 }
 
-// Says how many blanks there are, as in "Ward is blank on 2 segments".
-pub fn Kind.blank_summary(self) -> Text? {
-  count = @blanks().size
-  if count == 0 {
-    none
-  } else {
-    "{@name} is blank on {count.with_noun("segment", "segments")}"
-  }
-}
-
-pub fn Table.empty_kind_summaries(self) -> List<Text> {
-  @empty_kinds.map(name => "{name} is blank on every segment, and is left out")
-}
-
-// Names a district with its kind, in quotes if the plain way would make two of them look alike.
-pub fn Kind.label(self, district: Size) -> Text {
-  name = @districts[district]
-  own = if @has_lookalikes { "{@name} {names.quoted(name)}" } else { names.with_kind(@name, name) }
-  if @homes.get(district) is some(some(home)) { names.with_home(own, home) } else { own }
-}
-
-pub fn Segment.label(self) -> Text {
-  if @address.is_empty() { "row {@row}" } else { "{@address} (row {@row})" }
-}
-
-fn is_blank(cell: Str) -> Bool {
-  claim result == every char in cell.chars { char.is_space() }
-
-  cell.chars.all(char => char.is_space())
-}
-
-// Names that look the same have to be the same, however their accents were typed.
-fn tidy(cell: Str) -> Text {
-  trimmed = unicode.trim(cell)
-  if trimmed.is_ascii() { trimmed } else { unicode.nfc(trimmed) }
-}
-
-type KindColumn { at: Size, numbers: Map<Text, Size> = Map(), district_of: List<Size?> = [] }
-  // Districts are numbered in order, and each has a segment.
-  claim every number, entry in @numbers.entry_list() { entry.value == number }
-  claim every number in 0..@numbers.size {
-    any assigned in @district_of { assigned is some(district) and district == number }
-  }
-
-// `ends_range` is whether it ends a range that the address column before it starts.
-type AddressColumn { at: Size, ends_range: Bool }
-
-fn KindColumn.add(edit self, cell: Str) {
-  claim @at == old @at and @district_of.size == old @district_of.size + 1
-  claim @district_of[..old @district_of.size] == old @district_of
-  claim every name, number in old @numbers { @numbers.get(name) == number }
-  claim match @district_of[old @district_of.size] {
-    none => is_blank(cell)
-    some(number) => not is_blank(cell) and @numbers.get(tidy(cell)) == number
-  }
-
-  if is_blank(cell) {
-    @district_of.push(none)
-    return
-  }
-
-  next_number = @numbers.size
-  number = @numbers.get_or_insert(tidy(cell), next_number)
-  @district_of.push(number)
-}
-
-// Joins a row's address cells, as in "Oak St 100–198 even".
-fn address_of(cells: [Text], address_columns: [AddressColumn]) -> Text {
-  var address = "", follows_number = false
-  for column in address_columns {
-    cell = unicode.trim(cells[column.at])
-    if not cell.is_empty() {
-      if not address.is_empty() {
-        address.add(if column.ends_range and follows_number { "–" } else { " " })
-      }
-
-      address.add(cell)
-    }
-
-    follows_number = cell.to_int() is not none
-  }
-
-  address
-}
-
-// Moves to the next row that has anything in it.
-fn next_row(edit reader: csv.Reader) -> Bool {
-  loop {
-    has_row = reader.next() catch e { fail Problem.not_csv("{e}") }
-    if not has_row { return false }
-    if not csv_rows.is_empty(reader.row) { return true }
-  }
-}
-
-fn read_headings(edit reader: csv.Reader) -> List<Text> {
-  if not next_row(edit reader) { fail Problem.no_segments }
-
-  headings = reader.row.map(cell => tidy(names.unwrapped(csv_rows.without_marks(cell))))
-
-  // An option couldn't tell apart two with one key, nor a reader two with one look.
-  var keys = Set<Text>(), looks = Set<Text>()
-  for heading in headings {
-    if heading.is_empty() { continue }
-    look = unicode.name_key(names.appearance(heading))
-    if not keys.add(names.loose_key(heading)) or not looks.add(look) {
-      fail Problem.repeated_heading(heading)
-    }
-  }
-
-  headings
-}
-
-fn check_choices(choices: [columns.Choice], headings: [Text]) {
-  for choice in choices {
-    if not headings.any(heading => choice.names(heading)) {
-      fail Problem.no_such_column(choice.heading)
-    }
-
-    if choices.any(other => other.names(choice.heading) and other.role != choice.role) {
-      fail Problem.two_roles(choice.heading)
-    }
-  }
-}
-
-// Each segment has no district if its cell in this column is blank, and else the one that it names.
-spec fn is_read_from(kind: Kind, rows: [Row], column: Int) -> Bool {
-  kind.district_of.size == rows.size and every segment, row in rows {
-    row.cells.get(column) is some(cell) and match kind.district_of[segment] {
-      none => is_blank(cell)
-      some(district) => not is_blank(cell) and kind.districts.get(district) == tidy(cell)
-    }
-  }
-}
-
-spec fn KindColumn.has_read(self, rows: [Row]) -> Bool {
-  @district_of.size == rows.size and every segment, row in rows {
-    row.cells.get(@at) is some(cell) and match @district_of[segment] {
-      none => is_blank(cell)
-      some(number) => not is_blank(cell) and @numbers.get(tidy(cell)) == number
-    }
-  }
-}
-
-spec fn is_all_blank(rows: [Row], column: Int) -> Bool {
-  every row in rows { row.cells.get(column) is some(cell) and is_blank(cell) }
-}
-
-// Each district has a name of its own, and at least one segment.
-spec fn has_real_districts(kind: Kind) -> Bool {
-  (every j in 0..kind.districts.size {
-    every i in 0..j { kind.districts[i] != kind.districts[j] }
-  })
-    and every number in 0..kind.districts.size {
-      any assigned in kind.district_of { assigned is some(district) and district == number }
-    }
-}
-
 pub spec fn has_many_blanks(kind: Kind) -> Bool {
   blank_count = kind.district_of.count(district => district is none)
   blank_count > 1 and 20 * blank_count > kind.district_of.size
-}
-
-pub fn parse(bytes: [u8], choices: [columns.Choice] = []) -> Table {
-  claim if succeeds { result.rows.size == result.segments.size }
-
-  // Each kind is read from the column with its name, where a blank is never a district.
-  claim if succeeds {
-    every kind in result.kinds {
-      has_real_districts(kind) and any at, heading in result.headings.cells {
-        heading == kind.name and is_read_from(kind, result.rows, at)
-      }
-    }
-  }
-
-  // A kind is partial if it's blank on more than one segment, and on more than 5% of them all.
-  claim if succeeds {
-    every kind in result.kinds { kind.is_partial == has_many_blanks(kind) }
-  }
-
-  // A kind is only set aside if all of its cells are blank.
-  claim if succeeds {
-    every name in result.empty_kinds {
-      any at, heading in result.headings.cells { heading == name and is_all_blank(result.rows, at) }
-    }
-  }
-
-  text = bytes.utf8() else fail Problem.not_utf8
-  separator = csv_rows.separator_of(text)
-  unmarked = csv_rows.without_later_marks(text, separator)
-  var reader = csv.reader(unmarked else text, separator)
-  headings = read_headings(edit reader)
-  heading_keys = csv_rows.keys_of(headings)
-  check_choices(choices, headings)
-
-  var kind_columns = List<KindColumn>(), address_columns = List<AddressColumn>()
-  for at, heading in headings {
-    match columns.role_of(heading, choices) {
-      :kind => kind_columns.push(KindColumn { at })
-      :address => {
-        ends_range =
-          address_columns.last() is some(before) and columns.are_range(headings[before.at], heading)
-        address_columns.push(AddressColumn { at, ends_range })
-      }
-      :ignored => {}
-    }
-  }
-
-  var segments = List<Segment>(), is_filled = List.filled(headings.size, false)
-  var repeated_heading_rows = List<Size>()
-  var rows: ProofOnly<List<Row>> = proof_only([])
-  while next_row(edit reader) {
-    invariant every column in kind_columns { column.has_read(rows) }
-
-    if reader.row.size != headings.size {
-      fail Problem.wrong_cell_count(reader.row_number, reader.row.size, headings.size)
-    }
-
-    if csv_rows.has_headings(reader.row, heading_keys) {
-      if csv_rows.keys_of(reader.row) != heading_keys {
-        fail Problem.reordered_headings(reader.row_number)
-      }
-
-      repeated_heading_rows.push(reader.row_number)
-      continue
-    }
-
-    for at, edit filled in is_filled { filled = filled or not is_blank(reader.row[at]) }
-
-    address = address_of(reader.row, address_columns)
-    segments.push(Segment { row: reader.row_number, address })
-    for at, edit column in kind_columns {
-      invariant every i in 0..at { kind_columns[i].has_read(rows + [Row { cells: reader.row }]) }
-
-      column.add(reader.row[column.at])
-    }
-
-    rows = proof_only(rows + [Row { cells: reader.row }])
-  }
-
-  var kinds = List<Kind>(), empty_kinds = List<Text>()
-  for column in take kind_columns {
-    name = headings[column.at]
-    if column.numbers.is_empty() {
-      empty_kinds.push(name)
-    } else {
-      kinds.push(Kind.new(name, column.numbers.keys(), column.district_of))
-    }
-  }
-
-  if segments.is_empty() { fail Problem.no_segments }
-  if kinds.is_empty() { fail Problem.no_kinds }
-  Table {
-    segments,
-    kinds,
-    empty_kinds,
-    address_columns: address_columns.map(column => headings[column.at]),
-    unheaded_columns: List<Size>.filled_by(headings.size, at => at).filter(at => {
-      is_filled[at] and headings[at].is_empty() and not choices.any(choice => choice.names(""))
-    }),
-    repeated_heading_rows,
-    headings: Row { cells: headings },
-    rows,
-  }
 }

@@ -1,5 +1,6 @@
 import csv
 import ./hierarchy
+import ./reading
 import ./report
 import ./samples
 
@@ -77,7 +78,7 @@ test "a cell is quoted only if it has a comma or a quote" {
 
 test "any address reads as in the report, and stays in its cell" (name: Text) {
   address = "Oak {name.replace("\"", "\"\"")} St"
-  input = segments.parse(
+  input = reading.parse(
     "Street,Precinct,Ward\nA,1,1\nB,1,1\n\"{address}\",1,2\nD,2,1\nE,3,2\nF,3,2\nG,4,2\nH,4,2\n"
   )
   (list, text) = outputs_of(input)
@@ -88,6 +89,6 @@ test "any address reads as in the report, and stays in its cell" (name: Text) {
 }
 
 test "districts that would look alike keep the report's quotes, and rows its numbers" {
-  input = segments.parse("Precinct,Ward\n1,3\n1,3\n,\nPrecinct,Ward\n1,Ward 3\n2,4\n3,4\n4,3\n")
+  input = reading.parse("Precinct,Ward\n1,3\n1,3\n,\nPrecinct,Ward\n1,Ward 3\n2,4\n3,4\n4,3\n")
   expect outputs_of(input).0 == headings + `1,Precinct 1,6,,"Ward ""Ward 3""","Ward ""3"""` + "\n"
 }
