@@ -1,6 +1,6 @@
 // Decides what each of the table's columns is for.
 import unicode
-import ./names
+import ./headings { is_same_heading }
 
 pub type Role = kind | address | ignored
 
@@ -43,15 +43,10 @@ fn guess_role(heading: Str) -> Role {
   if is_address and words != ["house"] and words != ["st", "house"] { :address } else { :kind }
 }
 
-// Whether what the user typed names the column with this heading.
-pub fn is_same_heading(typed: Str, heading: Str) -> Bool {
-  names.loose_key(typed) == names.loose_key(heading)
-}
-
-pub fn Choice.names(self, heading: Str) -> Bool { is_same_heading(@heading, heading) }
+pub fn Choice.is_for(self, heading: Str) -> Bool { is_same_heading(@heading, heading) }
 
 pub fn role_of(heading: Str, choices: [Choice]) -> Role {
-  choices.first_where(choice => choice.names(heading))?.role else guess_role(heading)
+  choices.first_where(choice => choice.is_for(heading))?.role else guess_role(heading)
 }
 
 // Whether two columns hold the low and high ends of one range, as "From left" and "To left" do.

@@ -1,7 +1,7 @@
 // Tells which of the table's rows are empty or hold its headings, and what separates their cells.
 import csv
 import unicode
-import ./names
+import ./headings { Headings }
 
 const mark = "\u{feff}"
 
@@ -10,8 +10,6 @@ const separators: List<csv.Separator> = ['\t', ';', '|', ',']
 
 // How many rows csv.guess_separator looks at.
 const guess_row_count = 20
-
-pub fn keys_of(cells: [Text]) -> List<Text> { cells.map(cell => names.loose_key(cell)) }
 
 // Drops byte order marks from the start. Each of the files that were joined may begin with one.
 pub fn without_marks(text: Str) -> Str {
@@ -29,14 +27,6 @@ pub fn is_empty(cells: [Text]) -> Bool {
   }
 
   true
-}
-
-// Whether a row has all the headings, in any order. Most are ruled out by their first cell.
-pub fn has_headings(cells: [Text], heading_keys: [Text]) -> Bool {
-  cells.size == heading_keys.size
-    and not heading_keys.all(key => names.starts_unlike(cells[0], key))
-    and cells.all(cell => heading_keys.has(names.loose_key(cell)))
-    and keys_of(cells).sorted() == heading_keys.sorted()
 }
 
 // Gives each row's text with its line break, whatever the separator is.
@@ -72,10 +62,14 @@ fn is_empty_with(row: Str, separator: csv.Separator) -> Bool {
   cells_of(row, separator) is some(cells) and is_empty(cells)
 }
 
+pub fn headings_of(cells: [Text]) -> Headings {
+  Headings(cells.map(cell => copy without_marks(cell)))
+}
+
 fn repeats_with(row: Str, headings: Str, separator: csv.Separator) -> Bool {
   cells_of(row, separator) is some(cells)
     and cells_of(headings, separator) is some(heading_cells)
-    and keys_of(cells) == keys_of(heading_cells)
+    and headings_of(heading_cells).compare(cells) == :repeated
 }
 
 fn cell_count(row: Str, separator: csv.Separator) -> Size { cells_of(row, separator)?.size else 0 }
@@ -120,13 +114,13 @@ pub fn without_later_marks(text: Str, separator: csv.Separator) -> Text? {
   if not text.contains("\n{mark}\"") { return none }
 
   // A row that can't be read is reported later, with its line in the whole table.
-  headings = RowTexts { rest: text }.first_where(row => not is_empty_with(row, separator)) else ""
-  heading_keys = keys_of(cells_of(headings, separator) else [])
+  first = RowTexts { rest: text }.first_where(row => not is_empty_with(row, separator)) else ""
+  headings = headings_of(cells_of(first, separator) else [])
   var unmarked = ""
   for row in (RowTexts { rest: text }) {
     begins_file = row.starts_with(mark)
       and cells_of(row, separator) is some(cells)
-      and (is_empty(cells) or has_headings(cells, heading_keys))
+      and (is_empty(cells) or headings.compare(cells) != :different)
     unmarked.add(if begins_file { without_marks(row) } else { row })
   }
 

@@ -1,6 +1,12 @@
-// Shows the table's names so that a reader can tell them apart.
+// Tidies the table's names as they're read, and shows them so that a reader can tell them apart.
 import printf
 import unicode
+
+// Names that look the same have to be the same, however their accents were typed.
+pub fn tidy(cell: Str) -> Text {
+  trimmed = unicode.trim(cell)
+  if trimmed.is_ascii() { trimmed } else { unicode.nfc(trimmed) }
+}
 
 // What can be seen of a name, in a picture that closes up spaces and skips invisible characters.
 pub fn appearance(name: Str) -> Text {
@@ -10,38 +16,6 @@ pub fn appearance(name: Str) -> Text {
   }
 
   unicode.words(visible).join(" ")
-}
-
-// Puts a wrapped heading on one line. A line break and any whitespace around it become one space.
-pub fn unwrapped(heading: Str) -> Text {
-  var text = ""
-  for char in heading.chars {
-    is_line_break = char is '\n'..='\r' | '\u{85}' | '\u{2028}' | '\u{2029}'
-    text.push_char(if is_line_break { '\n' } else { char })
-  }
-
-  text.lines().map(line => unicode.trim(line)).filter(line => not line.is_empty()).join(" ")
-}
-
-// The same for two names that differ only in case, spacing and invisible characters.
-pub fn loose_key(name: Str) -> Text {
-  var printed = ""
-  for char in name.chars {
-    if char.is_space() or char.is_unsafe_to_print() or unicode.is_default_ignorable(char) {
-      continue
-    }
-
-    printed.push_char(char)
-  }
-
-  unicode.name_key(printed)
-}
-
-// A quick way to tell that most names don't have this loose key. It only judges plain ASCII.
-pub fn starts_unlike(name: Str, key: Str) -> Bool {
-  name.get(0) is some('!'..='~')
-    and key.get(0) is some('!'..='~')
-    and name[0].lower_ascii() != key[0]
 }
 
 // Puts a name in quotes, and spells out what couldn't be seen, as in "Oak<U+00A0>Hill".
@@ -85,8 +59,3 @@ pub fn has_lookalikes(kind: Str, districts: [Text], homes: [Text?] = []) -> Bool
 
 expect quoted("Oak  Hill\u{a0}Peña") == "\"Oak <U+0020>Hill<U+00A0>Peña\""
 expect not has_lookalikes("Ward", ["3", "Ward 4", "Oak Hill", "OakHill", "oak hill"])
-
-test "no name starts unlike its own key" (rest: Text) {
-  first = each("", " ", "\u{feff}", "W", "7", "N\u{303}", "İ", "\u{212a}", "<\u{338}")
-  expect not starts_unlike(first + rest, loose_key(first + rest))
-}

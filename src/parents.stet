@@ -2,8 +2,7 @@
 // parent, as wards do in each city.
 part proofs/parents
 
-import ./columns
-import ./problems { Problem }
+import ./headings { check_is_heading, is_same_heading }
 import ./segments { Kind, Table }
 
 // The headings of a kind and its parent, as the user typed them.
@@ -24,9 +23,8 @@ pub fn ParentProblem.message(self) -> Text {
 type Home = within(ancestor: Size, district: Size) | alone | unknown
 
 fn check_is_kind(heading: Str, kinds: [Kind], headings: [Text]) {
-  if kinds.any(kind => columns.is_same_heading(heading, kind.name)) { return }
-  is_column = headings.any(other => columns.is_same_heading(heading, other))
-  if not is_column { fail Problem.no_such_column(heading) }
+  if kinds.any(kind => is_same_heading(heading, kind.name)) { return }
+  check_is_heading(heading, headings)
   fail ParentProblem.not_a_kind(heading)
 }
 
@@ -38,9 +36,9 @@ fn parent_of(child: Kind, kinds: [Kind], pers: [Per]) -> Size? {
 
   var parent: Size? = none
   for per in pers {
-    if not columns.is_same_heading(per.kind, child.name) { continue }
+    if not is_same_heading(per.kind, child.name) { continue }
     for at, kind in kinds {
-      if not columns.is_same_heading(per.parent, kind.name) { continue }
+      if not is_same_heading(per.parent, kind.name) { continue }
       if parent is some(other) and other != at { fail ParentProblem.two_parents(child.name) }
       parent = at
     }

@@ -3,7 +3,8 @@ import csv
 import unicode
 import ./columns
 import ./csv_rows
-import ./names
+import ./headings { Headings, check_is_heading }
+import ./names { tidy }
 import ./problems { Problem }
 import ./segments { Kind, Row, Segment, Table, has_many_blanks }
 
@@ -11,12 +12,6 @@ fn is_blank(cell: Str) -> Bool {
   claim result == every char in cell.chars { char.is_space() }
 
   cell.chars.all(char => char.is_space())
-}
-
-// Names that look the same have to be the same, however their accents were typed.
-fn tidy(cell: Str) -> Text {
-  trimmed = unicode.trim(cell)
-  if trimmed.is_ascii() { trimmed } else { unicode.nfc(trimmed) }
 }
 
 type KindColumn { at: Size, numbers: Map<Text, Size> = Map(), district_of: List<Size?> = [] }
@@ -76,31 +71,17 @@ fn next_row(edit reader: csv.Reader) -> Bool {
   }
 }
 
-fn read_headings(edit reader: csv.Reader) -> List<Text> {
+fn read_headings(edit reader: csv.Reader) -> Headings {
   if not next_row(edit reader) { fail Problem.no_segments }
-
-  headings = reader.row.map(cell => tidy(names.unwrapped(csv_rows.without_marks(cell))))
-
-  // An option couldn't tell apart two with one key, nor a reader two with one look.
-  var keys = Set<Text>(), looks = Set<Text>()
-  for heading in headings {
-    if heading.is_empty() { continue }
-    look = unicode.name_key(names.appearance(heading))
-    if not keys.add(names.loose_key(heading)) or not looks.add(look) {
-      fail Problem.repeated_heading(heading)
-    }
-  }
-
+  headings = csv_rows.headings_of(reader.row)
+  headings.check_distinct()
   headings
 }
 
 fn check_choices(choices: [columns.Choice], headings: [Text]) {
   for choice in choices {
-    if not headings.any(heading => choice.names(heading)) {
-      fail Problem.no_such_column(choice.heading)
-    }
-
-    if choices.any(other => other.names(choice.heading) and other.role != choice.role) {
+    check_is_heading(choice.heading, headings)
+    if choices.any(other => other.is_for(choice.heading) and other.role != choice.role) {
       fail Problem.two_roles(choice.heading)
     }
   }
@@ -167,8 +148,8 @@ pub fn parse(bytes: [u8], choices: [columns.Choice] = []) -> Table {
   separator = csv_rows.separator_of(text)
   unmarked = csv_rows.without_later_marks(text, separator)
   var reader = csv.reader(unmarked else text, separator)
-  headings = read_headings(edit reader)
-  heading_keys = csv_rows.keys_of(headings)
+  heading_row = read_headings(edit reader)
+  headings = heading_row.cells
   check_choices(choices, headings)
 
   var kind_columns = List<KindColumn>(), address_columns = List<AddressColumn>()
@@ -194,13 +175,13 @@ pub fn parse(bytes: [u8], choices: [columns.Choice] = []) -> Table {
       fail Problem.wrong_cell_count(reader.row_number, reader.row.size, headings.size)
     }
 
-    if csv_rows.has_headings(reader.row, heading_keys) {
-      if csv_rows.keys_of(reader.row) != heading_keys {
-        fail Problem.reordered_headings(reader.row_number)
+    match heading_row.compare(reader.row) {
+      :reordered => fail Problem.reordered_headings(reader.row_number)
+      :repeated => {
+        repeated_heading_rows.push(reader.row_number)
+        continue
       }
-
-      repeated_heading_rows.push(reader.row_number)
-      continue
+      :different => {}
     }
 
     for at, edit filled in is_filled { filled = filled or not is_blank(reader.row[at]) }
@@ -234,7 +215,7 @@ pub fn parse(bytes: [u8], choices: [columns.Choice] = []) -> Table {
     empty_kinds,
     address_columns: address_columns.map(column => headings[column.at]),
     unheaded_columns: List<Size>.filled_by(headings.size, at => at).filter(at => {
-      is_filled[at] and headings[at].is_empty() and not choices.any(choice => choice.names(""))
+      is_filled[at] and headings[at].is_empty() and not choices.any(choice => choice.is_for(""))
     }),
     repeated_heading_rows,
     headings: Row { cells: headings },

@@ -3,7 +3,7 @@ part of parents
 
 spec fn is_given(pers: [Per], child: Str, parent: Str) -> Bool {
   any per in pers {
-    columns.is_same_heading(per.kind, child) and columns.is_same_heading(per.parent, parent)
+    is_same_heading(per.kind, child) and is_same_heading(per.parent, parent)
   }
 }
 
