@@ -1,9 +1,9 @@
 // Reads the table that assigns each street segment to one district of every kind.
-import csv
 import unicode
 import ./columns
-import ./csv_rows
-import ./headings { Headings, check_is_heading }
+import ./csv_rows { SegmentRows }
+import ./csv_text
+import ./headings { check_is_heading }
 import ./names { tidy }
 import ./problems { Problem }
 import ./segments { Kind, Row, Segment, Table, has_many_blanks }
@@ -60,22 +60,6 @@ fn address_of(cells: [Text], address_columns: [AddressColumn]) -> Text {
   }
 
   address
-}
-
-// Moves to the next row that has anything in it.
-fn next_row(edit reader: csv.Reader) -> Bool {
-  loop {
-    has_row = reader.next() catch e { fail Problem.not_csv("{e}") }
-    if not has_row { return false }
-    if not csv_rows.is_empty(reader.row) { return true }
-  }
-}
-
-fn read_headings(edit reader: csv.Reader) -> Headings {
-  if not next_row(edit reader) { fail Problem.no_segments }
-  headings = csv_rows.headings_of(reader.row)
-  headings.check_distinct()
-  headings
 }
 
 fn check_choices(choices: [columns.Choice], headings: [Text]) {
@@ -144,12 +128,10 @@ pub fn parse(bytes: [u8], choices: [columns.Choice] = []) -> Table {
     }
   }
 
-  text = bytes.utf8() else fail Problem.not_utf8
-  separator = csv_rows.separator_of(text)
-  unmarked = csv_rows.without_later_marks(text, separator)
-  var reader = csv.reader(unmarked else text, separator)
-  heading_row = read_headings(edit reader)
-  headings = heading_row.cells
+  text = csv_text.decode(bytes)
+  var segment_rows = SegmentRows(text)
+  text.headings.check_distinct()
+  headings = text.headings.cells
   check_choices(choices, headings)
 
   var kind_columns = List<KindColumn>(), address_columns = List<AddressColumn>()
@@ -166,24 +148,11 @@ pub fn parse(bytes: [u8], choices: [columns.Choice] = []) -> Table {
   }
 
   var segments = List<Segment>(), is_filled = List.filled(headings.size, false)
-  var repeated_heading_rows = List<Size>()
   var rows: ProofOnly<List<Row>> = proof_only([])
-  while next_row(edit reader) {
+  while segment_rows.next() {
     invariant every column in kind_columns { column.has_read(rows) }
 
-    if reader.row.size != headings.size {
-      fail Problem.wrong_cell_count(reader.row_number, reader.row.size, headings.size)
-    }
-
-    match heading_row.compare(reader.row) {
-      :reordered => fail Problem.reordered_headings(reader.row_number)
-      :repeated => {
-        repeated_heading_rows.push(reader.row_number)
-        continue
-      }
-      :different => {}
-    }
-
+    reader = segment_rows.reader
     for at, edit filled in is_filled { filled = filled or not is_blank(reader.row[at]) }
 
     address = address_of(reader.row, address_columns)
@@ -217,7 +186,7 @@ pub fn parse(bytes: [u8], choices: [columns.Choice] = []) -> Table {
     unheaded_columns: List<Size>.filled_by(headings.size, at => at).filter(at => {
       is_filled[at] and headings[at].is_empty() and not choices.any(choice => choice.is_for(""))
     }),
-    repeated_heading_rows,
+    repeated_heading_rows: segment_rows.repeated_heading_rows,
     headings: Row { cells: headings },
     rows,
   }
