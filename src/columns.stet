@@ -1,11 +1,14 @@
-// Decides what each of the table's columns is for.
+// Decides what each of the table's columns is for, and how the address columns are joined.
 import unicode
-import ./headings { is_same_heading }
+import ./headings { check_is_heading, is_same_heading }
+import ./problems { Problem }
 
 pub type Role = kind | address | ignored
 
 // The user's own choice for a column, which replaces the guess.
 pub data Choice { heading: Text, role: Role }
+
+fn Choice.is_for(self, heading: Str) -> Bool { is_same_heading(@heading, heading) }
 
 const range_start_words: List<Text> = ["from", "low", "lo", "start", "first", "min"]
 const range_end_words: List<Text> = ["to", "high", "hi", "end", "last", "max"]
@@ -43,19 +46,75 @@ fn guess_role(heading: Str) -> Role {
   if is_address and words != ["house"] and words != ["st", "house"] { :address } else { :kind }
 }
 
-pub fn Choice.is_for(self, heading: Str) -> Bool { is_same_heading(@heading, heading) }
-
-pub fn role_of(heading: Str, choices: [Choice]) -> Role {
-  choices.first_where(choice => choice.is_for(heading))?.role else guess_role(heading)
-}
-
 // Whether two columns hold the low and high ends of one range, as "From left" and "To left" do.
-pub fn are_range(first: Str, second: Str) -> Bool {
+fn are_range(first: Str, second: Str) -> Bool {
   (low, high) = (words_of(first), words_of(second))
   if low.size != high.size { return false }
 
   differing = List<Size>.filled_by(low.size, at => at).filter(at => low[at] != high[at])
   differing is [at] and range_start_words.has(low[at]) and range_end_words.has(high[at])
+}
+
+fn check_choices(choices: [Choice], headings: [Text]) {
+  for choice in choices {
+    check_is_heading(choice.heading, headings)
+    if choices.any(other => other.is_for(choice.heading) and other.role != choice.role) {
+      fail Problem.two_roles(choice.heading)
+    }
+  }
+}
+
+// `ends_range` is whether it ends a range that the address column before it starts.
+type AddressColumn { at: Size, ends_range: Bool }
+
+// The positions of the columns in each role.
+pub type Roles {
+  pub readonly kinds: List<Size> = [],
+  address: List<AddressColumn> = [],
+  pub readonly unheaded: List<Size> = [],  // left out for lack of a heading, and not by choice
+}
+
+pub fn assign_roles(headings: [Text], choices: [Choice]) -> Roles {
+  check_choices(choices, headings)
+
+  var roles = Roles {}
+  for at, heading in headings {
+    chosen = choices.first_where(choice => choice.is_for(heading))?.role
+    match chosen else guess_role(heading) {
+      :kind => roles.kinds.push(at)
+      :address => {
+        ends_range =
+          roles.address.last() is some(before) and are_range(headings[before.at], heading)
+        roles.address.push(AddressColumn { at, ends_range })
+      }
+      :ignored => if chosen is none { roles.unheaded.push(at) }
+    }
+  }
+
+  roles
+}
+
+pub fn Roles.address_headings(self, headings: [Text]) -> List<Text> {
+  @address.map(column => headings[column.at])
+}
+
+// Joins a row's address cells, as in "Oak St 100–198 even".
+pub fn Roles.address_of(self, cells: [Text]) -> Text {
+  var address = "", follows_number = false
+  for column in @address {
+    cell = unicode.trim(cells[column.at])
+    if not cell.is_empty() {
+      if not address.is_empty() {
+        address.add(if column.ends_range and follows_number { "–" } else { " " })
+      }
+
+      address.add(cell)
+    }
+
+    follows_number = cell.to_int() is not none
+  }
+
+  address
 }
 
 test "the usual address headings are recognized" {

@@ -2,6 +2,12 @@
 import printf
 import unicode
 
+pub fn is_blank(cell: Str) -> Bool {
+  claim result == every char in cell.chars { char.is_space() }
+
+  cell.chars.all(char => char.is_space())
+}
+
 // Names that look the same have to be the same, however their accents were typed.
 pub fn tidy(cell: Str) -> Text {
   trimmed = unicode.trim(cell)

@@ -1,108 +1,11 @@
 // Reads the table that assigns each street segment to one district of every kind.
-import unicode
 import ./columns
 import ./csv_rows { SegmentRows }
 import ./csv_text
-import ./headings { check_is_heading }
-import ./names { tidy }
+import ./kind_columns { KindColumn, has_real_districts, into_kinds, is_all_blank, is_read_from }
+import ./names { is_blank }
 import ./problems { Problem }
 import ./segments { Kind, Row, Segment, Table, has_many_blanks }
-
-fn is_blank(cell: Str) -> Bool {
-  claim result == every char in cell.chars { char.is_space() }
-
-  cell.chars.all(char => char.is_space())
-}
-
-type KindColumn { at: Size, numbers: Map<Text, Size> = Map(), district_of: List<Size?> = [] }
-  // Districts are numbered in order, and each has a segment.
-  claim every number, entry in @numbers.entry_list() { entry.value == number }
-  claim every number in 0..@numbers.size {
-    any assigned in @district_of { assigned is some(district) and district == number }
-  }
-
-// `ends_range` is whether it ends a range that the address column before it starts.
-type AddressColumn { at: Size, ends_range: Bool }
-
-fn KindColumn.add(edit self, cell: Str) {
-  claim @at == old @at and @district_of.size == old @district_of.size + 1
-  claim @district_of[..old @district_of.size] == old @district_of
-  claim every name, number in old @numbers { @numbers.get(name) == number }
-  claim match @district_of[old @district_of.size] {
-    none => is_blank(cell)
-    some(number) => not is_blank(cell) and @numbers.get(tidy(cell)) == number
-  }
-
-  if is_blank(cell) {
-    @district_of.push(none)
-    return
-  }
-
-  next_number = @numbers.size
-  number = @numbers.get_or_insert(tidy(cell), next_number)
-  @district_of.push(number)
-}
-
-// Joins a row's address cells, as in "Oak St 100–198 even".
-fn address_of(cells: [Text], address_columns: [AddressColumn]) -> Text {
-  var address = "", follows_number = false
-  for column in address_columns {
-    cell = unicode.trim(cells[column.at])
-    if not cell.is_empty() {
-      if not address.is_empty() {
-        address.add(if column.ends_range and follows_number { "–" } else { " " })
-      }
-
-      address.add(cell)
-    }
-
-    follows_number = cell.to_int() is not none
-  }
-
-  address
-}
-
-fn check_choices(choices: [columns.Choice], headings: [Text]) {
-  for choice in choices {
-    check_is_heading(choice.heading, headings)
-    if choices.any(other => other.is_for(choice.heading) and other.role != choice.role) {
-      fail Problem.two_roles(choice.heading)
-    }
-  }
-}
-
-// Each segment has no district if its cell in this column is blank, and else the one that it names.
-spec fn is_read_from(kind: Kind, rows: [Row], column: Int) -> Bool {
-  kind.district_of.size == rows.size and every segment, row in rows {
-    row.cells.get(column) is some(cell) and match kind.district_of[segment] {
-      none => is_blank(cell)
-      some(district) => not is_blank(cell) and kind.districts.get(district) == tidy(cell)
-    }
-  }
-}
-
-spec fn KindColumn.has_read(self, rows: [Row]) -> Bool {
-  @district_of.size == rows.size and every segment, row in rows {
-    row.cells.get(@at) is some(cell) and match @district_of[segment] {
-      none => is_blank(cell)
-      some(number) => not is_blank(cell) and @numbers.get(tidy(cell)) == number
-    }
-  }
-}
-
-spec fn is_all_blank(rows: [Row], column: Int) -> Bool {
-  every row in rows { row.cells.get(column) is some(cell) and is_blank(cell) }
-}
-
-// Each district has a name of its own, and at least one segment.
-spec fn has_real_districts(kind: Kind) -> Bool {
-  (every j in 0..kind.districts.size {
-    every i in 0..j { kind.districts[i] != kind.districts[j] }
-  })
-    and every number in 0..kind.districts.size {
-      any assigned in kind.district_of { assigned is some(district) and district == number }
-    }
-}
 
 pub fn parse(bytes: [u8], choices: [columns.Choice] = []) -> Table {
   claim if succeeds { result.rows.size == result.segments.size }
@@ -132,60 +35,35 @@ pub fn parse(bytes: [u8], choices: [columns.Choice] = []) -> Table {
   var segment_rows = SegmentRows(text)
   text.headings.check_distinct()
   headings = text.headings.cells
-  check_choices(choices, headings)
+  roles = columns.assign_roles(headings, choices)
 
-  var kind_columns = List<KindColumn>(), address_columns = List<AddressColumn>()
-  for at, heading in headings {
-    match columns.role_of(heading, choices) {
-      :kind => kind_columns.push(KindColumn { at })
-      :address => {
-        ends_range =
-          address_columns.last() is some(before) and columns.are_range(headings[before.at], heading)
-        address_columns.push(AddressColumn { at, ends_range })
-      }
-      :ignored => {}
-    }
-  }
-
-  var segments = List<Segment>(), is_filled = List.filled(headings.size, false)
+  var segments = List<Segment>(), kind_columns = roles.kinds.map(at => KindColumn(at))
+  var is_filled = List.filled(headings.size, false)
   var rows: ProofOnly<List<Row>> = proof_only([])
   while segment_rows.next() {
     invariant every column in kind_columns { column.has_read(rows) }
 
-    reader = segment_rows.reader
-    for at, edit filled in is_filled { filled = filled or not is_blank(reader.row[at]) }
-
-    address = address_of(reader.row, address_columns)
-    segments.push(Segment { row: reader.row_number, address })
+    cells = segment_rows.reader.row
+    segments.push(Segment { row: segment_rows.reader.row_number, address: roles.address_of(cells) })
+    for at in roles.unheaded { is_filled[at] = is_filled[at] or not is_blank(cells[at]) }
     for at, edit column in kind_columns {
-      invariant every i in 0..at { kind_columns[i].has_read(rows + [Row { cells: reader.row }]) }
+      invariant every i in 0..at { kind_columns[i].has_read(rows + [Row { cells }]) }
 
-      column.add(reader.row[column.at])
+      column.add(cells[column.at])
     }
 
-    rows = proof_only(rows + [Row { cells: reader.row }])
+    rows = proof_only(rows + [Row { cells }])
   }
 
-  var kinds = List<Kind>(), empty_kinds = List<Text>()
-  for column in take kind_columns {
-    name = headings[column.at]
-    if column.numbers.is_empty() {
-      empty_kinds.push(name)
-    } else {
-      kinds.push(Kind.new(name, column.numbers.keys(), column.district_of))
-    }
-  }
-
+  (kinds, empty_kinds) = into_kinds(kind_columns, headings, rows)
   if segments.is_empty() { fail Problem.no_segments }
   if kinds.is_empty() { fail Problem.no_kinds }
   Table {
     segments,
     kinds,
     empty_kinds,
-    address_columns: address_columns.map(column => headings[column.at]),
-    unheaded_columns: List<Size>.filled_by(headings.size, at => at).filter(at => {
-      is_filled[at] and headings[at].is_empty() and not choices.any(choice => choice.is_for(""))
-    }),
+    address_columns: roles.address_headings(headings),
+    unheaded_columns: roles.unheaded.filter(at => is_filled[at]),
     repeated_heading_rows: segment_rows.repeated_heading_rows,
     headings: Row { cells: headings },
     rows,
