@@ -1,14 +1,13 @@
 // Finds the districts that keep one kind from nesting in another.
 import ./segments { Kind }
 
-// The segments that a smaller district shares with one larger district.
-pub data Part { district: Size, segments: List<Size> }
+// The segments of a smaller district that are in one larger district, or, where that's none, that
+// are outside a partial kind.
+pub data Piece { district: Size?, segments: List<Size> }
 
+// `split_of` chooses the main piece and orders the strays, and every output shows them as they are.
 pub type Fault =
-  // The biggest part is first. Only a partial kind has segments outside it, and they're no part.
-  | split(parts: List<Part>, outside: List<Size>)
-  // Only in a local near miss, where the segments outside are the main part if they're the most.
-  | mostly_outside(parts: List<Part>, outside: List<Size>)
+  | split(main: Piece, strays: List<Piece>)
   | unplaced(segments: List<Size>)  // the larger kind is blank on all of them
 
 pub data Exception { district: Size, fault: Fault }
@@ -16,13 +15,12 @@ pub data Exception { district: Size, fault: Fault }
 // The segments outside the district's main part, or all of them if it lies in no larger one.
 pub fn Exception.stray_count(self) -> Int {
   match @fault {
-    :split(parts, outside) => parts[1..].sum(part => part.segments.size) + outside.size
-    :mostly_outside(parts, _) => parts.sum(part => part.segments.size)
+    :split(_, strays) => strays.sum(piece => piece.segments.size)
     :unplaced(segments) => segments.size
   }
 }
 
-// The segments that `stray_count` counts, part by part, and then those outside.
+// The segments that `stray_count` counts, piece by piece.
 pub fn Exception.strays(self) -> List<Size> {
   claim every smaller: Kind {
     every larger: Kind {
@@ -36,8 +34,7 @@ pub fn Exception.strays(self) -> List<Size> {
   }
 
   match @fault {
-    :split(parts, outside) => parts[1..].flat_map(part => part.segments) + outside
-    :mostly_outside(parts, _) => parts.flat_map(part => part.segments)
+    :split(_, strays) => strays.flat_map(piece => piece.segments)
     :unplaced(segments) => segments
   }
 }
@@ -45,10 +42,8 @@ pub fn Exception.strays(self) -> List<Size> {
 // A segment of the district is known to lie apart from its main part, if it has one.
 spec fn is_astray(fault: Fault, larger: Kind, segment: Int) -> Bool {
   match fault {
-    :split(parts, _) => parts.first() is some(main)
-      and not is_in(larger, segment, main.district)
-      and not is_unknown(larger, segment)
-    :mostly_outside(_, _) => not is_blank_at(larger, segment)
+    :split(main, _) =>
+      not lies_in(larger, segment, main.district) and not is_unknown(larger, segment)
     :unplaced(_) => true
   }
 }
@@ -68,6 +63,11 @@ pub spec fn is_outside(kind: Kind, segment: Int) -> Bool {
 
 spec fn is_unknown(kind: Kind, segment: Int) -> Bool {
   not kind.is_partial and is_blank_at(kind, segment)
+}
+
+// The segment is in this district, or outside them all if that's none.
+spec fn lies_in(kind: Kind, segment: Int, place: Size?) -> Bool {
+  if place is some(district) { is_in(kind, segment, district) } else { is_outside(kind, segment) }
 }
 
 // This smaller district lies within exactly one larger district.
@@ -122,44 +122,31 @@ pub spec fn are_responsible(
     }
 }
 
-// The parts are the larger districts that cut this one, each with just the segments that it takes.
-spec fn are_parts(parts: [Part], smaller: Kind, district: Int, larger: Kind) -> Bool {
-  (every part in parts {
-    part.segments.size > 0 and every segment in part.segments {
-      is_in(smaller, segment, district) and is_in(larger, segment, part.district)
+// There's one piece for each larger district that cuts this one, and one for anything that's
+// outside. Each has just the segments that lie there.
+spec fn are_pieces(pieces: [Piece], smaller: Kind, district: Int, larger: Kind) -> Bool {
+  (every piece in pieces {
+    piece.segments.size > 0 and every segment in piece.segments {
+      is_in(smaller, segment, district) and lies_in(larger, segment, piece.district)
     }
   })
     and (every segment in 0..smaller.district_of.size {
-      if is_in(smaller, segment, district) and not is_blank_at(larger, segment) {
-        any part in parts {
-          any member in part.segments { member == segment }
+      if is_in(smaller, segment, district) and not is_unknown(larger, segment) {
+        any piece in pieces {
+          any member in piece.segments { member == segment }
         }
       }
     })
-    and every j in 0..parts.size {
-      every i in 0..j { parts[i].district != parts[j].district }
-    }
-}
-
-// These are the district's segments that are outside the larger kind, and no others.
-spec fn are_outside(segments: [Size], smaller: Kind, district: Int, larger: Kind) -> Bool {
-  (every segment in segments {
-    is_in(smaller, segment, district) and is_outside(larger, segment)
-  })
-    and every segment in 0..smaller.district_of.size {
-      if is_in(smaller, segment, district) and is_outside(larger, segment) {
-        any member in segments { member == segment }
-      }
+    and every j in 0..pieces.size {
+      every i in 0..j { pieces[i].district != pieces[j].district }
     }
 }
 
 // What the fault says of the district is so in the table.
 pub spec fn is_true_of(fault: Fault, smaller: Kind, district: Int, larger: Kind) -> Bool {
   match fault {
-    :split(parts, outside) | :mostly_outside(parts, outside) => parts.size
-        >= (if outside.size == 0 { 2 } else { 1 })
-      and are_parts(parts, smaller, district, larger)
-      and are_outside(outside, smaller, district, larger)
+    :split(main, strays) =>
+      strays.size > 0 and are_pieces([main] + strays, smaller, district, larger)
     :unplaced(segments) => are_members(segments, smaller, district)
       and every segment in segments { is_blank_at(larger, segment) }
   }
@@ -168,7 +155,7 @@ pub spec fn is_true_of(fault: Fault, smaller: Kind, district: Int, larger: Kind)
 // Only a local near miss can have a main part that's outside.
 pub spec fn are_main_parts_allowed(listed: [Exception], is_local: Bool) -> Bool {
   every exception in listed {
-    if exception.fault is :mostly_outside(_, outside) { is_local and outside.size > 0 }
+    if exception.fault is :split(main, _) { is_local or main.district is not none }
   }
 }
 
@@ -196,8 +183,44 @@ fn are_all_outside(segments: [Size], larger: Kind) -> Bool {
   segments.all(segment => larger.is_partial and larger.district_of[segment] is none)
 }
 
+proof fn order_is_free(
+  ordered: [Piece],
+  pieces: [Piece],
+  smaller: Kind,
+  district: Int,
+  larger: Kind,
+) {
+  require is_permutation(ordered, pieces), are_pieces(pieces, smaller, district, larger)
+  claim are_pieces(ordered, smaller, district, larger)
+}
+
+spec fn with_outside(inside: [Piece], outside: [Size]) -> [Piece] {
+  if outside.size == 0 { inside } else { inside + [Piece { district: none, segments: outside }] }
+}
+
+// The biggest piece inside is the main part, and the others follow by size, with ties in the
+// table's order. What's outside comes last, except that in a local near miss it's the main part if
+// it outnumbers each other piece.
+fn split_of(take inside: List<Piece>, take outside: List<Size>, is_local: Bool) -> Fault {
+  claim result is :split(main, strays)
+    and (is_local
+      or main.district is not none
+      or any piece in old inside { piece.district is none })
+    and is_permutation([main] + strays, with_outside(old inside, old outside))
+
+  var pieces = inside
+  pieces.sort_by(piece => -piece.segments.size)
+  if is_local and outside.size > pieces[0].segments.size {
+    return :split(Piece { district: none, segments: outside }, pieces)
+  }
+
+  main = pieces.remove(0)
+  if not outside.is_empty() { pieces.push(Piece { district: none, segments: outside }) }
+  :split(main, pieces)
+}
+
 fn fault_of(segments: [Size], larger: Kind, is_local: Bool) -> Fault? {
-  claim if result is some(:mostly_outside(_, outside)) { is_local and outside.size > 0 }
+  claim if result is some(:split(main, _)) { is_local or main.district is not none }
   claim every smaller: Kind {
     every district: Size {
       if are_members(segments, smaller, district) {
@@ -222,6 +245,14 @@ fn fault_of(segments: [Size], larger: Kind, is_local: Bool) -> Fault? {
 
   if is_whole { return none }
 
+  prove every smaller: Kind {
+    every district: Size {
+      if are_members(segments, smaller, district) {
+        not is_excused(smaller, district, larger, is_local)
+      }
+    }
+  }
+
   var segments_in = Map<Size, List<Size>>()
   for at, segment in segments {
     invariant every district, shared in segments_in {
@@ -241,19 +272,20 @@ fn fault_of(segments: [Size], larger: Kind, is_local: Bool) -> Fault? {
     }
   }
 
-  var parts = segments_in.map((district, shared) => Part { district, segments: shared })
-  parts.sort_by(part => -part.segments.size)
+  inside = segments_in.map((district, shared) => Piece { district, segments: shared })
+  spec pieces = with_outside(inside, outside)
+  fault = split_of(inside, outside, is_local)
   prove every smaller: Kind {
     every district: Size {
-      if are_members(segments, smaller, district) { are_parts(parts, smaller, district, larger) }
+      if are_members(segments, smaller, district) { is_true_of(fault, smaller, district, larger) }
+    }
+  } by {
+    if are_members(segments, smaller, district) and fault is :split(main, strays) {
+      order_is_free([main] + strays, pieces, smaller, district, larger)
     }
   }
 
-  if is_local and outside.size > parts[0].segments.size {
-    :mostly_outside(parts, outside)
-  } else {
-    :split(parts, outside)
-  }
+  fault
 }
 
 // Lists the exceptions among the districts that have these members, with the worst first. It gives
@@ -316,7 +348,7 @@ pub fn find(
 // Whether some district has its main part in a larger one, given the local exceptions.
 pub fn has_main_part_inside(members: [List<Size>], larger: Kind, listed: [Exception]) -> Bool {
   members.count(segments => not are_all_outside(segments, larger))
-    > listed.count(exception => exception.fault is :mostly_outside(_, _))
+    > listed.count(exception => exception.fault is :split(main, _) and main.district is none)
 }
 
 pub spec fn are_unplaced(districts: Set<Size>, listed: [Exception]) -> Bool {

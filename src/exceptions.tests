@@ -5,9 +5,13 @@ fn find_in(smaller: Text, larger: Text, max_strays: Int = 99) -> List<Exception>
   find(members_of(kinds[0]), kinds[1], max_strays)
 }
 
+fn inside(district: Size, segments: [Size]) -> Piece { Piece { district, segments } }
+
+fn outside(segments: [Size]) -> Piece { Piece { district: none, segments } }
+
 test "a split district lists its parts, biggest first and without its blanks" {
-  parts: List<Part> = [Part { district: 1, segments: [2, 4] }, Part { district: 0, segments: [1] }]
-  expect find_in("12222", "AAB.B") == [Exception { district: 1, fault: :split(parts, []) }]
+  fault = Fault.split(inside(1, [2, 4]), [inside(0, [1])])
+  expect find_in("12222", "AAB.B") == [Exception { district: 1, fault }]
 }
 
 test "a district that is blank throughout is unplaced" {
@@ -16,8 +20,8 @@ test "a district that is blank throughout is unplaced" {
 }
 
 test "what's outside a partial kind strays, and is never the main part" {
-  parts: List<Part> = [Part { district: 0, segments: [3] }]
-  expect find_in("11112", "...AA") == [Exception { district: 0, fault: :split(parts, [0, 1, 2]) }]
+  fault = Fault.split(inside(0, [3]), [outside([0, 1, 2])])
+  expect find_in("11112", "...AA") == [Exception { district: 0, fault }]
   expect find_in("11112", "...AA", max_strays: 2) is none
 }
 
@@ -62,12 +66,9 @@ test "locally, a district that is wholly outside is no exception" {
 }
 
 test "locally, what's outside is the main part if it outnumbers each other part, but not on a tie" {
-  parts: List<Part> = [
-    Part { district: 0, segments: [0, 1] },
-    Part { district: 1, segments: [2, 3] },
-  ]
-  expect local_faults("1111111", "AABB...") == [:mostly_outside(parts, [4, 5, 6])]
-  expect local_faults("1111112", "AABB...") == [:split(parts, [4, 5])]
+  (first, second) = (inside(0, [0, 1]), inside(1, [2, 3]))
+  expect local_faults("1111111", "AABB...") == [:split(outside([4, 5, 6]), [first, second])]
+  expect local_faults("1111112", "AABB...") == [:split(first, [second, outside([4, 5])])]
 }
 
 test "the local exceptions are the districts that cross a boundary of a partial kind" {

@@ -2,7 +2,7 @@
 // and the blanks.
 import markup
 import ./drawing { Block, badge_radius, orange, purple }
-import ./exceptions { Exception, Part }
+import ./exceptions { Exception, Piece }
 import ./near_misses { NearMiss }
 import ./segments { Kind, Table }
 
@@ -43,7 +43,7 @@ fn write_addresses(edit block: Block, input: Table, segments: [Size], at_indent:
 }
 
 // The main part is blue, and the strays are shades of orange.
-fn part_color(at: Size) -> Text {
+fn piece_color(at: Size) -> Text {
   if at == 0 { "#9dbfe0" } else if at % 2 == 1 { "#e0701f" } else { "#f3b27a" }
 }
 
@@ -74,39 +74,39 @@ fn hollow(x: Int, y: Int, width: Int, height: Int) -> Html {
     """
 }
 
-// Some of a smaller district: what's in one larger district, or else what's outside them all.
-type Piece { district: Size?, segments: [Size] }
-
-fn pieces_of(parts: [Part]) -> List<Piece> {
-  parts.map(part => Piece { district: part.district, segments: part.segments })
-}
-
-fn Piece.mark(self, at: Size, x: Int, y: Int, width: Int, height: Int) -> Html {
-  if @district is none {
+fn piece_mark(piece: Piece, at: Size, x: Int, y: Int, width: Int, height: Int) -> Html {
+  if piece.district is none {
     hollow(x, y, width, height)
   } else {
-    swatch(x, y, width, height, part_color(at))
+    swatch(x, y, width, height, piece_color(at))
+  }
+}
+
+// `at` is the piece's position in the bar.
+fn write_key(edit block: Block, larger: Kind, piece: Piece, at: Size) {
+  count = piece.segments.size.with_noun("segment", "segments")
+  block.marks.push(piece_mark(piece, at, 0, block.height + 3, 10, 10))
+  match piece.district {
+    some(district) => block.write("{larger.label(district)}: {count}", :body, indent)
+    none => block.write("{count} with no {larger.name}", :blank, indent)
   }
 }
 
 // The bar is the smaller district, with its main piece first.
-fn draw_split(edit block: Block, input: Table, larger: Kind, pieces: [Piece]) {
+fn draw_split(edit block: Block, input: Table, larger: Kind, main: Piece, strays: [Piece]) {
   var x = 0
-  for at, width in bar_widths(pieces.map(piece => Int(piece.segments.size))) {
-    block.marks.push(pieces[at].mark(at, x, block.height + 2, width, bar_height))
+  counts = [Int(main.segments.size)] + strays.map(piece => Int(piece.segments.size))
+  for at, width in bar_widths(counts) {
+    piece = if at == 0 { main } else { strays[at - 1] }
+    block.marks.push(piece_mark(piece, at, x, block.height + 2, width, bar_height))
     x += width
   }
 
   block.height += bar_height + 6
-  for at, piece in pieces {
-    count = piece.segments.size.with_noun("segment", "segments")
-    block.marks.push(piece.mark(at, 0, block.height + 3, 10, 10))
-    match piece.district {
-      some(district) => block.write("{larger.label(district)}: {count}", :body, indent)
-      none => block.write("{count} with no {larger.name}", :blank, indent)
-    }
-
-    if at > 0 { write_addresses(edit block, input, piece.segments, indent) }
+  write_key(edit block, larger, main, 0)
+  for at, piece in strays {
+    write_key(edit block, larger, piece, at + 1)
+    write_addresses(edit block, input, piece.segments, indent)
   }
 }
 
@@ -115,16 +115,7 @@ fn draw_exception(edit block: Block, input: Table, miss: NearMiss, exception: Ex
   block.write(input.kinds[miss.smaller_kind].label(exception.district), :subheading)
   larger = input.kinds[miss.larger_kind]
   match exception.fault {
-    :split(parts, outside) => {
-      var pieces = pieces_of(parts)
-      if not outside.is_empty() { pieces.push(Piece { district: none, segments: outside }) }
-      draw_split(edit block, input, larger, pieces)
-    }
-    :mostly_outside(parts, outside) => {
-      var pieces = pieces_of(parts)
-      pieces.insert(0, Piece { district: none, segments: outside })
-      draw_split(edit block, input, larger, pieces)
-    }
+    :split(main, strays) => draw_split(edit block, input, larger, main, strays)
     :unplaced(segments) => {
       block.write("has no {larger.name} on any of its segments", :blank)
       write_addresses(edit block, input, segments, indent)

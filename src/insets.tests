@@ -68,7 +68,7 @@ test "a main part that's outside comes first, and is hollow and not listed" {
   // It takes the first three quarters of the bar, and the rest has a stray's color.
   marks = Html.join(panels[0].marks).text().lines()
   expect marks.any(mark => mark.starts_with("<path d=\"M0.5 ") and mark.contains("h194v13"))
-  expect marks.any(mark => mark.starts_with("<rect x=\"195\"") and mark.contains(part_color(1)))
+  expect marks.any(mark => mark.starts_with("<rect x=\"195\"") and mark.contains(piece_color(1)))
 }
 
 test "every responsible district is shown, however many there are, and no other" {

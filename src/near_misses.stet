@@ -1,7 +1,7 @@
 // Finds the nesting that almost holds, and decides which of it earns a dashed link.
 part proofs/near_misses
 
-import ./exceptions { Exception, Fault, Part }
+import ./exceptions { Exception, Fault, Piece }
 import ./hierarchy { Group, Hierarchy, Link, leads_to }
 import ./nesting { lies_within }
 import ./segments { Kind }
@@ -95,44 +95,38 @@ spec fn has_true_exceptions(miss: NearMiss, kinds: [Kind]) -> Bool {
 spec fn takes_in(outer: Fault, inner: Fault, is_local: Bool) -> Bool {
   match inner {
     :unplaced(segments) => every segment in segments { has_no_district(outer, segment) }
-    :split(parts, outside) =>
-      parts.size > 0 and parts_strays(outer, parts[0].segments, parts[1..], outside, is_local)
-    :mostly_outside(parts, outside) => parts_strays(outer, outside, parts, [], is_local)
+    :split(main, strays) => parts_strays(outer, main, strays, is_local)
   }
 }
 
-spec fn parts_strays(
-  fault: Fault,
-  main_part: [Size],
-  parts: [Part],
-  outside: [Size],
-  is_local: Bool,
-) -> Bool {
-  any main in main_part {
-    (every part in parts {
-      every stray in part.segments { are_parted(fault, main, stray, is_local) }
-    }) and every stray in outside { are_parted(fault, main, stray, is_local) }
+spec fn parts_strays(fault: Fault, main_part: Piece, strays: [Piece], is_local: Bool) -> Bool {
+  any main in main_part.segments {
+    every piece in strays {
+      every stray in piece.segments { are_parted(fault, main, stray, is_local) }
+    }
   }
 }
 
 spec fn has_no_district(fault: Fault, segment: Size) -> Bool {
   match fault {
     :unplaced(segments) => segments.has(segment)
-    :split(_, outside) | :mostly_outside(_, outside) => outside.has(segment)
+    :split(main, strays) => any piece in [main] + strays {
+      piece.district is none and piece.segments.has(segment)
+    }
   }
 }
 
-// The first segment is in one part of a split, and the second is in another part or outside. For a
-// local near miss, either may be the one that's outside.
+// The two segments are in different pieces of a split. The first may only be the one that's outside
+// for a local near miss.
 spec fn are_parted(fault: Fault, a: Size, b: Size, is_local: Bool) -> Bool {
   match fault {
     :unplaced(_) => false
-    :split(parts, outside) | :mostly_outside(parts, outside) => any first in parts {
-      (first.segments.has(a)
-          and (outside.has(b) or any second in parts {
-            second.segments.has(b) and first.district != second.district
-          }))
-        or (is_local and outside.has(a) and first.segments.has(b))
+    :split(main, strays) => any first in [main] + strays {
+      first.segments.has(a)
+        and (is_local or first.district is not none)
+        and any second in [main] + strays {
+          second.segments.has(b) and first.district != second.district
+        }
     }
   }
 }
@@ -170,25 +164,23 @@ fn are_cut_off(smaller: Kind, larger: Kind, main: Size, strays: [Size]) -> Bool 
   })
 }
 
-// Whether one of a near miss's exceptions parts all of these parts and outside segments from the
-// main part.
+// Whether one of a near miss's exceptions parts all of these strays from the main part.
 fn NearMiss.cuts_off(
   self,
   kinds: [Kind],
-  main_part: [Size],
-  parts: [Part],
-  outside: [Size],
+  main_part: Piece,
+  strays: [Piece],
   is_local: Bool,
 ) -> Bool {
   proved require has_true_exceptions(self, kinds)
-  proved require outside.size > 0 or (parts.size > 0 and parts[0].segments.size > 0)
+  proved require strays.size > 0 and strays[0].segments.size > 0
   claim if result {
-    any own in @exceptions { parts_strays(own.fault, main_part, parts, outside, is_local) }
+    any own in @exceptions { parts_strays(own.fault, main_part, strays, is_local) }
   }
 
   smaller = kinds[@smaller_kind]
   larger = kinds[@larger_kind]
-  main = stand_in(smaller, larger, main_part, is_local) else return false
+  main = stand_in(smaller, larger, main_part.segments, is_local) else return false
   prove every stray: Size {
     if is_cut(smaller, larger, main, stray) or (is_local and is_cut(smaller, larger, stray, main)) {
       any own in @exceptions {
@@ -197,8 +189,7 @@ fn NearMiss.cuts_off(
     }
   }
 
-  parts.all(part => are_cut_off(smaller, larger, main, part.segments))
-    and are_cut_off(smaller, larger, main, outside)
+  strays.all(piece => are_cut_off(smaller, larger, main, piece.segments))
 }
 
 // Whether a near miss has an exception that takes in this one, which is from another near miss. It
@@ -206,12 +197,8 @@ fn NearMiss.cuts_off(
 // segments.
 fn NearMiss.explains(self, kinds: [Kind], exception: Exception, is_local: Bool) -> Bool {
   proved require has_true_exceptions(self, kinds)
-  proved require if exception.fault is :mostly_outside(parts, _) {
-    parts.size >= 1 and parts[0].segments.size > 0
-  }
-
-  proved require if exception.fault is :split(parts, outside) {
-    (parts.size >= 1 and outside.size > 0) or (parts.size >= 2 and parts[1].segments.size > 0)
+  proved require if exception.fault is :split(_, strays) {
+    strays.size > 0 and strays[0].segments.size > 0
   }
 
   claim if result {
@@ -232,8 +219,7 @@ fn NearMiss.explains(self, kinds: [Kind], exception: Exception, is_local: Bool) 
       proof if are_outside { outside_is_listed(self, kinds, district, segments) }
       are_outside
     }
-    :split(parts, outside) => @cuts_off(kinds, parts[0].segments, parts[1..], outside, is_local)
-    :mostly_outside(parts, outside) => @cuts_off(kinds, outside, parts, [], is_local)
+    :split(main, strays) => @cuts_off(kinds, main, strays, is_local)
   }
 }
 

@@ -158,38 +158,37 @@ test "with blanks, a pair is listed once if it's within the tolerance or the sol
   }
 }
 
+// A split's main part, and then the rest.
+fn pieces_of(exception: Exception) -> List<Piece> {
+  if exception.fault is :split(main, strays) { [main] + strays } else { [] }
+}
+
 // Whether an inset for `shown` has the same trouble on the same segments. It reads only the two
 // exceptions, where the code reads the table.
-fn takes_in(shown: Exception, hidden: Exception) -> Bool {
+fn model_takes_in(shown: Exception, hidden: Exception) -> Bool {
+  outer = pieces_of(shown)
   match (shown.fault, hidden.fault) {
-    (:unplaced(outer), :unplaced(inner)) => inner.all(segment => outer.has(segment))
-    (:split(_, outside), :unplaced(inner)) => inner.all(segment => outside.has(segment))
-    (:split(outer, outside), :split(inner, inner_outside)) => outer.any(home => {
-      elsewhere = outer.filter(part => part != home).flat_map(part => part.segments) + outside
-      strays = inner[1..].flat_map(part => part.segments) + inner_outside
-      inner[0].segments.any(segment => home.segments.has(segment))
-        and strays.all(stray => elsewhere.has(stray))
+    (:unplaced(own), :unplaced(inner)) => inner.all(segment => own.has(segment))
+    (:split(_, _), :unplaced(inner)) => outer.any(piece => {
+      piece.district is none and inner.all(segment => piece.segments.has(segment))
+    })
+    (:split(_, _), :split(main, strays)) => outer.any(home => {
+      elsewhere = outer.filter(piece => piece != home).flat_map(piece => piece.segments)
+      home.district is not none
+        and main.segments.any(segment => home.segments.has(segment))
+        and strays.flat_map(piece => piece.segments).all(stray => elsewhere.has(stray))
     })
     else => false
   }
 }
 
-// A split's main part and then the rest, where what's outside is one more part.
-fn pieces_of(exception: Exception) -> List<List<Size>> {
-  match exception.fault {
-    :split(parts, outside) => parts.map(part => copy part.segments) + [outside]
-    :mostly_outside(parts, outside) => [outside] + parts.map(part => copy part.segments)
-    :unplaced(_) => []
-  }
-}
-
-// The same, where `hidden` is from a local near miss.
-fn takes_in_local(shown: Exception, hidden: Exception) -> Bool {
+// The same, where `hidden` is from a local near miss, so what's outside is one more part.
+fn model_takes_in_local(shown: Exception, hidden: Exception) -> Bool {
   (outer, inner) = (pieces_of(shown), pieces_of(hidden))
   outer.any(home => {
-    elsewhere = outer.filter(piece => piece != home).join([])
-    inner[0].any(segment => home.has(segment))
-      and inner[1..].join([]).all(stray => elsewhere.has(stray))
+    elsewhere = outer.filter(piece => piece != home).flat_map(piece => piece.segments)
+    inner[0].segments.any(segment => home.segments.has(segment))
+      and inner[1..].flat_map(piece => piece.segments).all(stray => elsewhere.has(stray))
   })
 }
 
@@ -208,9 +207,9 @@ test "with blanks, every exception of an implied near miss is part of one that i
         .flat_map(other => other.exceptions)
       for hidden in miss.exceptions {
         expect shown.any(each => if miss.is_local {
-          takes_in_local(each, hidden)
+          model_takes_in_local(each, hidden)
         } else {
-          takes_in(each, hidden)
+          model_takes_in(each, hidden)
         })
       }
     }
@@ -242,7 +241,7 @@ test "sharing a box hides none of a kind's exceptions" {
 
             own = exceptions.find(exceptions.members_of(kinds[a]), kinds[b], strays)
               else panic("the model counts the same strays")
-            for exception in own { expect shown.any(other => takes_in(other, exception)) }
+            for exception in own { expect shown.any(other => model_takes_in(other, exception)) }
           }
         }
       }
@@ -316,7 +315,9 @@ test "a pair with no other near miss has a local one just if it's within the tol
             .flat_map(miss => miss.exceptions)
           own = exceptions.find(exceptions.members_of(kinds[a]), kinds[b], allowed, is_local: true)
             else panic("the model counts the same strays")
-          for exception in own { expect shown.any(other => takes_in_local(other, exception)) }
+          for exception in own {
+            expect shown.any(other => model_takes_in_local(other, exception))
+          }
         }
       }
     }

@@ -1,6 +1,6 @@
 // Writes the findings as plain text.
 import printf
-import ./exceptions { Exception, Part }
+import ./exceptions { Exception, Piece }
 import ./hierarchy { Hierarchy }
 import ./near_misses { NearMiss }
 import ./segments { Kind, Table }
@@ -13,17 +13,12 @@ fn equivalent_lines(input: Table, found: Hierarchy) -> List<Text> {
   found.groups.filter(group => group.size > 1).map(group => hierarchy.name_of(input.kinds, group))
 }
 
-fn part_line(larger: Kind, part: Part) -> Text {
-  "    {part.segments.size.with_noun("segment", "segments")} in {larger.label(part.district)}"
-}
-
-fn outside_line(larger: Kind, outside: [Size]) -> Text {
-  "    {outside.size.with_noun("segment", "segments")} with no {larger.name}"
-}
-
-// Only the strays need looking up, so a main part has no such lines.
-fn add_strays(edit lines: List<Text>, input: Table, strays: [Size]) {
-  for segment in strays { lines.push("      {input.segments[segment].label()}") }
+fn piece_line(larger: Kind, piece: Piece) -> Text {
+  count = piece.segments.size.with_noun("segment", "segments")
+  match piece.district {
+    some(district) => "    {count} in {larger.label(district)}"
+    none => "    {count} with no {larger.name}"
+  }
 }
 
 fn exception_lines(input: Table, miss: NearMiss, exception: Exception) -> List<Text> {
@@ -35,24 +30,14 @@ fn exception_lines(input: Table, miss: NearMiss, exception: Exception) -> List<T
       lines.push("  {name} has no {larger.name}")
       for segment in segments { lines.push("    {input.segments[segment].label()}") }
     }
-    :split(parts, outside) => {
+    :split(main, strays) => {
       lines.push("  {name} is split")
-      for at, part in parts {
-        lines.push(part_line(larger, part))
-        if at > 0 { add_strays(edit lines, input, part.segments) }
-      }
+      lines.push(piece_line(larger, main))
 
-      if not outside.is_empty() {
-        lines.push(outside_line(larger, outside))
-        add_strays(edit lines, input, outside)
-      }
-    }
-    :mostly_outside(parts, outside) => {
-      lines.push("  {name} is split")
-      lines.push(outside_line(larger, outside))
-      for part in parts {
-        lines.push(part_line(larger, part))
-        add_strays(edit lines, input, part.segments)
+      // Only the strays need looking up, so only their segments are listed.
+      for piece in strays {
+        lines.push(piece_line(larger, piece))
+        for segment in piece.segments { lines.push("      {input.segments[segment].label()}") }
       }
     }
   }

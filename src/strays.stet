@@ -19,8 +19,7 @@ fn place(larger: Kind, district: Size?) -> Text {
 
 fn main_place(larger: Kind, fault: Fault) -> Text {
   match fault {
-    :split(parts, _) => place(larger, parts[0].district)
-    :mostly_outside(_, _) => place(larger, none)
+    :split(main, _) => place(larger, main.district)
     :unplaced(_) => ""
   }
 }
