@@ -1,8 +1,5 @@
 import ./samples
-
-fn discover_in(columns: [Text]) -> Hierarchy { discover(samples.table_of(columns).kinds) }
-
-fn pairs(links: [Link]) -> List<(Int, Int)> { links.map(link => (link.smaller, link.larger)) }
+import ./steps { discover_in, pairs }
 
 test "a link that two others imply is removed" {
   expect pairs(discover_in(["1234", "aabc", "xxxy"]).links) == [(0, 1), (1, 2)]

@@ -1,5 +1,5 @@
-import ./hierarchy
 import ./samples
+import ./steps { Findings, findings_in }
 
 // The lines of text in each panel.
 fn texts(panels: [Block]) -> List<List<Text>> {
@@ -15,8 +15,7 @@ fn texts(panels: [Block]) -> List<List<Text>> {
 }
 
 fn insets_of(columns: [Text], tolerance: near_misses.Percent = 5) -> List<List<Text>> {
-  input = samples.table_of(columns)
-  misses = near_misses.find(input.kinds, hierarchy.discover(input.kinds), tolerance)
+  Findings { input, misses, .. } = findings_in(columns, tolerance)
   texts(of_near_misses(input, misses))
 }
 
@@ -40,8 +39,7 @@ test "an inset shows a district that lies in no larger one" {
 }
 
 test "an inset shows the segments that are outside a partial kind, and not as a district" {
-  input = samples.table_of(["11112233", "N...NNNN"])
-  misses = near_misses.find(input.kinds, hierarchy.discover(input.kinds), tolerance: 60)
+  Findings { input, misses, .. } = findings_in(["11112233", "N...NNNN"], tolerance: 60)
   panels = of_near_misses(input, misses)
   expect texts(panels)[0][3..] == [
     "K0 1",
@@ -59,8 +57,7 @@ test "an inset shows the segments that are outside a partial kind, and not as a 
 }
 
 test "a main part that's outside comes first, and is hollow and not listed" {
-  input = samples.table_of(["1111222333", "...NNNN..."])
-  misses = near_misses.find(input.kinds, hierarchy.discover(input.kinds), tolerance: 5)
+  Findings { input, misses, .. } = findings_in(["1111222333", "...NNNN..."], tolerance: 5)
   panels = of_near_misses(input, misses.filter(miss => miss.is_local))
   expect texts(panels)[0].last_items(4)
     == ["K0 1", "3 segments with no K1", "K1 N: 1 segment", "S3 (row 5)"]

@@ -1,10 +1,5 @@
 import ./samples
-
-fn pairs(links: [Link]) -> List<(Int, Int)> { links.map(link => (link.smaller, link.larger)) }
-
-fn discover_in(columns: [Text]) -> hierarchy.Hierarchy {
-  hierarchy.discover(samples.table_of(columns).kinds)
-}
+import ./steps { discover_in, pairs }
 
 test "a box has no local link if one of its kinds crosses where another is blank" {
   (first, second) = each(("1.223344", "aabbccdd"), ("aabbccdd", "1.223344"))

@@ -16,8 +16,9 @@ const town = """
   Fir St,101,199,P4,W2,B,North,
   """
 
-fn with_tool(scene: fn()) {
-  scenarios.run(main, autostart: false, files: [("town.csv", town)], scene)
+// Runs a scene on a machine that has the tool, and a table in t.csv.
+fn with_tool(saved: Str = town, scene: fn()) {
+  scenarios.run(main, autostart: false, files: [("t.csv", saved)], scene)
 }
 
 test "the report lists everything that was found" with scenarios {
@@ -53,7 +54,7 @@ test "the report lists everything that was found" with scenarios {
 
     """
   with_tool(() => {
-    expect run_command("town.csv --text") == CommandResult { stdout: expected }
+    expect run_command("t.csv --text") == CommandResult { stdout: expected }
     expect run_command("- --text", input: town) == CommandResult { stdout: expected }
   })
 }
@@ -65,53 +66,52 @@ test "the picture is printed or saved, with a warning about blanks" with scenari
 
     """
   with_tool(() => {
-    printed = run_command("town.csv")
+    printed = run_command("t.csv")
     expect printed.exit_code == 0 and printed.stdout.starts_with("<svg ")
     expect printed.stdout.contains(">Ward is blank on 1 segment<")
-    expect run_command("town.csv -o town.svg") == CommandResult { stderr: warnings }
+    expect run_command("t.csv -o town.svg") == CommandResult { stderr: warnings }
     expect read_file("town.svg") == printed.stdout
-    expect run_command("town.csv -o missing/town.svg").exit_code == 3
+    expect run_command("t.csv -o missing/town.svg").exit_code == 3
   })
 }
 
 test "the table is never overwritten" with scenarios {
   with_tool(() => {
-    expect run_command("town.csv -o ./town.csv")
+    expect run_command("t.csv -o ./t.csv")
       == CommandResult { exit_code: 2, stderr: "nest: --out is the table itself\n" }
-    expect read_file("town.csv") == town
+    expect read_file("t.csv") == town
   })
 }
 
 test "a table that is piped in is never overwritten" with scenarios {
   with_tool(() => {
-    expect run_command("- -o town.csv", input: town) == CommandResult {
+    expect run_command("- -o t.csv", input: town) == CommandResult {
       exit_code: 2,
       stderr: "nest: --out is the table itself, or a copy of it\n",
     }
 
-    expect read_file("town.csv") == town
+    expect read_file("t.csv") == town
   })
 }
 
 test "any other file is replaced, even one of the table's size" with scenarios {
-  source = each("town.csv", "-")
+  source = each("t.csv", "-")
   with_tool(() => {
     write_file("town.txt", town.replace("Fir St", "Fig St"))
     expect run_command("{source} --text -o town.txt", input: town) == CommandResult {}
-    expect read_file("town.txt") == run_command("town.csv --text").stdout
+    expect read_file("town.txt") == run_command("t.csv --text").stdout
   })
 }
 
 test "whatever fails, the output is saved whole or not at all" with scenarios {
-  with_tool(() => check_all_or_nothing("town.csv --text -o town.txt"))
+  with_tool(() => check_all_or_nothing("t.csv --text -o town.txt"))
 }
 
 test "the tolerance is a percentage" with scenarios {
   with_tool(() => {
-    expect run_command("town.csv --text --tolerance 0").stdout.contains("Near misses\n  none\n")
-    expect run_command("town.csv --text --tolerance 44.5").stdout
-      .contains("Implied: Precinct almost")
-    expect run_command("town.csv --text --tolerance 101").exit_code == 2
+    expect run_command("t.csv --text --tolerance 0").stdout.contains("Near misses\n  none\n")
+    expect run_command("t.csv --text --tolerance 44.5").stdout.contains("Implied: Precinct almost")
+    expect run_command("t.csv --text --tolerance 101").exit_code == 2
   })
 }
 
@@ -122,9 +122,9 @@ test "options overrule the guess at what a column is for" with scenarios {
     expect report.starts_with(
       "Address columns\n  Calle\n\nKinds of district\n  High: 1 district\n\n"
     )
-    expect run_command("town.csv --ignore Wards")
+    expect run_command("t.csv --ignore Wards")
       == CommandResult { exit_code: 1, stderr: "nest: no column has the heading \"Wards\"\n" }
-    expect run_command("town.csv --kind Ward --ignore ward").stderr.contains("more than one of")
+    expect run_command("t.csv --kind Ward --ignore ward").stderr.contains("more than one of")
   })
 }
 
@@ -179,7 +179,7 @@ test "a bad table exits with 1, and a bad command line with 2" with scenarios {
 
 test "a reader that goes away ends the tool with 141" with scenarios {
   with_tool(() => {
-    process = start_command("town.csv")
+    process = start_command("t.csv")
     process.close_output()
     expect process.wait_for_exit(1m) == 141
   })
@@ -976,13 +976,9 @@ const one_stray = """
 
 const one_stray_list = list_headings + "1,Precinct 101,4,Cedar St,Ward 2,Ward 1\n"
 
-fn with_table(text: Str, scene: fn()) {
-  scenarios.run(main, autostart: false, files: [("t.csv", text)], scene)
-}
-
 test "the list is printed or saved, and the picture or report is as usual" with scenarios {
   mode = each("", " --text")
-  with_table(one_stray, () => {
+  with_tool(saved: one_stray, () => {
     usual = run_command("t.csv{mode}")
     expect run_command("t.csv{mode} --strays a.csv") == usual
     expect run_command("t.csv{mode} -o p.svg --strays -")
@@ -1014,7 +1010,7 @@ test "the list quotes commas and quotes, and gives no main part to a district th
     1,Precinct 105,11,Fir St 1–99,no School zone,
 
     """
-  with_table(input, () => {
+  with_tool(saved: input, () => {
     result = run_command("t.csv --tolerance 25 -o p.svg --strays -")
     expect result.exit_code == 0 and result.stdout == expected
   })
@@ -1047,7 +1043,7 @@ test "a segment that's listed twice gets two lines, and an implied near miss has
     Implied,Precinct 6,14,Mill Rd,City Avon,no City
 
     """
-  with_table(input, () => {
+  with_tool(saved: input, () => {
     result = run_command("t.csv --per Ward=City -o p.svg --strays -")
     expect result.exit_code == 0 and result.stdout == expected
   })
@@ -1073,7 +1069,7 @@ test "a stray can be outside the larger kind, and have no address" with scenario
     1,Precinct 4,11,,no Fire district,Fire district South
 
     """
-  with_table(input, () => {
+  with_tool(saved: input, () => {
     result = run_command("t.csv --tolerance 25 -o p.svg --strays -")
     expect result.exit_code == 0 and result.stdout == expected
   })
@@ -1088,7 +1084,7 @@ test "with no strays, the list has only its headings" with scenarios {
     Dock St,104,2
     """
   expected = list_headings
-  with_table(input, () => {
+  with_tool(saved: input, () => {
     result = run_command("t.csv -o p.svg --strays -")
     expect result.exit_code == 0 and result.stdout == expected
   })
@@ -1120,7 +1116,7 @@ test "an earlier list is replaced" with scenarios {
       none
 
     """
-  with_table(one_stray, () => {
+  with_tool(saved: one_stray, () => {
     write_file("strays.csv", list_headings + "1,Precinct 104,9,Hill St,Ward 1,Ward 2\n")
     expect run_command("t.csv --text --strays strays.csv") == CommandResult { stdout: expected }
     expect read_file("strays.csv") == one_stray_list
@@ -1129,7 +1125,7 @@ test "an earlier list is replaced" with scenarios {
 
 test "printing the list needs --out" with scenarios {
   mode = each("", " --text")
-  with_table(one_stray, () => {
+  with_tool(saved: one_stray, () => {
     expect run_command("t.csv{mode} --strays -") == CommandResult {
       exit_code: 2,
       stderr: "nest: --strays - prints the list, so the picture or report needs --out\n",
@@ -1139,7 +1135,7 @@ test "printing the list needs --out" with scenarios {
 
 test "the list never overwrites the table" with scenarios {
   (source, message) = each(("t.csv", "itself"), ("-", "itself, or a copy of it"))
-  with_table(one_stray, () => {
+  with_tool(saved: one_stray, () => {
     expect run_command("{source} -o p.svg --strays ./t.csv", input: one_stray)
       == CommandResult { exit_code: 2, stderr: "nest: --strays is the table {message}\n" }
     expect read_file("t.csv") == one_stray and read_file("p.svg") is none
@@ -1149,7 +1145,7 @@ test "the list never overwrites the table" with scenarios {
 test "the list never takes the place of the picture, old or new" with scenarios {
   name = each("p.svg", "./p.svg")
   earlier: Text? = each(none, "an earlier picture")
-  with_table(one_stray, () => {
+  with_tool(saved: one_stray, () => {
     if earlier is some(text) { write_file("p.svg", text) }
     expect run_command("t.csv -o p.svg --strays {name}") == CommandResult {
       exit_code: 2,
@@ -1168,7 +1164,7 @@ test "a run that exits with 1 or 2 saves nothing" with scenarios {
     ("t.csv -o t.csv", 2),
     ("- -o t.csv", 2),
   )
-  with_table(one_stray, () => {
+  with_tool(saved: one_stray, () => {
     write_file("s.csv", list_headings)
     expect run_command("{options} --strays s.csv", input: one_stray).exit_code == exit_code
     expect read_file("s.csv") == list_headings and read_file("p.svg") is none
@@ -1176,7 +1172,7 @@ test "a run that exits with 1 or 2 saves nothing" with scenarios {
 }
 
 test "if one output can't be written, the other still is, and the exit code is 3" with scenarios {
-  with_table(one_stray, () => {
+  with_tool(saved: one_stray, () => {
     usual = run_command("t.csv").stdout
     stderr =
       "nest: couldn't write the list of strays: \"missing/strays.csv\": no such file or folder\n"
@@ -1192,7 +1188,7 @@ test "if one output can't be written, the other still is, and the exit code is 3
 
 test "a reader that goes away loses no file" with scenarios {
   options = each("--strays saved", "-o saved --strays -")
-  with_table(one_stray, () => {
+  with_tool(saved: one_stray, () => {
     process = start_command("t.csv {options}")
     process.close_output()
     expect process.wait_for_exit(1m) == 141 and read_file("saved") is not none
@@ -1200,7 +1196,7 @@ test "a reader that goes away loses no file" with scenarios {
 }
 
 test "whatever fails, the list is saved whole or not at all" with scenarios {
-  with_table(one_stray, () => {
+  with_tool(saved: one_stray, () => {
     write_file("s.csv", list_headings)
     check_all_or_nothing("t.csv --text --strays s.csv")
   })
@@ -1216,7 +1212,7 @@ test "a joined file whose columns are in a different order is refused" with scen
     Fir,S,3
     Gum,S,4
     """
-  with_table(input, () => {
+  with_tool(saved: input, () => {
     expect run_command("t.csv --text") == CommandResult {
       exit_code: 1,
       stderr: "nest: row 5 has the headings in a different order\n",
@@ -1234,7 +1230,7 @@ test "headings in a different order are refused however they're written" with sc
     \u{feff}"PRECINCT";"Note";"SchoolZone";"Street"
     3;z;S;Elm
     """
-  with_table(input, () => {
+  with_tool(saved: input, () => {
     expect run_command("t.csv --text --ignore Note") == CommandResult {
       exit_code: 1,
       stderr: "nest: row 6 has the headings in a different order\n",
@@ -1271,7 +1267,7 @@ test "commas in the headings don't split a table that has semicolons" with scena
       none
 
     """
-  with_table(input, () => {
+  with_tool(saved: input, () => {
     expect run_command("t.csv --text") == CommandResult { stdout: expected }
 
     two_kinds = "Precinct, 2022;Ward, 2022\nAvon, 1;Avon, North\nAvon, 2;Avon, North\n"
@@ -1282,7 +1278,7 @@ test "commas in the headings don't split a table that has semicolons" with scena
 
 // Runs the tool on a table, and expects just this line in its list of strays.
 fn expect_one_stray(input: Str, line: Str) {
-  with_table(input, () => {
+  with_tool(saved: input, () => {
     result = run_command("t.csv -o p.svg --strays -")
     expect (result.exit_code, result.stdout) == (0, "{list_headings}{line}\n")
   })
@@ -1313,7 +1309,7 @@ test "joining files that begin with a byte order mark and an empty row adds no s
 }
 
 // A table whose segments all have these address cells after their street, and where Oak strays.
-fn with_address(headings: Str, cells: Str) -> Text {
+fn table_with_address(headings: Str, cells: Str) -> Text {
   """
     Street,{headings},Precinct,Ward
     Ash,{cells},101,1
@@ -1327,12 +1323,12 @@ fn with_address(headings: Str, cells: Str) -> Text {
 }
 
 test "numbers that aren't the ends of one range get no dash" with scenarios {
-  input = with_address("From left,From right,To left,To right", "101,102,199,198")
+  input = table_with_address("From left,From right,To left,To right", "101,102,199,198")
   expect_one_stray(input, "1,Precinct 101,4,Oak 101 102 199 198,Ward 2,Ward 1")
 }
 
 test "each range keeps its dash, and the number before it gets none" with scenarios {
-  input = with_address(
+  input = table_with_address(
     "Segment ID,Low end,High end,FromRight,ToRight,Odd|Even",
     "17,101,199,102,198,both",
   )
@@ -1370,14 +1366,14 @@ test "a wrapped heading reads as one line, and options name it as it looks" with
       none
 
     """
-  with_table(input, () => {
+  with_tool(saved: input, () => {
     expect run_command(`t.csv --text --per "School zone=City" --ignore "Water board"`)
       == CommandResult { stdout: expected }
   })
 }
 
 // Oak strays, and Bay's zone is blank. A street and a zone have a line break of their own.
-fn with_headings(street: Str, zone: Str, fire: Str) -> Text {
+fn table_with_headings(street: Str, zone: Str, fire: Str) -> Text {
   """
     "{street}",Precinct,"{zone}","{fire}"
     Ash,1,N,
@@ -1393,8 +1389,9 @@ test "however its headings are wrapped, a table gives the same output" with scen
   line_break = each("\n", "\r\n", "\r", "\u{b}", "\u{c}", "\u{85}", "\u{2028}", "\u{2029}", "\n \n")
   (before, after) = each(("", ""), (" ", "\t"), ("\u{a0} ", "  "))
   gap = before + line_break + after
-  plain = with_headings("Street name", "High school zone", "Fire board")
-  wrapped = with_headings("Street{gap}name", "High{gap}school{gap}zone{gap}", "{gap}Fire{gap}board")
+  plain = table_with_headings("Street name", "High school zone", "Fire board")
+  wrapped =
+    table_with_headings("Street{gap}name", "High{gap}school{gap}zone{gap}", "{gap}Fire{gap}board")
   with_tool(() => {
     for options in [
       "",
@@ -1450,7 +1447,7 @@ test "--out is refused before a bad table is, and --strays after" with scenarios
     ("-o", 2, "--out is the table itself"),
     ("--strays", 1, "row 3 has 2 cells, but the row of headings has 3"),
   )
-  with_table(input, () => {
+  with_tool(saved: input, () => {
     expect run_command("t.csv {option} t.csv")
       == CommandResult { exit_code, stderr: "nest: {message}\n" }
     expect read_file("t.csv") == input
@@ -1459,7 +1456,7 @@ test "--out is refused before a bad table is, and --strays after" with scenarios
 
 test "if both outputs would overwrite the table, --out is the one that's named" with scenarios {
   input = "Street,Precinct,Ward\nAsh,1,N\nBay,2,N\nElm,3,S\n"
-  with_table(input, () => {
+  with_tool(saved: input, () => {
     expect run_command("- -o t.csv --strays t.csv", input: input) == CommandResult {
       exit_code: 2,
       stderr: "nest: --out is the table itself, or a copy of it\n",
@@ -1533,7 +1530,7 @@ test "a main part that's outside is followed by its strays, with the biggest par
         Nut (row 15)
 
     """
-  with_table(rural_precinct, () => {
+  with_tool(saved: rural_precinct, () => {
     expect run_command("t.csv --text --tolerance 40") == CommandResult { stdout: expected }
   })
 }
@@ -1549,7 +1546,7 @@ test "the list has that order too, where a main part is outside" with scenarios 
     2,Precinct 3,8,Gum,City Avon,no City
 
     """
-  with_table(rural_precinct, () => {
+  with_tool(saved: rural_precinct, () => {
     expect run_command("t.csv --tolerance 40 -o p.svg --strays -")
       == CommandResult { stdout: expected, stderr: "nest: City is blank on 5 segments\n" }
   })
@@ -1593,7 +1590,7 @@ test "a split that a blank hides from the solid links is reported with no tolera
         Bay (row 3)
 
     """
-  with_table(input, () => {
+  with_tool(saved: input, () => {
     expect run_command("t.csv --text --tolerance 0") == CommandResult { stdout: expected }
   })
 }
@@ -1606,7 +1603,7 @@ test "files with byte order marks, quotes and tabs can be joined, even with no s
     "\u{feff}\"\"\t\"\"\t\"\"\r\n{headings}Ash\t1\t3\r\nBay\t1\t3\r\n",
     "\u{feff}{headings}Oak\t1\tWard 3\r\nElm\t2\t4\r\nFir\t3\t4\r\nGum\t4\t3\r\n",
   ]
-  with_table(files.join(""), () => {
+  with_tool(saved: files.join(""), () => {
     expect run_command("t.csv -o p.svg --strays -") == CommandResult {
       stdout: list_headings + `1,Precinct 1,7,Oak,"Ward ""Ward 3""","Ward ""3"""` + "\n",
       stderr: "nest: row 3 repeats the headings, and is left out\n"
@@ -1643,7 +1640,7 @@ test "columns can be chosen, have no heading and be blank, all in one table" wit
       Fire is blank on every segment, and is left out
 
     """
-  with_table(input, () => {
+  with_tool(saved: input, () => {
     expect run_command("t.csv --text --address calle --kind High") == CommandResult {
       stdout: expected,
       stderr: "nest: column 2 has no heading, and is left out\n",

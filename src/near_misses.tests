@@ -1,9 +1,17 @@
 import ./samples
+import ./steps { Findings, findings_in }
+
+// Each near miss's kinds, and its standing.
+fn outlines(misses: [NearMiss]) -> List<(Int, Int, Standing)> {
+  misses.map(miss => (miss.smaller_kind, miss.larger_kind, miss.standing))
+}
 
 fn find_in(columns: [Text], tolerance: Percent = 5) -> List<(Int, Int, Standing)> {
-  kinds = samples.table_of(columns).kinds
-  misses = find(kinds, hierarchy.discover(kinds), tolerance)
-  misses.map(miss => (miss.smaller_kind, miss.larger_kind, miss.standing))
+  outlines(findings_in(columns, tolerance).misses)
+}
+
+fn local_in(columns: [Text], tolerance: Percent = 5) -> List<(Int, Int, Standing)> {
+  outlines(findings_in(columns, tolerance).misses.filter(miss => miss.is_local))
 }
 
 // Four precincts of 25 segments, in two zones, where the first precinct has some strays.
@@ -89,9 +97,8 @@ test "a kind nests just where solid links lead and no dashed link does" {
   tolerance: Percent = each(0, 5, 100)
   for seed in 0..1000 {
     columns = samples.random_columns(seed)
-    kinds = samples.table_of(columns).kinds
-    found = hierarchy.discover(kinds)
-    dashed = find(kinds, found, tolerance).filter(miss => miss.is_drawn()).map(miss => miss.link)
+    Findings { found, misses, .. } = findings_in(columns, tolerance)
+    dashed = misses.filter(miss => miss.is_drawn()).map(miss => miss.link)
     for smaller, lower in found.groups {
       leads = hierarchy.reached(found.groups.size, found.links, smaller)
       for larger, upper in found.groups {
@@ -107,9 +114,7 @@ test "a kind nests just where solid links lead and no dashed link does" {
 test "every pair within the tolerance is found, and is drawn or follows from one that is" {
   for seed in 0..1000 {
     columns = samples.random_columns(seed).map(column => column.replace(".", "a"))
-    kinds = samples.table_of(columns).kinds
-    found = hierarchy.discover(kinds)
-    misses = find(kinds, found, tolerance: 50)
+    Findings { found, misses, .. } = findings_in(columns, tolerance: 50)
     for smaller, lower in found.groups {
       for larger, upper in found.groups {
         strays = samples.model_strays(columns[lower[0]], columns[upper[0]])
@@ -139,9 +144,7 @@ test "with blanks, a pair is listed once if it's within the tolerance or the sol
   percent = each(0, 5, 25)
   for seed in 0..500 {
     columns = samples.random_columns(seed)
-    kinds = samples.table_of(columns).kinds
-    found = hierarchy.discover(kinds)
-    misses = find(kinds, found, Percent(Hundredths(percent)))
+    Findings { found, misses, .. } = findings_in(columns, Percent(Hundredths(percent)))
     fullest = found.groups.map(group => group.sorted_by(kind => columns[kind].count("."))[0])
     for smaller, a in fullest {
       leads = hierarchy.reached(found.groups.size, found.links, smaller)
@@ -197,8 +200,7 @@ test "with blanks, every exception of an implied near miss is part of one that i
   tolerance: Percent = each(5, 25, 100)
   var implied_count = 0, local_count = 0
   for seed in 0..500 {
-    kinds = samples.table_of(samples.random_columns(seed)).kinds
-    misses = find(kinds, hierarchy.discover(kinds), tolerance)
+    misses = findings_in(samples.random_columns(seed), tolerance).misses
     expect misses.map(miss => (not miss.is_drawn(), miss.is_local)).is_sorted()
     for miss in misses.filter(miss => not miss.is_drawn()) {
       if miss.is_local { local_count += 1 } else { implied_count += 1 }
@@ -223,9 +225,7 @@ test "sharing a box hides none of a kind's exceptions" {
   percent = each(0, 5, 25)
   for seed in 0..300 {
     columns = samples.columns_with_twins(seed)
-    kinds = samples.table_of(columns).kinds
-    found = hierarchy.discover(kinds)
-    misses = find(kinds, found, Percent(Hundredths(percent)))
+    Findings { input, found, misses } = findings_in(columns, Percent(Hundredths(percent)))
     for smaller, lower in found.groups {
       leads = hierarchy.reached(found.groups.size, found.links, smaller)
       for larger, upper in found.groups {
@@ -239,7 +239,7 @@ test "sharing a box hides none of a kind's exceptions" {
               continue
             }
 
-            own = exceptions.find(exceptions.members_of(kinds[a]), kinds[b], strays)
+            own = exceptions.find(exceptions.members_of(input.kinds[a]), input.kinds[b], strays)
               else panic("the model counts the same strays")
             for exception in own { expect shown.any(other => model_takes_in(other, exception)) }
           }
@@ -247,12 +247,6 @@ test "sharing a box hides none of a kind's exceptions" {
       }
     }
   }
-}
-
-fn local_in(columns: [Text], tolerance: Percent = 5) -> List<(Int, Int, Standing)> {
-  kinds = samples.table_of(columns).kinds
-  misses = find(kinds, hierarchy.discover(kinds), tolerance).filter(miss => miss.is_local)
-  misses.map(miss => (miss.smaller_kind, miss.larger_kind, miss.standing))
 }
 
 test "a local near miss may have the tolerance of the segments inside, or a single stray" {
@@ -291,9 +285,7 @@ test "a pair with no other near miss has a local one just if it's within the tol
   var count = 0
   for seed in 0..300 {
     for columns in [samples.random_columns(seed), samples.columns_with_twins(seed)] {
-      kinds = samples.table_of(columns).kinds
-      found = hierarchy.discover(kinds)
-      misses = find(kinds, found, Percent(Hundredths(percent)))
+      Findings { input, found, misses } = findings_in(columns, Percent(Hundredths(percent)))
       for a, smaller in columns {
         for b, larger in columns {
           allowed = model_allowance(smaller, larger, percent)
@@ -313,8 +305,12 @@ test "a pair with no other near miss has a local one just if it's within the tol
                 and found.groups[miss.link.larger].has(b)
             )
             .flat_map(miss => miss.exceptions)
-          own = exceptions.find(exceptions.members_of(kinds[a]), kinds[b], allowed, is_local: true)
-            else panic("the model counts the same strays")
+          own = exceptions.find(
+            exceptions.members_of(input.kinds[a]),
+            input.kinds[b],
+            allowed,
+            is_local: true,
+          ) else panic("the model counts the same strays")
           for exception in own {
             expect shown.any(other => model_takes_in_local(other, exception))
           }

@@ -1,12 +1,12 @@
 import ./local_links
 import ./parents { Per }
 import ./samples
+import ./steps { Findings, findings_in }
 import ./svg_reader { Arrow, Card, Page, Spot }
 
 fn draw_columns(columns: [Text], tolerance: near_misses.Percent = 5) -> Text {
-  input = samples.table_of(columns)
-  found = hierarchy.discover(input.kinds)
-  draw(input, found, near_misses.find(input.kinds, found, tolerance))
+  Findings { input, found, misses } = findings_in(columns, tolerance)
+  draw(input, found, misses)
 }
 
 // The titles of the links of one class, apart from the key's sample.
@@ -92,9 +92,7 @@ test "a box names its kinds' parent, and says whose it is if they differ" {
 test "any table can be drawn, with a line for each link and a number on each dashed one" {
   set_time_limit(120s)
   for seed in 0..60 {
-    input = samples.table_of(samples.random_columns(seed))
-    found = hierarchy.discover(input.kinds)
-    misses = near_misses.find(input.kinds, found, tolerance: 10)
+    Findings { input, found, misses } = findings_in(samples.random_columns(seed), tolerance: 10)
     svg = draw(input, found, misses)
     dashed = misses.filter(miss => miss.is_drawn())
     expect links(svg, "solid").size == found.links.size

@@ -244,7 +244,7 @@ fn mark_or_not(edit rng: random.Rng) -> Text {
 
 // A file with these rows, and empty ones anywhere among them. Also gives each row's number. A byte
 // order mark may begin any row that could have begun a file: an empty one, or the headings.
-fn with_empty_rows(edit rng: random.Rng, lines: [Text], separator: Str) -> (Text, List<Size>) {
+fn file_with_empty_rows(edit rng: random.Rng, lines: [Text], separator: Str) -> (Text, List<Size>) {
   var rows = List<Text>(), numbers = List<Size>()
   for at, line in lines {
     while rng.chance(0.4) {
@@ -275,7 +275,7 @@ test "a table is read as it was written, whatever its separator and its cells" (
   var rng = random.new(seed)
   for separator in separators_in_order {
     grid = random_grid(edit rng)
-    (text, numbers) = with_empty_rows(edit rng, lines_of(grid, separator), separator)
+    (text, numbers) = file_with_empty_rows(edit rng, lines_of(grid, separator), separator)
     expect_read_as(text, grid, numbers[1..])
   }
 }
@@ -295,7 +295,7 @@ test "a table is read the same when it's cut into files and joined" (seed: Int) 
 
     var joined = "", row_numbers = List<Size>()
     for file in files {
-      (text, numbers) = with_empty_rows(edit rng, file, separator)
+      (text, numbers) = file_with_empty_rows(edit rng, file, separator)
       row_numbers.append(numbers[1..].map(number => number + joined.count("\n")))
       joined.add(text)
     }
@@ -325,7 +325,7 @@ test "empty rows change nothing, even if no separator fits the first rows" (seed
       List.filled_by(cell_count, column => "R{row}C{column}").join(separator)
     })
 
-    (text, _) = with_empty_rows(edit rng, lines, separator)
+    (text, _) = file_with_empty_rows(edit rng, lines, separator)
     expect outcome(text) == outcome(lines.join("\n"))
   }
 }

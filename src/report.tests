@@ -1,10 +1,11 @@
 import ./reading
 import ./samples
+import ./steps { Findings, findings_in, findings_of }
+
+fn report_on(findings: Findings) -> Text { write(findings.input, findings.found, findings.misses) }
 
 fn report_of(columns: [Text], tolerance: near_misses.Percent = 5) -> Text {
-  input = samples.table_of(columns)
-  found = hierarchy.discover(input.kinds)
-  write(input, found, near_misses.find(input.kinds, found, tolerance))
+  report_on(findings_in(columns, tolerance))
 }
 
 fn section_of(report: Str, heading: Str) -> List<Text> {
@@ -49,9 +50,7 @@ test "each near miss, drawn or not, lists every district responsible and every s
   set_time_limit(120s)
   for seed in 0..300 {
     columns = samples.random_columns(seed)
-    input = samples.table_of(columns)
-    found = hierarchy.discover(input.kinds)
-    misses = near_misses.find(input.kinds, found, tolerance: 25)
+    Findings { input, found, misses } = findings_in(columns, tolerance: 25)
     var expected = List<Text>()
     for at, miss in misses {
       (a, b) = (miss.smaller_kind, miss.larger_kind)
@@ -128,8 +127,7 @@ test "a split is reported even if an equivalent kind is blank where it strays" {
 
 test "two districts whose names differ only by the kind's are told apart" {
   input = reading.parse("Precinct,Ward\n1,3\n1,3\n1,Ward 3\n2,4\n3,4\n4,3\n")
-  found = hierarchy.discover(input.kinds)
-  report = write(input, found, near_misses.find(input.kinds, found, tolerance: 5))
+  report = report_on(findings_of(input))
   expect section_of(report, "Near misses")[1..]
     == ["Precinct 1 is split", "2 segments in Ward \"3\"", "1 segment in Ward \"Ward 3\"", "row 4"]
 }

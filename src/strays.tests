@@ -1,13 +1,12 @@
 import csv
-import ./hierarchy
 import ./reading
 import ./report
 import ./samples
+import ./steps { Findings, findings_in, findings_of }
 
 // The list, and then the report.
-fn outputs_of(input: Table, tolerance: near_misses.Percent = 5) -> (Text, Text) {
-  found = hierarchy.discover(input.kinds)
-  misses = near_misses.find(input.kinds, found, tolerance)
+fn outputs_of(findings: Findings) -> (Text, Text) {
+  Findings { input, found, misses } = findings
   (write(input, misses), report.write(input, found, misses))
 }
 
@@ -49,7 +48,7 @@ test "the list has exactly the report's strays, in the same order" {
       samples.columns_with_twins(seed)
     }
 
-    (list, text) = outputs_of(samples.table_of(columns), tolerance: 25)
+    (list, text) = outputs_of(findings_in(columns, tolerance: 25))
     rows = csv.rows(list, ',')[1..]
     expect rows == rows_from(text)
     for row in rows {
@@ -81,7 +80,7 @@ test "any address reads as in the report, and stays in its cell" (name: Text) {
   input = reading.parse(
     "Street,Precinct,Ward\nA,1,1\nB,1,1\n\"{address}\",1,2\nD,2,1\nE,3,2\nF,3,2\nG,4,2\nH,4,2\n"
   )
-  (list, text) = outputs_of(input)
+  (list, text) = outputs_of(findings_of(input))
   rows = csv.rows(list, ',')
   expect list.count("\n") == 2 and rows.size == 2
   expect rows[1] == ["1", "Precinct 1", "4", rows[1][3], "Ward 2", "Ward 1"]
@@ -90,5 +89,6 @@ test "any address reads as in the report, and stays in its cell" (name: Text) {
 
 test "districts that would look alike keep the report's quotes, and rows its numbers" {
   input = reading.parse("Precinct,Ward\n1,3\n1,3\n,\nPrecinct,Ward\n1,Ward 3\n2,4\n3,4\n4,3\n")
-  expect outputs_of(input).0 == headings + `1,Precinct 1,6,,"Ward ""Ward 3""","Ward ""3"""` + "\n"
+  expect outputs_of(findings_of(input)).0
+    == headings + `1,Precinct 1,6,,"Ward ""Ward 3""","Ward ""3"""` + "\n"
 }
