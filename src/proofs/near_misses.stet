@@ -20,17 +20,22 @@ spec fn has_true_exceptions(miss: NearMiss, kinds: [Kind]) -> Bool {
 
 // The outer fault has the inner one's trouble: it parts each stray from a segment of the main part,
 // or it has no larger district for any of the segments.
-spec fn takes_in(outer: Fault, inner: Fault, is_local: Bool) -> Bool {
+spec fn takes_in(outer: Fault, inner: Fault, outside_is_part: Bool) -> Bool {
   match inner {
     :unplaced(segments) => every segment in segments { has_no_district(outer, segment) }
-    :split(main, strays) => parts_strays(outer, main, strays, is_local)
+    :split(main, strays) => parts_strays(outer, main, strays, outside_is_part)
   }
 }
 
-spec fn parts_strays(fault: Fault, main_part: Piece, strays: [Piece], is_local: Bool) -> Bool {
+spec fn parts_strays(
+  fault: Fault,
+  main_part: Piece,
+  strays: [Piece],
+  outside_is_part: Bool,
+) -> Bool {
   any main in main_part.segments {
     every piece in strays {
-      every stray in piece.segments { are_parted(fault, main, stray, is_local) }
+      every stray in piece.segments { are_parted(fault, main, stray, outside_is_part) }
     }
   }
 }
@@ -45,13 +50,13 @@ spec fn has_no_district(fault: Fault, segment: Size) -> Bool {
 }
 
 // The two segments are in different pieces of a split. The first may only be the one that's outside
-// for a local near miss.
-spec fn are_parted(fault: Fault, a: Size, b: Size, is_local: Bool) -> Bool {
+// if that counts as a part, as it does for a local near miss.
+spec fn are_parted(fault: Fault, a: Size, b: Size, outside_is_part: Bool) -> Bool {
   match fault {
     :unplaced(_) => false
     :split(main, strays) => any first in [main] + strays {
       first.segments.has(a)
-        and (is_local or first.district is not none)
+        and (outside_is_part or first.district is not none)
         and any second in [main] + strays {
           second.segments.has(b) and first.district != second.district
         }
