@@ -150,7 +150,7 @@ test "empty rows change nothing, even if no separator fits the first rows" (seed
   }
 }
 
-test "a byte order mark before a quote is only forgiven in a repeated row of headings" {
+test "a byte order mark before a quote is refused in a segment, but kept inside a quoted cell" {
   expect parse("Street,Ward\nAsh,1\n\u{feff}\"Street\",\"Zone\"\nElm,N\n") fails :not_csv(_)
   expect parse("Ward\n\"1\n\u{feff}\"\n").kinds[0].districts == ["1\n\u{feff}"]
 }

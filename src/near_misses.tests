@@ -130,7 +130,7 @@ test "every pair within the tolerance is found, and is drawn or follows from one
   }
 }
 
-// The most strays that NOTES.md allows a near miss.
+// The most strays that README.md and NOTES.md allow a near miss.
 fn model_allowance(smaller: Str, larger: Str, percent: Int) -> Int {
   compared =
     List.filled_by(smaller.size, at => at).count(at => smaller[at] != '.' and larger[at] != '.')

@@ -78,7 +78,8 @@ test "a parent that can't be used is refused, and its column is named" {
   expect read(text, ["Ward=City", " ward =CITY"]).kinds == read(text, ["Ward=City"]).kinds
 }
 
-// The ticket's rule, which works on labels alone.
+// A district is its name within the nearest ancestor that it isn't outside, and is blank if one on
+// the way is unknown. This model works on labels alone.
 fn model_labels(kind: Int, columns: [Text], parents: [Size?]) -> List<Text> {
   var above = List<List<Text>>(), next = parents[kind]
   while next is some(at) {
