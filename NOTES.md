@@ -43,7 +43,6 @@
 - The headings of a range's ends have their words in the same order, and differ in just one. A number
   counts as a word, so "From 2" and "To 1" get no dash. Columns that aren't part of the address may lie
   between them.
-- Rows are numbered as a spreadsheet numbers them, counting those that are left out.
 
 ### Names
 - "N/A", "-" and a zero-width space are names like any other, and not blanks.

@@ -196,3 +196,24 @@ test "a split that a blank hides from the solid links is reported with no tolera
     expect run_command("t.csv --text --tolerance 0") == CommandResult { stdout: expected }
   })
 }
+
+const readme: Str = embed "../README.md"
+const readme_table: Str = embed "../examples/town.csv"
+
+fn is_shown_in_readme(text: Str) -> Bool {
+  shown = text.lines().map(line => if line.is_empty() { "\n" } else { "    {line}\n" }).join("")
+  not text.is_empty() and readme.contains("\n\n{shown}\n")
+}
+
+test "README.md's first example runs as shown, and its correction gives a solid link"
+    with scenarios {
+  expect is_shown_in_readme(readme_table)
+  with_tool(saved: readme_table, () => {
+    expect is_shown_in_readme(run_command("t.csv --text").stdout)
+    expect is_shown_in_readme(run_command("t.csv -o p.svg --strays -").stdout)
+
+    corrected = readme_table.replace("Cedar St,101,1,Brook", "Cedar St,101,1,Adams")
+    expect run_command("- --text", input: corrected).stdout
+      .contains("  Precinct nests in School zone\n\nNear misses\n  none\n")
+  })
+}
