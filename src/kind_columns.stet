@@ -37,20 +37,17 @@ pub fn KindColumn.add(edit self, cell: Str) {
 }
 
 // Gives the kinds that have districts, and the names of those that are blank on every segment.
-pub fn into_kinds(
-  take columns: List<KindColumn>,
-  headings: [Text],
-  rows: ProofOnly<List<Row>>,
-) -> (List<Kind>, List<Text>) {
-  proved require every column in columns { column.has_read(rows) }
+pub fn into_kinds(take columns: List<KindColumn>, headings: [Text]) -> (List<Kind>, List<Text>) {
   claim every kind in result.0 {
     has_real_districts(kind)
       and kind.is_partial == has_many_blanks(kind)
-      and any at, heading in headings { heading == kind.name and is_read_from(kind, rows, at) }
+      and any column in old columns { headings.get(column.at) == kind.name and column.became(kind) }
   }
 
   claim every name in result.1 {
-    any at, heading in headings { heading == name and is_all_blank(rows, at) }
+    any column in old columns {
+      headings.get(column.at) == name and column.has_no_districts()
+    }
   }
 
   var kinds = List<Kind>(), empty_kinds = List<Text>()

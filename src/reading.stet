@@ -55,7 +55,7 @@ pub fn parse(bytes: [u8], choices: [columns.Choice] = []) -> Table {
     rows = proof_only(rows + [Row { cells }])
   }
 
-  (kinds, empty_kinds) = into_kinds(kind_columns, headings, rows)
+  (kinds, empty_kinds) = into_kinds(kind_columns, headings)
   if segments.is_empty() { fail Problem.no_segments }
   if kinds.is_empty() { fail Problem.no_kinds }
   Table {

@@ -10,6 +10,12 @@ pub spec fn KindColumn.has_read(self, rows: [Row]) -> Bool {
   }
 }
 
+pub spec fn KindColumn.became(self, kind: Kind) -> Bool {
+  kind.districts == @numbers.keys() and kind.district_of == @district_of
+}
+
+pub spec fn KindColumn.has_no_districts(self) -> Bool { @numbers.size == 0 }
+
 // Each segment has no district if its cell in this column is blank, and else the one that it names.
 pub spec fn is_read_from(kind: Kind, rows: [Row], column: Int) -> Bool {
   kind.district_of.size == rows.size and every segment, row in rows {
