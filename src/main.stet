@@ -5,7 +5,7 @@ import system
 import ./columns { Choice }
 import ./hierarchy
 import ./near_misses
-import ./outputs { Clash, Output, Unwritten }
+import ./outputs { Clash, Output, Plan, Unwritten }
 import ./parents { ParentProblem, Per }
 import ./picture
 import ./problems { Problem }
@@ -95,14 +95,30 @@ fn warn_of_blanks(input: Table) {
   }
 }
 
-// The order of these steps decides which error is reported when there are two.
-fn run(options: Options) -> u8 {
+// Every step that can refuse a run. Their order decides which error is reported when there are two.
+fn read_and_check(options: Options) -> (Table, Plan) {
   (out, list) = options.outputs()
   origin = source.open(options.file.path())
   out.check_is_not_file(origin)
   bytes = origin.read_all()
   input = parents.apply(reading.parse(bytes, options.column_choices()), options.pers())
-  plan = outputs.check(out, list, origin, bytes)
+  (input, outputs.check(out, list, origin, bytes))
+}
+
+fn main() -> u8 {
+  // A run that exits with 1 or 2 saves nothing.
+  claim if result == 1 or result == 2 { io.save_or_print never called }
+
+  options = cli.read<Options>("nest") catch e { return cli.report(e) }
+  (input, plan) = read_and_check(options) catch e {
+    return match e {
+      Problem(problem) => report_error(1, problem.message())
+      ParentProblem(problem) => report_error(1, problem.message())
+      Clash(clash) => report_error(2, clash.message())
+      io.Error(unreadable) => report_error(2, "{unreadable}")
+      Unwritten(unwritten) => report_error(3, unwritten.message())
+    }
+  }
 
   warn_of_left_out(input)
   if not options.text { warn_of_blanks(input) }
@@ -122,20 +138,4 @@ fn run(options: Options) -> u8 {
   )
 
   if is_all_written { 0 } else { 3 }
-}
-
-fn main() -> u8 {
-  // A run that exits with 1 or 2 saves nothing.
-  claim if result == 1 or result == 2 { io.save_or_print never called }
-
-  options = cli.read<Options>("nest") catch e { return cli.report(e) }
-  run(options) catch e {
-    match e {
-      Problem(problem) => report_error(1, problem.message())
-      ParentProblem(problem) => report_error(1, problem.message())
-      Clash(clash) => report_error(2, clash.message())
-      io.Error(unreadable) => report_error(2, "{unreadable}")
-      Unwritten(unwritten) => report_error(3, unwritten.message())
-    }
-  }
 }
